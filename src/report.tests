@@ -1,0 +1,85 @@
+const head = "district,activity,household,amount\n"
+
+fn refusal(text: [u8]) -> Text {
+  _ = parse(text) catch problem { return "{problem}" }
+  "accepted"
+}
+
+test "a report's rows are read" {
+  expect parse("{head}North,food,HH-1,30\nEnd,\"Seeds, tools\",HH-2,0\nEND,,2,30\n") == :report([
+    Row { district: "north", activity: "food", household: "hh-1", amount: 30 },
+    Row { district: "end", activity: "seeds, tools", household: "hh-2", amount: 0 },
+  ])
+  expect parse("{head}END,,0,0") == :report([])
+}
+
+test "a spreadsheet's byte-order mark, line endings and blank rows don't matter" {
+  expect parse(
+    "\u{feff}District,Activity,Household,Amount\r\n,,,\r\na,b,c, 1\r\nend,,1,1\r\n,,,\r\n"
+  ) == parse("{head}a,b,c,1\nEND,,1,1\n")
+}
+
+test "a name has one spelling" {
+  expect parse("{head} SÉGOU ,Food,\u{a0}hh-1,1\nEND,,1,1")
+    == parse("{head}Se\u{301}gou,food,HH-1,1\nEND,,1,1")
+}
+
+test "a withdrawal is the word alone" {
+  expect parse(each("WITHDRAWN", "withdrawn\n", "\u{feff}WITHDRAWN,,,\r\n")) == :withdrawal
+  expect parse(each("", "WITHDRAW", "WITHDRAWN\n{head}END,,0,0\n")) fails Problem(_)
+}
+
+test "each mistake is named" {
+  expect refusal([0xff]) == "it isn't UTF-8"
+  expect refusal("a,b,c,d\n") == "it doesn't begin with district,activity,household,amount"
+  expect refusal("{head}a,\"b,c,1\n") == "line 2: a quote isn't closed"
+  expect refusal("{head}a,b,1\n") == "line 2: expected four cells"
+  expect refusal("{head}a, ,c,1\n") == "line 2: the district, activity or household is blank"
+  expect refusal("{head}a,b,c,1\n") == "it has no END row, so it may have been cut short"
+  expect refusal("{head}a,b,c,1\nEND,,2,1")
+    == "line 3: the END row doesn't match the number of rows"
+  expect refusal("{head}a,b,c,1\nEND,,1,2")
+    == "line 3: the END row doesn't match the sum of the amounts"
+  expect refusal("{head}END,,0,0\na,b,c,1") == "line 3: there's more after the END row"
+}
+
+test "an amount is a whole number that fits" {
+  amount = each("", "-1", "+1", "1.5", "1e3", "9223372036854775808")
+  expect parse("{head}a,b,c,{amount}\nEND,,1,{amount}") fails Problem.bad_row(2, :bad_amount)
+}
+
+test "a sum that overflows is refused" {
+  largest = "a,b,c,{Int.max_value()}\n"
+  expect parse("{head}{largest}{largest}a,b,c,2\nEND,,3,0") fails Problem.bad_row(5, :wrong_sum)
+}
+
+test "a name can't hide a character" {
+  hidden = each("\u{0}", "\u{1b}", "\u{200b}", "\u{202e}", "\t", "\n")
+  expect parse("{head}a,b,\"c{hidden}d\",1\nEND,,1,1") fails Problem.bad_row(2, :unprintable_name)
+  expect refusal("{head}قلعه\u{200c}نو,b,c,1\nEND,,1,1") == "accepted"
+}
+
+table Cell | text: Str {
+  plain    | "a"
+  end      | "END"
+  digits   | "1"
+  quoted   | "\"x,\"\"y\""
+  accented | "é"
+}
+
+test "a report that's cut short anywhere is refused" (rows: List<(Cell, Cell, Cell, u8)>) {
+  var text: Text = head
+  for (district, activity, household, amount) in rows.first_items(12) {
+    text.add("{district.text},{activity.text},{household.text},{amount}\n")
+  }
+
+  text.add("END,,{min(rows.size, 12)},{rows.first_items(12).sum(row => Int(row.3))}")
+  expect refusal(text) == "accepted"
+  for size in 0..text.size { expect refusal(text.bytes[..size]) != "accepted" }
+}
+
+test "a damaged byte never causes a panic" (position: u8, byte: u8) {
+  var text = copy "{head}\"a,b\",é,c,10\nEND,,1,10\n".bytes
+  text[Int(position) % text.size] = byte
+  _ = refusal(text)
+}
