@@ -1,0 +1,65 @@
+// The folder that field offices write to. It's only read, and no link in it is followed.
+import file_details
+import io
+import system
+import unix
+
+// Tells one version of a file from another without reading it. The kernel sets `changed` at each
+// write, so it shows a correction even if `cp -p` or rsync has put the modification time back.
+pub data Stamp { inode: Int, size: Int, modified: system.FileTime, changed: system.FileTime }
+
+fn Stamp.of(file: unix.Metadata) -> Stamp {
+  Stamp { inode: file.inode, size: file.size, modified: file.modified, changed: file.changed }
+}
+
+// What's in the inbox, by its path there.
+pub data Survey { files: Map<Text, Stamp> = Map(), unreadable: Map<Text, system.FsError> = Map() }
+
+pub type Inbox { folder: io.Folder }
+
+pub fn Inbox.open(path: Path) -> Inbox { Inbox { folder: io.Folder.open_to_read(path) } }
+
+// Upload tools give a file a hidden name or another ending until it's complete.
+pub fn is_hidden(path: Str) -> Bool { path.split('/').any(name => name.starts_with(".")) }
+
+pub fn is_report(path: Str) -> Bool { not is_hidden(path) and path.lower_ascii().ends_with(".csv") }
+
+// Stamps every report, and reads none of them.
+pub fn Inbox.survey(self) -> Survey {
+  var survey = Survey {}
+  entries = @folder.walk(enter: below => not is_hidden(below), on_failure: (below, failure) => {
+    survey.unreadable[below] = failure.reason
+  })
+
+  for entry in entries {
+    if entry.stat.kind is :folder or not is_report(entry.name) { continue }
+    found = file_details.metadata_in(@folder, entry.name) catch e {
+      survey.unreadable[entry.name] = e.reason
+      continue
+    }
+
+    if found is some(file) { survey.files[entry.name] = Stamp.of(file) }
+  }
+
+  survey
+}
+
+// Returns the version of a file that has this stamp, or none if the file is being written or has
+// changed. Let a tick of the disk's clock pass after the survey, or a write during this call could
+// leave the stamp as it was.
+pub fn Inbox.capture(self, name: Str, stamp: Stamp) -> List<u8>? {
+  @read_if_unchanged(name, stamp) catch io.Error { reason: :missing | :changed | :busy, .. } {
+    none
+  }
+}
+
+fn Inbox.read_if_unchanged(self, name: Str, stamp: Stamp) -> List<u8>? {
+  file = @folder.open(name)
+
+  // A lease shows a writer that has stalled. Linux won't grant one on another user's file or on a
+  // network disk, and there the report's END row has to show that it's incomplete.
+  if @folder.is_open_for_writing(name) == true { return none }
+  contents = file.read_all()
+  if Stamp.of(file_details.metadata_of(file)) != stamp { return none }
+  contents
+}
