@@ -71,18 +71,32 @@ fn Totals.is_counted(self, scope: Scope, household: Text) -> Bool {
   @by_scope.get(scope) is some(total) and total.mentions.has(household)
 }
 
+// Whether these are the totals `before`, less `earlier` and plus `later`.
+pub spec fn Totals.follow_from(
+  self,
+  before: Totals,
+  earlier: Contribution,
+  later: Contribution,
+) -> Bool {
+  (every scope: Scope {
+    @amount(scope) == before.amount(scope) - earlier.amount(scope) + later.amount(scope)
+  })
+    and every scope: Scope, household: Text {
+      @mentions(scope, household)
+        == before.mentions(scope, household)
+          - one_if(earlier.includes(scope, household))
+          + one_if(later.includes(scope, household))
+    }
+}
+
 // Subtracts a report's old contribution and adds its new one.
 pub fn Totals.replace(edit self, earlier: Contribution, later: Contribution) {
   proved require @can_subtract(earlier)
+  claim @follow_from(old self, earlier, later)
   claim every scope: Scope {
-    @amount(scope) == (old self).amount(scope) - earlier.amount(scope) + later.amount(scope)
-  }
-
-  claim every scope: Scope, household: Text {
-    @mentions(scope, household)
-      == (old self).mentions(scope, household)
-        - one_if(earlier.includes(scope, household))
-        + one_if(later.includes(scope, household))
+    earlier.shares.has(scope)
+      or later.shares.has(scope)
+      or @figures(scope) == (old self).figures(scope)
   }
 
   @subtract(earlier)
@@ -99,7 +113,15 @@ fn Totals.add(edit self, contribution: Contribution) {
       == (old self).mentions(scope, household) + one_if(contribution.includes(scope, household))
   }
 
+  claim every scope: Scope {
+    contribution.shares.has(scope) or @figures(scope) == (old self).figures(scope)
+  }
+
   for scope, share in contribution.shares {
+    invariant every other: Scope {
+      contribution.shares.has(other) or @figures(other) == (old self).figures(other)
+    }
+
     invariant every other: Scope {
       @amount(other)
         == (old self).amount(other)
@@ -127,7 +149,15 @@ fn Totals.subtract(edit self, contribution: Contribution) {
       == (old self).mentions(scope, household) - one_if(contribution.includes(scope, household))
   }
 
+  claim every scope: Scope {
+    contribution.shares.has(scope) or @figures(scope) == (old self).figures(scope)
+  }
+
   for scope, share in contribution.shares {
+    invariant every other: Scope {
+      contribution.shares.has(other) or @figures(other) == (old self).figures(other)
+    }
+
     invariant every other: Scope {
       @amount(other)
         == (old self).amount(other)

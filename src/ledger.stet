@@ -1,0 +1,145 @@
+// All that the keeper remembers. It changes only by whole steps, each about one report, so
+// replaying the steps that were saved always gives the same ledger.
+import bytes { Bytes }
+import ./contribution { Contribution, Scope }
+import ./inbox { Stamp }
+import ./totals { Figures, Totals }
+
+// An accepted version of a report, by the SHA-256 of its captured copy and of its contribution.
+pub data Version { copy_digest: Text, contribution_digest: Text }
+
+// The outcome of reading one file, which had this stamp.
+pub data Step { report: Text, stamp: Stamp, outcome: Outcome }
+pub type Outcome = unchanged | refused(reason: Text) | replaced(Replacement)
+pub data Replacement { at: Moment, earlier: Side, later: Side }
+
+// One side of a replacement. It's empty before a new report, and after a withdrawal.
+pub data Side { version: Version? = none, contribution: Contribution = Contribution {} }
+
+// What's known of one report. `stamp` and `refusal` are about the file that was read last.
+pub data Standing { stamp: Stamp, refusal: Text?, in_force: Version? }
+
+// The effect of one replacement.
+pub data Revision {
+  at: Moment,
+  report: Text,
+  earlier: Version?,
+  later: Version?,
+  changes: List<Change>,
+}
+
+pub data Change { scope: Scope, before: Figures, after: Figures }
+
+pub type Ledger {
+  pub readonly totals: Totals,
+  pub readonly reports: Map<Text, Standing> = Map(),
+  pub readonly revisions: List<Revision> = [],
+}
+
+pub Step is Bytes { is_saved = true }
+pub Ledger is Bytes { is_saved = true }
+
+pub fn Ledger.new() -> Ledger { Ledger { totals: Totals.new() } }
+
+pub fn Ledger.in_force(self, report: Str) -> Version? { @reports.get(report)?.in_force }
+
+// A replacement has to take back the version that's in force, so it can't be applied twice.
+pub fn Ledger.can_apply(self, step: Step) -> Bool {
+  :replaced(replacement) = step.outcome else return true
+  replacement.earlier.version == @in_force(step.report)
+    and replacement.later.version != replacement.earlier.version
+    and @totals.can_subtract(replacement.earlier.contribution)
+}
+
+pub fn Ledger.apply(edit self, step: Step) {
+  require @can_apply(step)
+
+  // Rule 3. Unless the file was accepted, the earlier version and the totals stay as they were.
+  claim if step.outcome is not :replaced(_) {
+    @in_force(step.report) == (old self).in_force(step.report)
+      and identical(@totals, old @totals)
+      and @revisions == old @revisions
+  }
+
+  claim every other: Text {
+    other == step.report or @in_force(other) == (old self).in_force(other)
+  }
+
+  // Rule 5. A replacement is made in full, and can't be made again.
+  claim if step.outcome is :replaced(replacement) {
+    @in_force(step.report) == replacement.later.version
+      and @totals.follow_from(
+        old @totals,
+        replacement.earlier.contribution,
+        replacement.later.contribution,
+      )
+      and not @can_apply(step)
+  }
+
+  // Rule 6. It adds one revision, which names the report and has every figure that changed.
+  claim if step.outcome is :replaced(_) {
+    @revisions.last() is some(revision)
+      and @revisions == old @revisions + [revision]
+      and revision.report == step.report
+      and lists_differences(revision.changes, old @totals, @totals)
+  }
+
+  var standing = Standing { stamp: step.stamp, refusal: none, in_force: @in_force(step.report) }
+  match step.outcome {
+    :unchanged => {}
+    :refused(reason) => standing.refusal = reason
+    :replaced(Replacement { at, earlier, later }) => {
+      standing.in_force = later.version
+      changes = revise(edit @totals, earlier.contribution, later.contribution)
+      @revisions.push(Revision {
+        at,
+        report: step.report,
+        earlier: earlier.version,
+        later: later.version,
+        changes,
+      })
+    }
+  }
+
+  @reports[step.report] = standing
+}
+
+spec fn is_difference(change: Change, before: Totals, after: Totals) -> Bool {
+  change.before == before.figures(change.scope)
+    and change.after == after.figures(change.scope)
+    and change.before != change.after
+}
+
+spec fn lists_differences(changes: [Change], before: Totals, after: Totals) -> Bool {
+  (every change in changes { is_difference(change, before, after) }) and every scope: Scope {
+    before.figures(scope) == after.figures(scope) or changes.any(change => change.scope == scope)
+  }
+}
+
+fn revise(edit running: Totals, earlier: Contribution, later: Contribution) -> List<Change> {
+  proved require running.can_subtract(earlier)
+  claim running.follow_from(old running, earlier, later)
+  claim lists_differences(result, old running, running)
+
+  scopes =
+    earlier.shares.keys() + later.shares.keys().filter(scope => not earlier.shares.has(scope))
+  before = scopes.map(scope => running.figures(scope))
+  running.replace(earlier, later)
+  prove every scope: Scope {
+    scopes.has(scope) or (old running).figures(scope) == running.figures(scope)
+  }
+
+  var changes = List<Change>()
+  for at, scope in scopes {
+    invariant every change in changes { is_difference(change, old running, running) }
+    invariant every done in scopes[..at] {
+      (old running).figures(done) == running.figures(done)
+        or changes.any(change => change.scope == done)
+    }
+
+    after = running.figures(scope)
+    if after != before[at] { changes.push(Change { scope, before: before[at], after }) }
+  }
+
+  changes
+}
