@@ -1,0 +1,62 @@
+// The captured copy and the contribution of every version that has been accepted. Each file is
+// named by its SHA-256, so damage shows, and one that a crash left without a step does no harm.
+import bytes
+import codec
+import file_changes
+import io
+import sha256
+import ./contribution { Contribution }
+import ./ledger { Version }
+
+pub data Archive { top: Path }
+
+pub data Damaged { file: Text }
+
+Damaged is Shown {
+  fn text(self) -> Text {
+    "the keeper's file {@file} is missing or damaged, so restore it"
+  }
+}
+
+pub fn digest_of(contents: [u8]) -> Text { codec.hex(sha256.sha256(contents)) }
+
+// Where a version's copy is, from the top of the books.
+pub fn copy_name(version: Version) -> Text { "copies/{version.copy_digest}.csv" }
+
+// Makes the folders, which hold household codes, and clears away the saves that a crash cut short.
+pub fn Archive.prepare(self) {
+  io.make_private_folders(@copies())
+  io.make_private_folders(@contributions())
+  _ = file_changes.remove_temps(@copies())
+  _ = file_changes.remove_temps(@contributions())
+}
+
+// Both files are durable when this returns, so a step may then refer to them.
+pub fn Archive.keep(self, captured: [u8], contribution: Contribution) -> Version {
+  encoded = bytes.encode(contribution)
+  version = Version { copy_digest: digest_of(captured), contribution_digest: digest_of(encoded) }
+  io.save("{@copies()}/{version.copy_digest}.csv", captured)
+  io.save("{@contributions()}/{version.contribution_digest}", encoded)
+  version
+}
+
+pub fn Archive.captured(self, version: Version) -> List<u8> {
+  read_if_intact("{@copies()}/{version.copy_digest}.csv", version.copy_digest)
+    else fail Damaged { file: copy_name(version) }
+}
+
+pub fn Archive.contribution(self, version: Version) -> Contribution {
+  digest = version.contribution_digest
+  damaged = Damaged { file: "contributions/{digest}" }
+  encoded = read_if_intact("{@contributions()}/{digest}", digest) else fail damaged
+  bytes.try_decode<Contribution>(encoded) else fail damaged
+}
+
+fn Archive.copies(self) -> Path { "{@top}/copies" }
+fn Archive.contributions(self) -> Path { "{@top}/contributions" }
+
+fn read_if_intact(path: Path, digest: Str) -> List<u8>? {
+  contents = io.read(path) catch io.Error { reason: :missing, .. } { return none }
+  if digest_of(contents) != digest { return none }
+  contents
+}

@@ -1,0 +1,34 @@
+import system { FakeDisk }
+import ./report { Row }
+
+with Fs, Disk, FileInfo, FileControl = FakeDisk.new()
+
+fn sample() -> Contribution {
+  Contribution.of([Row { district: "north", activity: "food", household: "h1", amount: 5 }])
+}
+
+fn new_archive() -> Archive {
+  archive = Archive { top: "books" }
+  archive.prepare()
+  archive
+}
+
+test "what was kept survives a power cut" {
+  archive = new_archive()
+  version = archive.keep("the report", sample())
+  Disk.restart(each(0..10))
+  expect archive.captured(version) == "the report".bytes
+  expect archive.contribution(version) == sample()
+  expect Fs.files.has("books/{copy_name(version)}")
+}
+
+test "a file that was altered or removed is never used" {
+  archive = new_archive()
+  version = archive.keep("the report", sample())
+  io.save("books/copies/{version.copy_digest}.csv", "the resort")
+  io.save("books/contributions/{version.contribution_digest}", bytes.encode(Contribution {}))
+  expect archive.captured(version) fails Damaged { .. }
+  expect archive.contribution(version) fails Damaged { .. }
+  io.remove_tree("books/contributions")
+  expect archive.contribution(version) fails Damaged { .. }
+}
