@@ -28,6 +28,10 @@ pub data Revision {
   changes: List<Change>,
 }
 
+pub fn Revision.action(self) -> Str {
+  if @earlier is none { "added" } else if @later is none { "withdrawn" } else { "corrected" }
+}
+
 pub data Change { scope: Scope, before: Figures, after: Figures }
 
 pub type Ledger {

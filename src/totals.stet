@@ -51,8 +51,10 @@ pub fn Totals.figures(self, scope: Scope) -> Figures {
   Figures { amount: total.amount, households: total.mentions.size }
 }
 
-// Every total that a report has ever added to, in no particular order.
-pub fn Totals.scopes(self) -> List<Scope> { @by_scope.keys() }
+// Every total that a report has ever added to.
+pub fn Totals.all_figures(self) -> Map<Scope, Figures> {
+  Map.of(@by_scope.keys(), scope => (scope, @figures(scope)))
+}
 
 // Whether every household of `contribution` is counted, so that it can be taken back.
 pub fn Totals.can_subtract(self, contribution: Contribution) -> Bool {

@@ -1,0 +1,106 @@
+// The three sheets that headquarters reads. They're made from the ledger and never read into it, so
+// one that's lost or edited is simply written again.
+import csv
+import io
+import ./archive
+import ./contribution { Scope }
+import ./ledger { Change, Ledger, Revision, Version }
+import ./totals { Figures }
+
+pub data Publication { figures: Text, revisions: Text, reports: Text }
+
+// `problems` has what's wrong with a report or a folder, by its path in the inbox.
+pub fn Publication.of(ledger: Ledger, problems: Map<Text, Text>) -> Publication {
+  Publication {
+    figures: figures_sheet(ledger.totals.all_figures()),
+    revisions: revisions_sheet(ledger.revisions),
+    reports: reports_sheet(ledger, problems),
+  }
+}
+
+pub fn figures_path(folder: Path) -> Path { "{folder}/figures.csv" }
+pub fn revisions_path(folder: Path) -> Path { "{folder}/revisions.csv" }
+
+// The revisions go first, so that even after a crash no figure is out without its explanation.
+pub fn Publication.save(self, folder: Path) {
+  io.make_folders(folder)
+  save_if_different(revisions_path(folder), @revisions)
+  save_if_different(figures_path(folder), @figures)
+  save_if_different("{folder}/reports.csv", @reports)
+}
+
+// `io.update` leaves a file that's already right alone, so its time says when it last changed.
+fn save_if_different(path: Path, sheet: Str) { io.update(path, _ => copy sheet.bytes) }
+
+// Names come from the field, so they're kept from running as formulas.
+fn new_sheet(header: [Text]) -> csv.Writer {
+  var sheet = csv.Writer.for_people(',', line_ending: :lf)
+  sheet.write_row(header)
+  sheet
+}
+
+fn scope_cells(scope: Scope) -> List<Text> {
+  kind = match (scope.district, scope.activity) {
+    (none, none) => "overall"
+    (some(_), none) => "district"
+    (none, some(_)) => "activity"
+    (some(_), some(_)) => "district and activity"
+  }
+
+  [kind, scope.district else "", scope.activity else ""]
+}
+
+fn sort_key(scope: Scope) -> (Str, Str) { (scope.district else "", scope.activity else "") }
+
+// The overall total is always there. Any other is left out while no report adds to it.
+pub fn figures_sheet(all: Map<Scope, Figures>) -> Text {
+  var sheet = new_sheet(["total", "district", "activity", "amount", "households"])
+  var scopes = all.keys().filter(scope => all[scope] != Figures {})
+  scopes.push_unique(Scope {})
+  for scope in scopes.sorted_by(scope => sort_key(scope)) {
+    figures = all.get(scope) else Figures {}
+    sheet.write_row(scope_cells(scope) + ["{figures.amount}", "{figures.households}"])
+  }
+
+  sheet.take_text()
+}
+
+fn copy_cell(version: Version?) -> Text { version.map(kept => archive.copy_name(kept)) else "" }
+
+// A revision that changed no figure still gets a row, so that none is missing from the list.
+pub fn revisions_sheet(revisions: [Revision]) -> Text {
+  var sheet = new_sheet([
+    "revision", "time", "report", "action", "total", "district", "activity", "amount_before",
+    "amount_after", "households_before", "households_after", "copy_before", "copy_after",
+  ])
+
+  for index, revision in revisions {
+    cause: List<Text> = ["{index + 1}", "{revision.at}", revision.report, revision.action()]
+    copies: List<Text> = [copy_cell(revision.earlier), copy_cell(revision.later)]
+    if revision.changes.is_empty() { sheet.write_row(cause + List.filled(7, Text()) + copies) }
+    for change in revision.changes.sorted_by(change => sort_key(change.scope)) {
+      sheet.write_row(cause + change_cells(change) + copies)
+    }
+  }
+
+  sheet.take_text()
+}
+
+fn change_cells(change: Change) -> List<Text> {
+  Change { scope, before, after } = change
+  scope_cells(scope)
+    + ["{before.amount}", "{after.amount}", "{before.households}", "{after.households}"]
+}
+
+fn reports_sheet(ledger: Ledger, problems: Map<Text, Text>) -> Text {
+  var sheet = new_sheet(["report", "in_force", "problem", "copy"])
+  var names = Set.of(ledger.revisions.map(revision => copy revision.report))
+  names.extend(problems.keys())
+  for name in names.keys().sorted() {
+    version = ledger.in_force(name)
+    in_force = if version is none { "no" } else { "yes" }
+    sheet.write_row([name, in_force, problems.get(name) else "", copy_cell(version)])
+  }
+
+  sheet.take_text()
+}
