@@ -26,22 +26,23 @@ pub fn is_report(path: Str) -> Bool { not is_hidden(path) and path.lower_ascii()
 
 // Stamps every report, and reads none of them.
 pub fn Inbox.survey(self) -> Survey {
-  var survey = Survey {}
-  entries = @folder.walk(enter: below => not is_hidden(below), on_failure: (below, failure) => {
-    survey.unreadable[below] = failure.reason
-  })
-
-  for entry in entries {
-    if entry.stat.kind is :folder or not is_report(entry.name) { continue }
-    found = file_details.metadata_in(@folder, entry.name) catch e {
-      survey.unreadable[entry.name] = e.reason
-      continue
-    }
-
-    if found is some(file) { survey.files[entry.name] = Stamp.of(file) }
+  var survey = Survey {}, waiting = @folder.list_names()
+  while waiting.pop() is some(path) {
+    if is_hidden(path) { continue }
+    @look_at(path, edit survey, edit waiting) catch e { survey.unreadable[path] = e.reason }
   }
 
   survey
+}
+
+// Each entry is looked up by itself, since `walk` gives up on a whole folder if one lookup fails.
+fn Inbox.look_at(self, path: Str, edit survey: Survey, edit waiting: List<Text>) {
+  entry = file_details.metadata_in(@folder, path) else return
+  if entry.kind is :folder {
+    for name in @folder.list_names(path) { waiting.push("{path}/{name}") }
+  } else if is_report(path) {
+    survey.files[path] = Stamp.of(entry)
+  }
 }
 
 // Returns the version of a file that has this stamp, or none if the file is being written or has

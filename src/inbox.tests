@@ -23,6 +23,13 @@ test "a folder that can't be read doesn't hide the others" {
   expect survey.files.keys() == ["south/a.csv"] and survey.unreadable.get("north") == :denied
 }
 
+test "nor does a name that can't be looked up" {
+  inbox = inbox_with(["a.csv", "b.csv"])
+  Fs.denied = ["in/a.csv"]
+  survey = inbox.survey()
+  expect survey.files.keys() == ["b.csv"] and survey.unreadable.get("a.csv") == :denied
+}
+
 test "only the version that was surveyed is captured" {
   inbox = inbox_with(["a.csv"])
   stamp = stamp_of(inbox, "a.csv")

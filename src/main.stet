@@ -2,19 +2,48 @@
 import cli
 import io
 import system
+import ./books { Books }
+import ./keeper { Keeper }
 import ./report
 
 // Keeps running totals of field reports that may be corrected or withdrawn.
-data Keeper { command: Command }
+data CommandLine { command: Command }
 
 type Command =
+  | sync(Keeping)          // take in what has changed, publish, and exit
   | check(file: cli.File)  // say whether a report is valid, before it's sent
 
-Keeper is cli.Cli { command as "COMMAND" }
+data Keeping {
+  inbox: cli.File,     // where the field offices put their reports
+  books: cli.File,     // where the keeper stores and publishes
+  settle: Pause = 2s,  // how long a file has to stay unchanged before it's read
+}
+
+// It has to outlast a tick of the kernel's clock, which file times come from.
+type Pause = Duration where it >= 20ms, "must be at least 20ms"
+
+CommandLine is cli.Cli { command as "COMMAND" }
+
+Keeping is cli.Cli {
+  inbox as "--inbox FOLDER"
+  books as "--books FOLDER"
+  settle as "--settle DURATION"
+}
 
 const all_is_well: u8 = 0
 const needs_attention: u8 = 1
 const could_not_work: u8 = 2
+
+fn Keeping.open(self) -> Keeper {
+  Keeper.open(@inbox.path(), Books { top: @books.path() }, @settle)
+}
+
+fn sync(options: Keeping) -> u8 {
+  var running = options.open()
+  problems = running.sync()
+  for name, problem in problems { running.log_problem(name, problem) }
+  if problems.is_empty() { all_is_well } else { needs_attention }
+}
 
 fn check(file: Path) -> u8 {
   submission = report.parse(io.read(file)) catch report.Problem(problem) {
@@ -31,11 +60,12 @@ fn check(file: Path) -> u8 {
 
 fn run(command: Command) -> u8 {
   match command {
+    :sync(options) => sync(options)
     :check(file) => check(file.path())
   }
 }
 
 fn main() -> u8 {
-  keeper = cli.read<Keeper>("keeper") catch e { return cli.report(e) }
-  run(keeper.command) catch e { io.report(could_not_work, "keeper: {e}") }
+  line = cli.read<CommandLine>("keeper") catch e { return cli.report(e) }
+  run(line.command) catch e { io.report(could_not_work, "keeper: {e}") }
 }

@@ -1,7 +1,12 @@
 // These tests run the real main on a simulated machine.
-import server/scenarios { CommandResult, run_command, write_file }
+import server/scenarios {
+  CommandResult, main_host, read_file, remove_file, run_command, write_file,
+}
+import ./scenes { overall, report_of, run_sync, send, sheet }
 
-fn with_keeper(scene: fn()) { scenarios.run(main, autostart: false, scene) }
+fn with_keeper(scene: fn()) {
+  scenarios.run(main, autostart: false, files: [("in/.keep", "")], scene)
+}
 
 test "check says what a file is" with scenarios {
   with_keeper(() => {
@@ -18,4 +23,121 @@ test "check says what a file is" with scenarios {
     expect run_command("check x")
       == CommandResult { exit_code: 2, stderr: "keeper: \"x\": no such file or folder\n" }
   })
+}
+
+test "reports are added, corrected and withdrawn" with scenarios {
+  with_keeper(() => {
+    send("jan.csv", report_of(["north,food,h1,5", "north,food,h2,5"]))
+    send("feb.csv", report_of(["south,food,h1,2"]))
+    expect run_sync() == CommandResult {
+      stdout: "revision 1: added feb.csv\nrevision 2: added jan.csv\n",
+      stderr: "journal: ledger wasn't in books/journal, so a new empty one was created there\n",
+    }
+
+    expect overall() == "12,2"
+
+    send("jan.csv", report_of(["north,food,h2,4"]))
+    expect run_sync() == CommandResult { stdout: "revision 3: corrected jan.csv\n" }
+    expect overall() == "6,2"
+
+    send("feb.csv", "WITHDRAWN")
+    expect run_sync() == CommandResult { stdout: "revision 4: withdrawn feb.csv\n" }
+    expect overall() == "4,1"
+
+    remove_file("in/feb.csv")
+    send("jan.csv", report_of(["north,food,h2,4"]))
+    expect run_sync() == CommandResult {}
+  })
+}
+
+test "a bad correction leaves the earlier report in force, until it's mended" with scenarios {
+  with_keeper(() => {
+    send("jan.csv", report_of(["north,food,h1,5"]))
+    _ = run_sync()
+    send("jan.csv", report_of(["north,food,h1,70"]).first_bytes(51))
+    problem = "it has no END row, so it may have been cut short"
+    for _ in 0..2 {
+      expect run_sync() == CommandResult {
+        exit_code: 1,
+        stderr: "keeper: jan.csv: {problem} (its last accepted version stays in force)\n",
+      }
+
+      expect overall() == "5,1" and sheet("reports").contains(problem)
+    }
+
+    send("jan.csv", report_of(["north,food,h1,70"]))
+    expect run_sync().exit_code == 0
+    expect overall() == "70,1" and not sheet("reports").contains(problem)
+  })
+}
+
+test "a file that disappears stays in force until it's withdrawn" with scenarios {
+  with_keeper(() => {
+    send("jan.csv", report_of(["north,food,h1,5"]))
+    _ = run_sync()
+    remove_file("in/jan.csv")
+    expect run_sync().stderr.contains("it's missing") and overall() == "5,1"
+    send("jan.csv", "WITHDRAWN")
+    expect run_sync().exit_code == 0 and overall() == "0,0"
+  })
+}
+
+test "a correction needs no other report, and not even its own earlier copy" with scenarios {
+  with_keeper(() => {
+    send("jan.csv", report_of(["north,food,h1,5"]))
+    send("feb.csv", report_of(["north,food,h1,2"]))
+    _ = run_sync()
+    for name in files_in("books/copies/") { remove_file(name) }
+    main_host().edit_disk(disk => disk.denied.push("in/feb.csv"))
+    send("jan.csv", report_of(["north,food,h2,1"]))
+    expect run_sync().stdout == "revision 3: corrected jan.csv\n" and overall() == "3,2"
+  })
+}
+
+test "a damaged contribution holds up its own report alone" with scenarios {
+  with_keeper(() => {
+    send("feb.csv", report_of(["north,food,h1,5"]))
+    _ = run_sync()
+    for name in files_in("books/contributions/") { write_file(name, "") }
+    send("feb.csv", report_of(["north,food,h1,6"]))
+    send("mar.csv", report_of(["north,food,h2,1"]))
+    expect run_sync().stderr.contains("missing or damaged") and overall() == "6,2"
+  })
+}
+
+test "a sheet that's lost or edited is published again" with scenarios {
+  with_keeper(() => {
+    send("jan.csv", report_of(["north,food,h1,5"]))
+    _ = run_sync()
+    revisions = sheet("revisions")
+    remove_file("books/published/revisions.csv")
+    write_file("books/published/figures.csv", "edited")
+    expect run_sync() == CommandResult {} and overall() == "5,1" and sheet("revisions") == revisions
+  })
+}
+
+test "the keeper won't start on the wrong folders" with scenarios {
+  with_keeper(() => {
+    write_file("home/letter", "")
+    expect refusal("sync --inbox in --books in/books").contains("inside one another")
+    expect refusal("sync --inbox in --books home").contains("has other files in it")
+    expect refusal("sync --inbox typo --books books").contains("no such file or folder")
+    expect read_file("books/.keeper") is none
+
+    _ = run_sync()
+    for name in files_in("books/journal/") { remove_file(name) }
+    expect refusal("sync --inbox in --books books").contains("has lost its journal")
+  })
+}
+
+fn refusal(arguments: Str) -> Text {
+  result = run_command(arguments)
+  expect result.exit_code == 2
+  result.stderr
+}
+
+fn files_in(folder: Str) -> List<Text> {
+  names = main_host().edit_disk(disk => disk.files.keys().filter(name => name.starts_with(folder)))
+  expect not names.is_empty()
+  names
 }

@@ -77,9 +77,13 @@ pub fn revisions_sheet(revisions: [Revision]) -> Text {
   for index, revision in revisions {
     cause: List<Text> = ["{index + 1}", "{revision.at}", revision.report, revision.action()]
     copies: List<Text> = [copy_cell(revision.earlier), copy_cell(revision.later)]
-    if revision.changes.is_empty() { sheet.write_row(cause + List.filled(7, Text()) + copies) }
-    for change in revision.changes.sorted_by(change => sort_key(change.scope)) {
-      sheet.write_row(cause + change_cells(change) + copies)
+    var effects = revision.changes.sorted_by(change => sort_key(change.scope)).map(change_cells)
+    if effects.is_empty() { effects.push(List.filled(7, Text())) }
+    for effect in effects {
+      for cell in cause { sheet.write_cell(cell) }
+      for cell in effect { sheet.write_cell(cell) }
+      for cell in copies { sheet.write_cell(cell) }
+      sheet.end_row()
     }
   }
 

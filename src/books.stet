@@ -1,0 +1,37 @@
+// The keeper's own folder, and the locks on it. The kernel releases a lock however its process
+// ends, so none is ever left stale.
+import error
+import file_changes
+import io
+import ./archive { Archive }
+
+const marker = "field report totals"
+
+pub data Books { top: Path }
+
+pub fn Books.archive(self) -> Archive { Archive { top: @top } }
+pub fn Books.journal(self) -> Path { "{@top}/journal" }
+pub fn Books.published(self) -> Path { "{@top}/published" }
+
+// Creates the folder if need be, and keeps other keepers out until the result is dropped.
+pub fn Books.take_over(self) -> io.Lock {
+  file_changes.claim_folder(@top, ".keeper", marker) catch io.Error { reason: :not_empty, .. } {
+    fail error.other("{@top.display()} has other files in it, so it can't hold the books")
+  }
+
+  lock = io.lock("{@top}/.lock", 0s) catch io.Error { reason: :busy, .. } {
+    fail error.other("another keeper is using {@top.display()}")
+  }
+
+  // Starting afresh would publish over the history, and drop the reports whose files are now bad.
+  if io.exists(@published()) and not @has_journal() {
+    fail error.other("{@top.display()} has lost its journal, so restore it from a backup")
+  }
+
+  @archive().prepare()
+  lock
+}
+
+fn Books.has_journal(self) -> Bool {
+  io.exists(@journal()) and io.list(@journal()).any(entry => entry.stat.size > 0)
+}

@@ -1,0 +1,126 @@
+// Brings the books up to date with the inbox.
+import error
+import io
+import system
+import tasks
+import ./archive { Archive }
+import ./books { Books }
+import ./contribution { Contribution }
+import ./inbox { Inbox, Stamp, Survey }
+import ./journal { Journal }
+import ./ledger { Ledger, Outcome, Replacement, Revision, Side, Step, Version }
+import ./publication { Publication }
+import ./report
+
+pub type Keeper {
+  inbox_path: Path,
+  books: Books,
+  settle: Duration,
+  journal: Journal,
+  _lock: io.Lock,
+}
+
+// What's wrong with a report or a folder, by its path in the inbox.
+pub type Problems = Map<Text, Text>
+
+// Recovers from wherever the last run stopped.
+pub fn Keeper.open(inbox_path: Path, books: Books, settle: Duration) -> Keeper {
+  _ = Inbox.open(inbox_path)  // A mistyped inbox shouldn't leave new books behind.
+  if io.is_within(books.top, inbox_path) or io.is_within(inbox_path, books.top) {
+    fail error.other("the inbox and the books can't be inside one another")
+  }
+
+  lock = books.take_over()
+  Keeper { inbox_path, books, settle, journal: Journal.open(books.journal()), _lock: lock }
+}
+
+// Takes in each file that has changed since it was last read, publishes, and returns what still
+// needs somebody's attention. A problem with one report doesn't hold up the others.
+pub fn Keeper.sync(edit self) -> Problems {
+  inbox = Inbox.open(@inbox_path)
+  survey = inbox.survey()
+  changed =
+    survey.files.filter((name, stamp) => @journal.ledger.reports.get(name)?.stamp != stamp).keys()
+  if not changed.is_empty() and tasks.sleep(@settle) is not :woke { fail NoAnswer {} }
+
+  var delays = Problems()
+  for name in changed.sorted() {
+    if @take_in(inbox, name, survey.files[name]) is some(reason) { delays[name] = reason }
+  }
+
+  problems = find_problems(@journal.ledger, survey, delays)
+  Publication.of(@journal.ledger, problems).save(@books.published())
+  problems
+}
+
+// Commits one file's step, or else returns why the file has to be tried again later.
+fn Keeper.take_in(edit self, inbox: Inbox, name: Str, stamp: Stamp) -> Text? {
+  stable = inbox.capture(name, stamp) catch e { return cannot_read(e.reason) }
+  captured = stable else return "it's still being written"
+  in_force = @journal.ledger.in_force(name)
+  outcome = judge(captured, in_force, @books.archive()) catch archive.Damaged(e) { return "{e}" }
+  step = Step { report: name, stamp, outcome }
+  @journal.commit(step)
+  if step.outcome is :replaced(_) { announce_latest(@journal.ledger.revisions) }
+  none
+}
+
+fn announce_latest(revisions: [Revision]) {
+  latest = revisions.last() else panic("a replacement adds a revision")
+  action = system.unquoted_line(latest.action())
+  Console.line("revision {revisions.size}: {action} {latest.report}")
+}
+
+// Decides what a captured file does to its report, and stores what that step will refer to.
+fn judge(captured: [u8], in_force: Version?, kept: Archive) -> Outcome {
+  // Rule 3. Only a valid report or a withdrawal takes the place of what's in force.
+  claim if succeeds and result is :replaced(_) { report.parse returned _ }
+
+  if in_force?.copy_digest == archive.digest_of(captured) { return :unchanged }
+  submission = report.parse(captured) catch problem { return :refused("{problem}") }
+  if submission is :withdrawal and in_force is none { return :unchanged }
+
+  earlier = if in_force is some(version) {
+    Side { version, contribution: kept.contribution(version) }
+  } else {
+    Side {}
+  }
+
+  later = match submission {
+    :withdrawal => Side {}
+    :report(rows) => {
+      contribution = Contribution.of(rows)
+      Side { version: kept.keep(captured, contribution), contribution }
+    }
+  }
+
+  :replaced(Replacement { at: Clock.now(), earlier, later })
+}
+
+fn cannot_read(reason: system.FsError) -> Text { "it can't be read: {reason}" }
+
+// `delays` has the files that couldn't be taken in just now.
+fn find_problems(ledger: Ledger, survey: Survey, delays: Problems) -> Problems {
+  var problems = Problems()
+  for name, standing in ledger.reports {
+    if survey.files.has(name) {
+      if standing.refusal is some(reason) { problems[name] = reason }
+    } else if standing.in_force is not none {
+      problems[name] = "it's missing: put it back, or withdraw it with a file that says WITHDRAWN"
+    }
+  }
+
+  for name, reason in survey.unreadable { problems[name] = cannot_read(reason) }
+  for name, reason in delays { problems[name] = reason }
+  problems
+}
+
+pub fn Keeper.log_problem(self, name: Str, problem: Str) {
+  effect: LogLine = if @journal.ledger.in_force(name) is none {
+    "nothing from it is counted"
+  } else {
+    "its last accepted version stays in force"
+  }
+
+  Log.line("keeper: {name}: {system.unquoted_line(problem)} ({effect})")
+}

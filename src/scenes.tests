@@ -1,0 +1,20 @@
+// Helpers for the tests that run the real main on a simulated machine.
+import server/scenarios { CommandResult, read_file, run_command, write_file }
+
+pub const sync_command = "sync --inbox in --books books"
+
+// Each row is like "north,food,h1,5".
+pub fn report_of(rows: [Str]) -> Text {
+  sum = rows.sum(row => row.split(',').last()?.to_int() else panic("a row ends in its amount"))
+  lines = rows.map(row => "{row}\n").join("")
+  "district,activity,household,amount\n{lines}END,,{rows.size},{sum}\n"
+}
+
+pub fn send(name: Str, contents: Str) { write_file("in/{name}", contents) }
+
+pub fn run_sync() -> CommandResult { run_command(sync_command) }
+
+pub fn sheet(name: Str) -> Text { read_file("books/published/{name}.csv") else "not published" }
+
+// The overall amount and number of households, as in "12,3".
+pub fn overall() -> Text { sheet("figures").lines()[1].trim_prefix("overall,,,") }
