@@ -32,6 +32,12 @@ pub fn Books.take_over(self) -> io.Lock {
   lock
 }
 
+// A keeper holds this from its first change until it has published, and an audit holds
+// `pause_changes` while it reads. So an audit sees the journal and the sheets at one moment.
+pub fn Books.begin_changes(self) -> io.Lock { io.lock("{@top}/") }
+
+pub fn Books.pause_changes(self) -> io.Lock { io.lock("{@top}/", shared: true) }
+
 fn Books.has_journal(self) -> Bool {
   io.exists(@journal()) and io.list(@journal()).any(entry => entry.stat.size > 0)
 }

@@ -31,6 +31,7 @@ pub fn Keeper.open(inbox_path: Path, books: Books, settle: Duration) -> Keeper {
   }
 
   lock = books.take_over()
+  _turn = books.begin_changes()
   Keeper { inbox_path, books, settle, journal: Journal.open(books.journal()), _lock: lock }
 }
 
@@ -43,6 +44,7 @@ pub fn Keeper.sync(edit self) -> Problems {
     survey.files.filter((name, stamp) => @journal.ledger.reports.get(name)?.stamp != stamp).keys()
   if not changed.is_empty() and tasks.sleep(@settle) is not :woke { fail NoAnswer {} }
 
+  _turn = @books.begin_changes()
   var delays = Problems()
   for name in changed.sorted() {
     if @take_in(inbox, name, survey.files[name]) is some(reason) { delays[name] = reason }

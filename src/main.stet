@@ -2,6 +2,7 @@
 import cli
 import io
 import system
+import ./audit
 import ./books { Books }
 import ./keeper { Keeper }
 import ./report
@@ -11,6 +12,7 @@ data CommandLine { command: Command }
 
 type Command =
   | sync(Keeping)          // take in what has changed, publish, and exit
+  | audit(Auditing)        // count the accepted reports afresh, and compare
   | check(file: cli.File)  // say whether a report is valid, before it's sent
 
 data Keeping {
@@ -19,10 +21,16 @@ data Keeping {
   settle: Pause = 2s,  // how long a file has to stay unchanged before it's read
 }
 
+data Auditing {
+  books: cli.File,  // the keeper's folder
+}
+
 // It has to outlast a tick of the kernel's clock, which file times come from.
 type Pause = Duration where it >= 20ms, "must be at least 20ms"
 
 CommandLine is cli.Cli { command as "COMMAND" }
+
+Auditing is cli.Cli { books as "--books FOLDER" }
 
 Keeping is cli.Cli {
   inbox as "--inbox FOLDER"
@@ -45,6 +53,13 @@ fn sync(options: Keeping) -> u8 {
   if problems.is_empty() { all_is_well } else { needs_attention }
 }
 
+fn recount(options: Auditing) -> u8 {
+  result = audit.run(Books { top: options.books.path() })
+  io.with_stdout(add => add(result.fresh_figures))
+  for finding in result.findings { Log.line("keeper: {system.unquoted_line(finding)}") }
+  if result.findings.is_empty() { all_is_well } else { needs_attention }
+}
+
 fn check(file: Path) -> u8 {
   submission = report.parse(io.read(file)) catch report.Problem(problem) {
     return io.report(needs_attention, "keeper: {system.unquoted_line("{problem}")}")
@@ -61,6 +76,7 @@ fn check(file: Path) -> u8 {
 fn run(command: Command) -> u8 {
   match command {
     :sync(options) => sync(options)
+    :audit(options) => recount(options)
     :check(file) => check(file.path())
   }
 }

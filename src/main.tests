@@ -1,8 +1,8 @@
 // These tests run the real main on a simulated machine.
 import server/scenarios {
-  CommandResult, main_host, read_file, remove_file, run_command, write_file,
+  CommandResult, check_concurrent, main_host, read_file, remove_file, run_command, write_file,
 }
-import ./scenes { overall, report_of, run_sync, send, sheet }
+import ./scenes { overall, report_of, run_audit, run_sync, send, sheet, sync_command }
 
 fn with_keeper(scene: fn()) {
   scenarios.run(main, autostart: false, files: [("in/.keep", "")], scene)
@@ -127,6 +127,46 @@ test "the keeper won't start on the wrong folders" with scenarios {
     _ = run_sync()
     for name in files_in("books/journal/") { remove_file(name) }
     expect refusal("sync --inbox in --books books").contains("has lost its journal")
+  })
+}
+
+test "an audit counts the accepted copies, and not what's in the inbox now" with scenarios {
+  with_keeper(() => {
+    send("jan.csv", report_of(["north,food,h1,5", "south,water,h1,1"]))
+    _ = run_sync()
+    send("jan.csv", report_of(["north,food,h1,9"]))
+    expect run_audit() == CommandResult { stdout: sheet("figures") } and overall() == "6,1"
+  })
+}
+
+test "an audit finds damage anywhere that a figure depends on" with scenarios {
+  (place, finding) = each(
+    ("books/copies/", "the running totals differ"),
+    ("books/contributions/", "jan.csv: the keeper's file contributions/"),
+    ("books/published/figures.csv", "figures.csv doesn't match"),
+    ("books/published/revisions.csv", "revisions.csv doesn't match"),
+  )
+
+  with_keeper(() => {
+    send("jan.csv", report_of(["north,food,h1,5"]))
+    _ = run_sync()
+    for name in files_in(place) { write_file(name, "damaged") }
+    result = run_audit()
+    expect result.exit_code == 1 and result.stderr.contains(finding)
+  })
+}
+
+test "two commands at once act as if one ran after the other" with scenarios {
+  set_time_limit(120s)
+  audit_command = "audit --books books"
+  (first, second) =
+    each((sync_command, sync_command), (sync_command, audit_command), (audit_command, sync_command))
+
+  with_keeper(() => {
+    send("jan.csv", report_of(["north,food,h1,5"]))
+    _ = run_sync()
+    send("jan.csv", report_of(["north,food,h2,7"]))
+    check_concurrent(first, second, reads: [audit_command], busy: ["another keeper"])
   })
 }
 

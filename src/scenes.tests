@@ -14,6 +14,8 @@ pub fn send(name: Str, contents: Str) { write_file("in/{name}", contents) }
 
 pub fn run_sync() -> CommandResult { run_command(sync_command) }
 
+pub fn run_audit() -> CommandResult { run_command("audit --books books") }
+
 pub fn sheet(name: Str) -> Text { read_file("books/published/{name}.csv") else "not published" }
 
 // The overall amount and number of households, as in "12,3".
