@@ -13,7 +13,7 @@ import ./publication { Publication }
 import ./report
 
 pub type Keeper {
-  inbox_path: Path,
+  pub readonly inbox_path: Path,
   books: Books,
   settle: Duration,
   journal: Journal,

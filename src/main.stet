@@ -6,12 +6,14 @@ import ./audit
 import ./books { Books }
 import ./keeper { Keeper }
 import ./report
+import ./watching
 
 // Keeps running totals of field reports that may be corrected or withdrawn.
 data CommandLine { command: Command }
 
 type Command =
   | sync(Keeping)          // take in what has changed, publish, and exit
+  | watch(Keeping)         // sync whenever the inbox changes, until it's stopped
   | audit(Auditing)        // count the accepted reports afresh, and compare
   | check(file: cli.File)  // say whether a report is valid, before it's sent
 
@@ -38,6 +40,8 @@ Keeping is cli.Cli {
   settle as "--settle DURATION"
 }
 
+const rescan_interval = 1m
+
 const all_is_well: u8 = 0
 const needs_attention: u8 = 1
 const could_not_work: u8 = 2
@@ -51,6 +55,12 @@ fn sync(options: Keeping) -> u8 {
   problems = running.sync()
   for name, problem in problems { running.log_problem(name, problem) }
   if problems.is_empty() { all_is_well } else { needs_attention }
+}
+
+fn watch(options: Keeping) -> u8 {
+  var running = options.open()
+  watching.run(edit running, rescan_interval)
+  all_is_well
 }
 
 fn recount(options: Auditing) -> u8 {
@@ -76,6 +86,7 @@ fn check(file: Path) -> u8 {
 fn run(command: Command) -> u8 {
   match command {
     :sync(options) => sync(options)
+    :watch(options) => watch(options)
     :audit(options) => recount(options)
     :check(file) => check(file.path())
   }

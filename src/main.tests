@@ -1,6 +1,7 @@
 // These tests run the real main on a simulated machine.
 import server/scenarios {
-  CommandResult, check_concurrent, main_host, read_file, remove_file, run_command, write_file,
+  CommandResult, becomes_true, check_concurrent, main_host, read_file, remove_file, run_command,
+  start_command, wait, write_file,
 }
 import ./scenes { overall, report_of, run_audit, run_sync, send, sheet, sync_command }
 
@@ -167,6 +168,47 @@ test "two commands at once act as if one ran after the other" with scenarios {
     _ = run_sync()
     send("jan.csv", report_of(["north,food,h2,7"]))
     check_concurrent(first, second, reads: [audit_command], busy: ["another keeper"])
+  })
+}
+
+const watch_command = "watch --inbox in --books books"
+
+test "watch takes in each change soon, beside audits and to the exclusion of sync" with scenarios {
+  with_keeper(() => {
+    send("jan.csv", report_of(["north,food,h1,5"]))
+    watcher = start_command(watch_command)
+    wait(5s)
+    expect overall() == "5,1"
+    expect refusal(sync_command).contains("another keeper is using")
+
+    send("south/feb.csv", report_of(["south,food,h2,2"]))
+    expect becomes_true(5s, () => overall() == "7,2")
+    send("jan.csv", "WITHDRAWN")
+    expect becomes_true(5s, () => overall() == "2,1")
+    expect run_audit().exit_code == 0 and watcher.stdout().lines().size == 3
+  })
+}
+
+test "watch logs a problem once, however long it lasts" with scenarios {
+  with_keeper(() => {
+    send("jan.csv", "district")
+    watcher = start_command(watch_command)
+    wait(10m)
+    expect watcher.stderr().count("jan.csv") == 1
+  })
+}
+
+test "a file that keeps changing isn't read, and doesn't hold up the others" with scenarios {
+  with_keeper(() => {
+    send("feb.csv", report_of(["north,food,h2,100"]))
+    watcher = start_command(watch_command)
+    for amount in 1..=20 {
+      send("jan.csv", report_of(["north,food,h1,{amount}"]))
+      wait(1s)
+    }
+
+    expect overall() == "100,1" and watcher.stderr().contains("still being written")
+    expect becomes_true(5s, () => overall() == "120,2")
   })
 }
 
