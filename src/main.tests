@@ -1,9 +1,13 @@
 // These tests run the real main on a simulated machine.
+import sim
 import server/scenarios {
-  CommandResult, becomes_true, check_concurrent, main_host, read_file, remove_file, run_command,
-  start_command, wait, write_file,
+  CommandResult, becomes_true, check_concurrent, main_host, power_loss, read_file, remove_file,
+  run_command, start_command, wait, write_file,
 }
-import ./scenes { overall, report_of, run_audit, run_sync, send, sheet, sync_command }
+import ./model { Aid, Model }
+import ./scenes {
+  overall, report_of, revision_rows, run_audit, run_sync, send, sheet, sync_command,
+}
 
 fn with_keeper(scene: fn()) {
   scenarios.run(main, autostart: false, files: [("in/.keep", "")], scene)
@@ -209,6 +213,140 @@ test "a file that keeps changing isn't read, and doesn't hold up the others" wit
 
     expect overall() == "100,1" and watcher.stderr().contains("still being written")
     expect becomes_true(5s, () => overall() == "120,2")
+  })
+}
+
+type Month = feb | jan | mar
+type Rows = List<Aid> where it.size <= 4
+type Upload = whole(Rows) | cut_short(Rows, u8) | withdrawal | deletion
+type Rounds = List<Map<Month, Upload>> where it.size <= 8
+
+fn text_of(rows: [Aid]) -> Text {
+  lines = rows.map(aid => aid.line())
+  report_of(lines.map(line => line[..]))
+}
+
+// Changes the inbox, and tells the model what the next sync should accept.
+fn upload(edit expected: Model, month: Month, what: Upload) {
+  name = "{month.name}.csv"
+  match what {
+    :whole(rows) => {
+      send(name, text_of(rows))
+      expected.accept(name, rows)
+    }
+    :withdrawal => {
+      send(name, "WITHDRAWN\n")
+      expected.accept(name, none)
+    }
+    :deletion => {
+      if read_file("in/{name}") is not none { remove_file("in/{name}") }
+      expected.lose(name)
+    }
+    :cut_short(rows, size) => {
+      text = text_of(rows).trim_end()
+      send(name, text.first_bytes(Int(size) % text.size))
+      expected.refuse(name)
+    }
+  }
+}
+
+fn expect_published(expected: Model) {
+  expect sheet("figures") == expected.figures()
+  expect revision_rows() == expected.revisions
+  expect run_audit() == CommandResult { stdout: expected.figures() }
+}
+
+test "the sheets match a model that recounts everything" (rounds: Rounds) with scenarios {
+  set_time_limit(120s)
+  with_keeper(() => {
+    var expected = Model.new()
+    for round in rounds {
+      for month in Month.all {
+        if round.get(month) is some(what) { upload(edit expected, month, what) }
+      }
+
+      expect run_sync().exit_code == if expected.needs_attention() { 1 } else { 0 }
+      expect_published(expected)
+    }
+  })
+}
+
+fn food(household: model.Household, amount: u8) -> Aid {
+  Aid { district: :north, activity: :food, household, amount }
+}
+
+test "whatever fails, each report is old or new, and the next sync finishes the work"
+    with scenarios {
+  set_time_limit(120s)
+  with_keeper(() => {
+    var expected = Model.new()
+    upload(edit expected, :feb, :whole([food(:h1, 1), food(:h2, 2)]))
+    upload(edit expected, :jan, :whole([food(:h1, 4)]))
+    upload(edit expected, :mar, :whole([food(:h3, 8)]))
+    _ = run_sync()
+
+    correction: List<Aid> = [food(:h2, 16)]
+    send("feb.csv", text_of(correction))
+    send("jan.csv", "WITHDRAWN")
+    send("mar.csv", text_of([food(:h3, 32)]).first_bytes(51))
+    _ = simulate(() => run_sync())
+    (figures_left, revisions_left) = (sheet("figures"), revision_rows())
+
+    expect run_sync().exit_code == 1
+    power_loss()
+
+    // If the fault kept feb.csv from being read, jan.csv went first.
+    var steps: List<(Text, List<Aid>?)> = [("feb.csv", correction), ("jan.csv", none)]
+    if revision_rows().any(row => row.starts_with("4,jan.csv")) { steps.reverse() }
+    var stages: List<Model> = [expected]
+    for (name, rows) in steps {
+      expected.accept(name, rows)
+      stages.push(expected)
+    }
+
+    expect_published(expected)
+
+    // What the fault left was a whole number of steps, and the list explained those figures.
+    expect stages.any(stage => stage.revisions == revisions_left)
+    expect stages.any(stage => {
+      stage.figures() == figures_left and stage.revisions.size <= revisions_left.size
+    })
+  })
+}
+
+test "whatever fails in the first run, the next one finishes the work" with scenarios {
+  set_time_limit(120s)
+  with_keeper(() => {
+    var expected = Model.new()
+    upload(edit expected, :jan, :whole([food(:h1, 4)]))
+    _ = simulate(() => run_sync())
+    expect run_sync().exit_code == 0
+    power_loss()
+    expect_published(expected)
+  })
+}
+
+test "an overwrite at any point of a sync is neither mixed in nor missed" with scenarios {
+  set_time_limit(120s)
+  with_keeper(() => {
+    send("jan.csv", report_of(["north,food,h1,1"]))
+    _ = run_sync()
+    send("jan.csv", report_of(["north,food,h1,2"]))
+    operation = each(1..=200)
+    (_, overwrite) = sim.pause_at_file_operation(
+      operation,
+      1m,
+      () => run_sync(),
+      _ => {
+        wait(10ms)
+        send("jan.csv", report_of(["north,food,h2,4"]))
+      },
+    )
+
+    if operation == 200 { expect overwrite is none }  // So no operation was left out.
+    expect overall() is "1,1" | "2,1" | "4,1"
+    expect run_sync().exit_code == 0 and run_audit().exit_code == 0
+    expect overall() == if overwrite is none { "2,1" } else { "4,1" }
   })
 }
 

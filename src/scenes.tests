@@ -20,3 +20,11 @@ pub fn sheet(name: Str) -> Text { read_file("books/published/{name}.csv") else "
 
 // The overall amount and number of households, as in "12,3".
 pub fn overall() -> Text { sheet("figures").lines()[1].trim_prefix("overall,,,") }
+
+// The rows of revisions.csv, without their times and copies.
+pub fn revision_rows() -> List<Text> {
+  sheet("revisions").lines()[1..].map(line => {
+    cells = line.split(',').list()
+    "{cells[0]},{cells[2..11].join(",")}"
+  })
+}

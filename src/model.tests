@@ -1,0 +1,97 @@
+// A slow, plain keeper, written from the spec's words. It recounts everything after each change,
+// and uses none of the program's code.
+
+pub type District = north | south
+pub type Activity = food | water
+pub type Household = h1 | h2 | h3
+pub data Aid { district: District, activity: Activity, household: Household, amount: u8 }
+
+pub fn Aid.line(self) -> Text {
+  "{@district.name},{@activity.name},{@household.name},{@amount}"
+}
+
+pub type Model {
+  accepted: Map<Text, List<Aid>> = Map(),
+  troubled: Set<Text> = Set(),
+  revision_count: Int = 0,
+  // The rows of revisions.csv, without their times and copies.
+  pub readonly revisions: List<Text> = [],
+}
+
+pub fn Model.new() -> Model { Model {} }
+
+data Tally { label: Text, amount: Int, households: Int }
+
+fn Model.recount(self) -> List<Tally> {
+  everything = @accepted.values().flat_map(rows => copy rows)
+  var tallies = List<Tally>()
+  for district in ["", "north", "south"] {
+    for activity in ["", "food", "water"] {
+      rows = everything.filter(aid => {
+        (district == "" or district == aid.district.name)
+          and (activity == "" or activity == aid.activity.name)
+      })
+
+      tallies.push(Tally {
+        label: "{kind(district != "", activity != "")},{district},{activity}",
+        amount: rows.sum(aid => Int(aid.amount)),
+        households: Household.all.count(household => rows.any(aid => aid.household == household)),
+      })
+    }
+  }
+
+  tallies
+}
+
+table kind(has_district: Bool, has_activity: Bool) -> Str {
+  false | false => "overall"
+  true  | false => "district"
+  false | true  => "activity"
+  true  | true  => "district and activity"
+}
+
+pub fn Model.figures(self) -> Text {
+  var text = "total,district,activity,amount,households\n"
+  for index, tally in @recount() {
+    if index == 0 or tally.households > 0 {
+      text.add("{tally.label},{tally.amount},{tally.households}\n")
+    }
+  }
+
+  text
+}
+
+pub fn Model.needs_attention(self) -> Bool { not @troubled.is_empty() }
+
+pub fn Model.refuse(edit self, name: Str) { @troubled.add(name) }
+
+pub fn Model.lose(edit self, name: Str) {
+  if @accepted.has(name) { @troubled.add(name) } else { @troubled.swap_remove(name) }
+}
+
+// `rows` is none for a withdrawal.
+pub fn Model.accept(edit self, name: Str, rows: List<Aid>?) {
+  @troubled.swap_remove(name)
+  if @accepted.get(name) == rows { return }
+  action = if rows is none {
+    "withdrawn"
+  } else if @accepted.has(name) {
+    "corrected"
+  } else {
+    "added"
+  }
+
+  before = @recount()
+  if rows is some(report) { @accepted[name] = report } else { @accepted.swap_remove(name) }
+  @revision_count += 1
+  cause = "{@revision_count},{name},{action}"
+  after = @recount()
+  if before == after { @revisions.push("{cause},,,,,,,") }
+  for index, was in before {
+    now = after[index]
+    if now == was { continue }
+    @revisions.push(
+      "{cause},{now.label},{was.amount},{now.amount},{was.households},{now.households}"
+    )
+  }
+}
