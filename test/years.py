@@ -1,0 +1,117 @@
+#!/usr/bin/env python3
+"""Gives the built program, $PROGRAM, years of reports and kills it as it works. What it publishes
+has to match a count that's made here.
+
+Arguments, for a larger run by hand: OFFICES MONTHS ROWS
+"""
+import collections
+import csv
+import os
+import random
+import subprocess
+import sys
+import time
+
+OFFICES, MONTHS, ROWS = map(int, sys.argv[1:] or (12, 60, 300))
+ACTIVITIES = ["food", "water", "shelter", "cash", "health", "seeds"]
+SYNC = [os.environ["PROGRAM"], "sync", "--inbox", "in", "--books", "books", "--settle", "20ms"]
+rng = random.Random(1)
+accepted = {}
+
+
+def write(name, text):
+    os.makedirs(os.path.dirname(f"in/{name}"), exist_ok=True)
+    with open(f"in/{name}", "w") as file:
+        file.write(text)
+
+
+def send(office, month, what="whole"):
+    name = f"office{office}/month{month}.csv"
+    # Neighboring offices share districts and households.
+    rows = [
+        (
+            f"district{office + rng.randrange(3)}",
+            rng.choice(ACTIVITIES),
+            f"hh-{office * ROWS * 5 + rng.randrange(ROWS * 10)}",
+            rng.randrange(500),
+        )
+        for _ in range(ROWS)
+    ]
+    text = "district,activity,household,amount\n"
+    text += "".join(",".join(map(str, row)) + "\n" for row in rows)
+    text += f"END,,{len(rows)},{sum(row[3] for row in rows)}"
+    if what == "whole":
+        write(name, text)
+        accepted[name] = rows
+    elif what == "cut":
+        write(name, text[: rng.randrange(len(text))])
+    else:
+        write(name, "WITHDRAWN\n")
+        accepted.pop(name, None)
+
+
+def fresh_count():
+    amounts, households = collections.Counter(), collections.defaultdict(set)
+    for rows in accepted.values():
+        for district, activity, household, amount in rows:
+            for total in [("", ""), (district, ""), ("", activity), (district, activity)]:
+                amounts[total] += amount
+                households[total].add(household)
+    return {total: (amounts[total], len(households[total])) for total in households}
+
+
+def sheet(name):
+    with open(f"books/published/{name}.csv", newline="") as file:
+        return list(csv.DictReader(file))
+
+
+def check_sheets():
+    figures = {
+        (row["district"], row["activity"]): (int(row["amount"]), int(row["households"]))
+        for row in sheet("figures")
+    }
+    assert figures == fresh_count(), "the figures differ from a fresh count"
+
+    # Each revision starts where the last one left that total, and they end at the figures.
+    traced = collections.defaultdict(lambda: (0, 0))
+    for row in sheet("revisions"):
+        if row["total"]:
+            total = (row["district"], row["activity"])
+            assert traced[total] == (int(row["amount_before"]), int(row["households_before"])), row
+            traced[total] = (int(row["amount_after"]), int(row["households_after"]))
+    assert {total: last for total, last in traced.items() if last != (0, 0)} == figures
+
+
+def run(label, command, exit_code):
+    start = time.monotonic()
+    result = subprocess.run(command, capture_output=True, text=True)
+    assert result.returncode == exit_code, (label, result.returncode, result.stderr[-2000:])
+    print(f"{label}: {time.monotonic() - start:.2f} s")
+    return result.stdout
+
+
+def kill_midway():
+    """Kills a sync shortly after its first revision."""
+    with subprocess.Popen(SYNC, stdout=subprocess.PIPE, stderr=subprocess.DEVNULL) as keeper:
+        assert keeper.stdout.readline().startswith(b"revision")
+        time.sleep(rng.random() / 200)
+        keeper.kill()
+
+
+reports = [(office, month) for office in range(OFFICES) for month in range(MONTHS)]
+for report in reports:
+    send(*report)
+run(f"taking in {len(reports)} reports of {ROWS} rows", SYNC, 0)
+check_sheets()
+
+send(*reports[0])
+assert run("one correction", SYNC, 0).count("revision") == 1
+assert run("no change", SYNC, 0) == ""
+
+for report in rng.sample(reports, len(reports) * 3 // 4):
+    send(*report, rng.choice(["whole", "whole", "whole", "cut", "withdrawn"]))
+for _ in range(5):
+    kill_midway()
+run("recovering from five kills", SYNC, 1)
+check_sheets()
+run("audit", [SYNC[0], "audit", "--books", "books"], 0)
