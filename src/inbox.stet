@@ -49,7 +49,8 @@ fn Inbox.look_at(self, path: Str, edit survey: Survey, edit waiting: List<Text>)
 // changed. Let a tick of the disk's clock pass after the survey, or a write during this call could
 // leave the stamp as it was.
 pub fn Inbox.capture(self, name: Str, stamp: Stamp) -> List<u8>? {
-  @read_if_unchanged(name, stamp) catch io.Error { reason: :missing | :changed | :busy, .. } {
+  @read_if_unchanged(name, stamp) catch e {
+    if e.reason is not :missing | :changed | :busy | :too_large { fail e }
     none
   }
 }
@@ -60,7 +61,7 @@ fn Inbox.read_if_unchanged(self, name: Str, stamp: Stamp) -> List<u8>? {
   // A lease shows a writer that has stalled. Linux won't grant one on another user's file or on a
   // network disk, and there the report's END row has to show that it's incomplete.
   if @folder.is_open_for_writing(name) == true { return none }
-  contents = file.read_all()
+  contents = file.read_all(max_bytes: stamp.size)
   if Stamp.of(file_details.metadata_of(file)) != stamp { return none }
   contents
 }

@@ -3,6 +3,7 @@ import error
 import io
 import system
 import tasks
+import unix { Machine }
 import ./archive { Archive }
 import ./books { Books }
 import ./contribution { Contribution }
@@ -57,14 +58,26 @@ pub fn Keeper.sync(edit self) -> Problems {
 
 // Commits one file's step, or else returns why the file has to be tried again later.
 fn Keeper.take_in(edit self, inbox: Inbox, name: Str, stamp: Stamp) -> Text? {
+  if not fits_in_memory(stamp.size) { return "it's too large for this machine's memory" }
   stable = inbox.capture(name, stamp) catch e { return cannot_read(e.reason) }
   captured = stable else return "it's still being written"
   in_force = @journal.ledger.in_force(name)
   outcome = judge(captured, in_force, @books.archive()) catch archive.Damaged(e) { return "{e}" }
   step = Step { report: name, stamp, outcome }
+
+  // allow(slow-guard): it loops over the earlier report's households, as subtracting them does.
   @journal.commit(step)
   if step.outcome is :replaced(_) { announce_latest(@journal.ledger.revisions) }
   none
+}
+
+// Taking in a report needs up to about 20 times its size. Running out of memory would stop every
+// run at that file, and so hold up all the reports after it.
+fn fits_in_memory(file_size: Int) -> Bool {
+  match Machine.memory() {
+    :ok(memory) => file_size <= memory.total / 20
+    :failed(reason) => fail error.other("the size of the memory can't be read: {reason}")
+  }
 }
 
 fn announce_latest(revisions: [Revision]) {

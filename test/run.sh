@@ -77,6 +77,14 @@ echo WITHDRAWN > "$odd"
 expect_exit 0 sync_books
 has_amount 3
 
+# A file that no memory could hold doesn't hold up the others. It's sparse, so it takes no space.
+truncate -s 1T in/huge.csv
+report 6 > in/jan.csv
+expect_exit 1 sync_books
+expect_text err 'too large'
+has_amount 6
+rm in/huge.csv
+
 "$PROGRAM" watch --inbox in --books books --settle 50ms > watch.log 2>&1 &
 watcher=$!
 trap 'kill $watcher 2> /dev/null || true' EXIT
