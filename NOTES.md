@@ -24,3 +24,26 @@
 7. The keeper never changes a field office's files, and never publishes a household's code.
 
 ## Other rules
+- A name that begins with a dot is ignored, along with all that's below it. So is a file whose name
+  doesn't end in .csv, in either case.
+- No link in the inbox is followed. A link, a pipe or a device that's named like a report is
+  reported as a problem.
+- Districts and activities are published in lower case. One that a spreadsheet would run as a
+  formula gets a ' before it.
+- A name with a control character or an invisible one makes its report invalid. The zero-width
+  joiner and non-joiner are allowed, since some scripts need them.
+- An amount, and the sum of one report's amounts, is from 0 to 2^63 - 1. Totals can be larger.
+- A household may be on several rows. Their amounts add up, and it counts even if they're 0.
+- A report with no rows is valid, and is in force.
+- Sending the same bytes again makes no revision. A correction that changes no figure gets one row in
+  revisions.csv, with no total.
+- Files that changed together are taken in by the order of their paths. A version that's overwritten
+  before the keeper has read it is never counted.
+- A total that no report adds to any more is left out of figures.csv, except the overall one.
+- A file that's larger than a twentieth of the machine's memory isn't read, and is reported as a
+  problem, since taking it in could use up the memory.
+- If the stored contribution of a report is damaged, corrections to that report wait until it's
+  restored. If the journal is lost, the keeper refuses to start.
+- Only one sync or watch can use the books at a time. An audit can run beside either.
+- The books have to start as an empty or missing folder, apart from the inbox.
+- watch logs a problem when it appears or changes, and sync logs every problem that's outstanding.
