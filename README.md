@@ -44,7 +44,8 @@ surrounding spaces don't matter in a district, an activity or a household code.
   deleted. A report that's only deleted or renamed stays in force, and is reported as missing.
 
 A file is read once it has been unchanged for two seconds (`--settle`), and nobody has it open for
-writing. Linux only tells the second to the file's owner or root, on a local disk.
+writing. The keeper can only see an open writer on a local disk, and if it runs as the file's owner
+or as root. Elsewhere, it's the END row that shows an upload to be incomplete.
 
 ## The books
 | In the books | What it has |
