@@ -1,4 +1,5 @@
 // These tests run the real main on a simulated machine.
+import csv
 import sim
 import server/scenarios {
   CommandResult, becomes_true, check_concurrent, main_host, power_loss, read_file, remove_file,
@@ -253,7 +254,42 @@ fn upload(edit expected: Model, month: Month, what: Upload) {
 fn expect_published(expected: Model) {
   expect sheet("figures") == expected.figures()
   expect revision_rows() == expected.revisions
+  expect_reports_listed(expected)
+  expect_copies_traced(expected)
   expect run_audit() == CommandResult { stdout: expected.figures() }
+}
+
+// reports.csv says just which reports are counted, from which copy, and what's wrong.
+fn expect_reports_listed(expected: Model) {
+  rows = csv.rows(sheet("reports"), ',')[1..]
+  expect rows.map(row => copy row[0]) == expected.listed()
+  for row in rows {
+    [name, in_force, problem, copy_name] = row else panic("a row has four cells")
+    expect in_force == if expected.accepted.has(name) { "yes" } else { "no" }
+    expect_copy(copy_name, expected.accepted.get(name))
+    match expected.troubles.get(name) {
+      none => expect problem == ""
+      some(:missing) => expect problem.starts_with("it's missing")
+      some(:refused) => expect run_command("check in/{name}").stderr == "keeper: {problem}\n"
+    }
+  }
+}
+
+// Each row of revisions.csv leads to the very files that were sent.
+fn expect_copies_traced(expected: Model) {
+  for row in csv.rows(sheet("revisions"), ',')[1..] {
+    [number, .., copy_before, copy_after] = row else panic("a row has its copies")
+    revised = expected.history[(number.to_int() else panic("a revision has a number")) - 1]
+    expect_copy(copy_before, revised.before)
+    expect_copy(copy_after, revised.after)
+  }
+}
+
+fn expect_copy(copy_name: Str, sent: List<Aid>?) {
+  match sent {
+    none => expect copy_name == ""
+    some(rows) => expect read_file("books/{copy_name}") == text_of(rows)
+  }
 }
 
 test "the sheets match a model that recounts everything" (rounds: Rounds) with scenarios {
@@ -289,6 +325,7 @@ test "whatever fails, each report is old or new, and the next sync finishes the 
     send("feb.csv", text_of(correction))
     send("jan.csv", "WITHDRAWN")
     send("mar.csv", text_of([food(:h3, 32)]).first_bytes(51))
+    expected.refuse("mar.csv")
     _ = simulate(() => run_sync())
     (figures_left, revisions_left) = (sheet("figures"), revision_rows())
 

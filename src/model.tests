@@ -10,10 +10,15 @@ pub fn Aid.line(self) -> Text {
   "{@district.name},{@activity.name},{@household.name},{@amount}"
 }
 
+pub type Trouble = refused | missing
+
+// A report's rows before and after one revision. They're none while it isn't in force.
+pub data Revised { name: Text, before: List<Aid>?, after: List<Aid>? }
+
 pub type Model {
-  accepted: Map<Text, List<Aid>> = Map(),
-  troubled: Set<Text> = Set(),
-  revision_count: Int = 0,
+  pub readonly accepted: Map<Text, List<Aid>> = Map(),
+  pub readonly troubles: Map<Text, Trouble> = Map(),
+  pub readonly history: List<Revised> = [],
   // The rows of revisions.csv, without their times and copies.
   pub readonly revisions: List<Text> = [],
 }
@@ -61,17 +66,22 @@ pub fn Model.figures(self) -> Text {
   text
 }
 
-pub fn Model.needs_attention(self) -> Bool { not @troubled.is_empty() }
+pub fn Model.needs_attention(self) -> Bool { not @troubles.is_empty() }
 
-pub fn Model.refuse(edit self, name: Str) { @troubled.add(name) }
+// Each report that has ever been counted, or has a problem now.
+pub fn Model.listed(self) -> List<Text> {
+  Set.of(@history.map(revised => copy revised.name) + @troubles.keys()).keys().sorted()
+}
+
+pub fn Model.refuse(edit self, name: Str) { @troubles[name] = :refused }
 
 pub fn Model.lose(edit self, name: Str) {
-  if @accepted.has(name) { @troubled.add(name) } else { @troubled.swap_remove(name) }
+  if @accepted.has(name) { @troubles[name] = :missing } else { @troubles.swap_remove(name) }
 }
 
 // `rows` is none for a withdrawal.
 pub fn Model.accept(edit self, name: Str, rows: List<Aid>?) {
-  @troubled.swap_remove(name)
+  @troubles.swap_remove(name)
   if @accepted.get(name) == rows { return }
   action = if rows is none {
     "withdrawn"
@@ -81,10 +91,10 @@ pub fn Model.accept(edit self, name: Str, rows: List<Aid>?) {
     "added"
   }
 
+  @history.push(Revised { name, before: @accepted.get(name), after: rows })
   before = @recount()
   if rows is some(report) { @accepted[name] = report } else { @accepted.swap_remove(name) }
-  @revision_count += 1
-  cause = "{@revision_count},{name},{action}"
+  cause = "{@history.size},{name},{action}"
   after = @recount()
   if before == after { @revisions.push("{cause},,,,,,,") }
   for index, was in before {

@@ -66,6 +66,13 @@ test "each report is listed with what's in force and what's wrong" {
     == "report,in_force,problem,copy\na.csv,yes,,copies/v1.csv\nb.csv,no,cut short,\n"
 }
 
+test "a report that has a problem is still listed as in force" {
+  var problems = Map<Text, Text>()
+  problems["a.csv"] = "cut short"
+  expect Publication.of(ledger_of([side("v1", "north", 5)]), problems).reports
+    == "report,in_force,problem,copy\na.csv,yes,cut short,copies/v1.csv\n"
+}
+
 test "a name can't run as a formula" {
   sheets = Publication.of(ledger_of([side("v1", "=cmd()", 5)]), Map())
   expect csv.rows(sheets.figures, ',')[3][1] == "'=cmd()"
