@@ -7,7 +7,8 @@ import server/scenarios {
 }
 import ./model { Aid, Model }
 import ./scenes {
-  overall, report_of, revision_rows, run_audit, run_sync, send, sheet, sync_command,
+  files_in, overall, published, report_of, revision_rows, run_audit, run_sync, send, sheet,
+  sync_command,
 }
 
 fn with_keeper(scene: fn()) {
@@ -74,6 +75,47 @@ test "a bad correction leaves the earlier report in force, until it's mended" wi
     send("jan.csv", report_of(["north,food,h1,70"]))
     expect run_sync().exit_code == 0
     expect overall() == "70,1" and not sheet("reports").contains(problem)
+  })
+}
+
+// What follows the header in a file with each fault. CODE is wherever a refusal might quote from.
+table bad_row(fault: report.RowFault) -> Str {
+  :cell_count       => "CODE,CODE,CODE\n"
+  :blank_name       => "CODE,,CODE,CODE\n"
+  :unprintable_name => "CODE,CODE,CODE\u{200b},CODE\n"
+  :bad_amount       => "CODE,CODE,CODE,CODE\n"
+  :wrong_count      => "CODE,CODE,CODE,1\nEND,,CODE,CODE\n"
+  :wrong_sum        => "CODE,CODE,CODE,1\nEND,,1,CODE\n"
+  :after_end        => "END,,0,0\nCODE,CODE,CODE,CODE\n"
+}
+
+const bad_csv: List<Text> = [
+  "CODE,\"CODE", "CODE\"CODE", "CODE\rCODE", "CODE,\"CODE\"CODE", "CODE,CODE,CODE,CODE,CODE",
+]
+
+fn bad_files(code: Str) -> List<List<u8>> {
+  head = "district,activity,household,amount\n"
+  rows = report.RowFault.all.map(fault => copy bad_row(fault)) + bad_csv + ["CODE,CODE,CODE,1"]
+  texts = rows.map(row => "{head}{row}") + ["CODE,CODE,CODE,CODE\n"]
+  texts.map(text => copy text.replace("CODE", code).bytes) + [concat([head, code, [0xff]])]
+}
+
+test "no refusal gives away a household's code" with scenarios {
+  with_keeper(() => {
+    send("0.csv", report_of(["north,food,hh-secret,5"]))
+    _ = run_sync()
+
+    // All that others can read has to be the same, whichever code the files have.
+    seen = ["hh-secret", "zq-77001234"].map(code => {
+      files = bad_files(code)
+      for index, file in files { write_file("in/{index}.csv", file) }
+      result = run_sync()
+      expect result.stderr.lines().size == files.size
+      "{result.stdout}{result.stderr}{published()}"
+    })
+
+    expect seen[0] == seen[1] and not seen[0].contains("secret")
+    expect report.RowFault.all.all(fault => seen[0].contains(fault.message))
   })
 }
 
@@ -256,6 +298,7 @@ fn expect_published(expected: Model) {
   expect revision_rows() == expected.revisions
   expect_reports_listed(expected)
   expect_copies_traced(expected)
+  expect not model.Household.all.any(household => published().contains(household.name))
   expect run_audit() == CommandResult { stdout: expected.figures() }
 }
 
@@ -391,10 +434,4 @@ fn refusal(arguments: Str) -> Text {
   result = run_command(arguments)
   expect result.exit_code == 2
   result.stderr
-}
-
-fn files_in(folder: Str) -> List<Text> {
-  names = main_host().edit_disk(disk => disk.files.keys().filter(name => name.starts_with(folder)))
-  expect not names.is_empty()
-  names
 }

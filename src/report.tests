@@ -83,3 +83,8 @@ test "a damaged byte never causes a panic" (position: u8, byte: u8) {
   text[Int(position) % text.size] = byte
   _ = refusal(text)
 }
+
+// Only compiles for a type that holds no text and no list.
+fn is_plain<T: Plain>(_value: T) -> Bool { true }
+
+test "a problem has no room for a household's code" { expect is_plain(Problem.not_utf8) }

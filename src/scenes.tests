@@ -1,5 +1,5 @@
 // Helpers for the tests that run the real main on a simulated machine.
-import server/scenarios { CommandResult, read_file, run_command, write_file }
+import server/scenarios { CommandResult, main_host, read_file, run_command, write_file }
 
 pub const sync_command = "sync --inbox in --books books"
 
@@ -17,6 +17,18 @@ pub fn run_sync() -> CommandResult { run_command(sync_command) }
 pub fn run_audit() -> CommandResult { run_command("audit --books books") }
 
 pub fn sheet(name: Str) -> Text { read_file("books/published/{name}.csv") else "not published" }
+
+// The names and the text of all that's in the published folder.
+pub fn published() -> Text {
+  names = files_in("books/published/").sorted()
+  names.map(name => "{name}\n{read_file(name) else panic("a sheet is text")}").join("")
+}
+
+pub fn files_in(folder: Str) -> List<Text> {
+  names = main_host().edit_disk(disk => disk.files.keys().filter(name => name.starts_with(folder)))
+  expect not names.is_empty()
+  names
+}
 
 // The overall amount and number of households, as in "12,3".
 pub fn overall() -> Text { sheet("figures").lines()[1].trim_prefix("overall,,,") }
