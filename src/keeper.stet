@@ -114,8 +114,20 @@ fn judge(captured: [u8], in_force: Version?, kept: Archive) -> Outcome {
 
 fn cannot_read(reason: system.FsError) -> Text { "it can't be read: {reason}" }
 
+// Whether a report's file was refused, or has gone while the report is in force.
+spec fn is_out_of_step(ledger: Ledger, survey: Survey, name: Text) -> Bool {
+  standing = ledger.reports.get(name) else return false
+  if survey.files.has(name) { standing.refusal is not none } else { standing.in_force is not none }
+}
+
 // `delays` has the files that couldn't be taken in just now.
 fn find_problems(ledger: Ledger, survey: Survey, delays: Problems) -> Problems {
+  // Whatever the totals leave out, or count from a file that's no longer there, is reported.
+  claim every name: Text {
+    result.has(name)
+      == (survey.unreadable.has(name) or delays.has(name) or is_out_of_step(ledger, survey, name))
+  }
+
   var problems = Problems()
   for name, standing in ledger.reports {
     if survey.files.has(name) {

@@ -1,5 +1,6 @@
 // These tests run the real main on a simulated machine.
 import csv
+import file_details
 import sim
 import server/scenarios {
   CommandResult, becomes_true, check_concurrent, main_host, power_loss, read_file, remove_file,
@@ -127,6 +128,42 @@ test "a file that disappears stays in force until it's withdrawn" with scenarios
     expect run_sync().stderr.contains("it's missing") and overall() == "5,1"
     send("jan.csv", "WITHDRAWN")
     expect run_sync().exit_code == 0 and overall() == "0,0"
+  })
+}
+
+test "a new office's folder or file that can't be read is reported, until it can" with scenarios {
+  place = each("south", "south/feb.csv")
+  with_keeper(() => {
+    send("jan.csv", report_of(["north,food,h1,5"]))
+    _ = run_sync()
+    send("south/feb.csv", report_of(["south,food,h2,2"]))
+    main_host().edit_disk(disk => disk.denied.push("in/{place}"))
+    problem = "it can't be read: access is denied"
+    expect run_sync() == CommandResult {
+      exit_code: 1,
+      stderr: "keeper: {place}: {problem} (nothing from it is counted)\n",
+    }
+
+    expect overall() == "5,1" and csv.rows(sheet("reports"), ',')[2] == [place, "no", problem, ""]
+
+    main_host().edit_disk(disk => disk.denied.clear())
+    expect run_sync() == CommandResult { stdout: "revision 2: added south/feb.csv\n" }
+    expect overall() == "7,2" and not sheet("reports").contains(problem)
+  })
+}
+
+test "a correction that can't be opened is reported, and is tried again" with scenarios {
+  with_keeper(() => {
+    send("jan.csv", report_of(["north,food,h1,5"]))
+    _ = run_sync()
+    send("jan.csv", report_of(["north,food,h1,6"]))
+    main_host().run_function(() => file_details.chmod("in/jan.csv", 0))
+    result = run_sync()
+    expect result.exit_code == 1 and result.stderr.contains("jan.csv: it can't be read")
+    expect overall() == "5,1" and sheet("reports").contains("jan.csv,yes,")
+
+    main_host().edit_disk(disk => disk.ignores_modes = true)  // The file's stamp stays as it is.
+    expect run_sync().exit_code == 0 and overall() == "6,1"
   })
 }
 
