@@ -273,6 +273,35 @@ test "watch takes in each change soon, beside audits and to the exclusion of syn
   })
 }
 
+test "with no event, as on a network disk, watch finds each change in a minute" with scenarios {
+  with_keeper(() => {
+    send("jan.csv", report_of(["north,food,h1,5"]))
+    _ = start_command(watch_command)
+    wait(5s)
+    for amount in [60, 700] {
+      before = overall()
+      correction = report_of(["north,food,h1,{amount}"])
+      main_host().edit_disk(disk => disk.files["in/jan.csv"] = correction.bytes)
+
+      wait(30s)
+      expect overall() == before  // So there really was no event.
+      expect becomes_true(35s, () => overall() == "{amount},1")
+    }
+  })
+}
+
+test "watch logs a problem again when it changes or comes back" with scenarios {
+  with_keeper(() => {
+    watcher = start_command(watch_command)
+    for contents in ["district", "", "WITHDRAWN", ""] {
+      send("jan.csv", contents)
+      wait(3m)
+    }
+
+    expect watcher.stderr().count("jan.csv") == 3 and watcher.stderr().count("no END row") == 2
+  })
+}
+
 test "watch logs a problem once, however long it lasts" with scenarios {
   with_keeper(() => {
     send("jan.csv", "district")
