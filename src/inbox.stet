@@ -26,6 +26,9 @@ pub fn is_report(path: Str) -> Bool { not is_hidden(path) and path.lower_ascii()
 
 // Stamps every report, and reads none of them.
 pub fn Inbox.survey(self) -> Survey {
+  // Rule 7.
+  claim never uses files except [files.read]
+
   var survey = Survey {}, waiting = @folder.list_names()
   while waiting.pop() is some(path) {
     if is_hidden(path) { continue }
@@ -49,6 +52,9 @@ fn Inbox.look_at(self, path: Str, edit survey: Survey, edit waiting: List<Text>)
 // changed. Let a tick of the disk's clock pass after the survey, or a write during this call could
 // leave the stamp as it was.
 pub fn Inbox.capture(self, name: Str, stamp: Stamp) -> List<u8>? {
+  // Rule 7.
+  claim never uses files except [files.read]
+
   @read_if_unchanged(name, stamp) catch e {
     if e.reason is not :missing | :changed | :busy | :too_large { fail e }
     none

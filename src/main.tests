@@ -8,8 +8,8 @@ import server/scenarios {
 }
 import ./model { Aid, Model }
 import ./scenes {
-  files_in, overall, published, report_of, revision_rows, run_audit, run_sync, send, sheet,
-  sync_command,
+  contents_of, files_in, overall, published, report_of, revision_rows, run_audit, run_sync, send,
+  sheet, sync_command,
 }
 
 fn with_keeper(scene: fn()) {
@@ -215,6 +215,29 @@ test "the keeper won't start on the wrong folders" with scenarios {
   })
 }
 
+test "the inbox can't be a part of the books, however it's spelled" with scenarios {
+  (inbox, books) = each(
+    ("books", "books"),
+    ("books/published", "books"),
+    ("books/copies/", "./books"),
+    ("in/../books/published", "books"),
+    ("link", "books"),
+  )
+
+  with_keeper(() => {
+    send("jan.csv", report_of(["north,food,h1,5"]))
+    _ = run_sync()
+    main_host().run_function(() => file_details.make_symlink("books/published", "link"))
+    write_file("books/published/figures.csv", "an office's file")
+    before = contents_of("books/")
+    for command in ["sync", "watch"] {
+      expect refusal("{command} --inbox {inbox} --books {books}").contains("inside one another")
+    }
+
+    expect contents_of("books/") == before
+  })
+}
+
 test "an audit counts the accepted copies, and not what's in the inbox now" with scenarios {
   with_keeper(() => {
     send("jan.csv", report_of(["north,food,h1,5", "south,water,h1,1"]))
@@ -410,8 +433,10 @@ test "the sheets match a model that recounts everything" (rounds: Rounds) with s
         if round.get(month) is some(what) { upload(edit expected, month, what) }
       }
 
+      sent = contents_of("in/")
       expect run_sync().exit_code == if expected.needs_attention() { 1 } else { 0 }
       expect_published(expected)
+      expect contents_of("in/") == sent
     }
   })
 }

@@ -30,6 +30,10 @@ pub fn files_in(folder: Str) -> List<Text> {
   names
 }
 
+pub fn contents_of(folder: Str) -> Map<Text, List<u8>> {
+  main_host().edit_disk(disk => disk.files.filter((name, _) => name.starts_with(folder)))
+}
+
 // The overall amount and number of households, as in "12,3".
 pub fn overall() -> Text { sheet("figures").lines()[1].trim_prefix("overall,,,") }
 

@@ -77,6 +77,20 @@ echo WITHDRAWN > "$odd"
 expect_exit 0 sync_books
 has_amount 3
 
+# Neither folder may be inside the other, even by way of a link, and the inbox is left as it was.
+ln -s in inbox-link
+ln -s books/published books-link
+inbox_state() { find in -exec stat -c '%n %i %a %s %y %z' {} + | sort; }
+report 7 > in/jan.csv
+inbox_state > before
+expect_exit 2 "$PROGRAM" sync --inbox in --books inbox-link/books
+expect_text err 'inside one another'
+expect_exit 2 "$PROGRAM" sync --inbox books-link --books books
+expect_text err 'inside one another'
+expect_exit 0 sync_books
+has_amount 7
+inbox_state | diff before -
+
 # A file that no memory could hold doesn't hold up the others. It's sparse, so it takes no space.
 truncate -s 1T in/huge.csv
 report 6 > in/jan.csv
