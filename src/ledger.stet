@@ -43,12 +43,57 @@ pub type Ledger {
 pub Step is Bytes { is_saved = true }
 pub Ledger is Bytes { is_saved = true }
 
-pub fn Ledger.new() -> Ledger { Ledger { totals: Totals.new() } }
+// What each version contributes. The ledger only has the versions' names, so its claims are about
+// any such table that its steps agree with.
+pub type Contributions = Map<Version, Contribution>
+
+pub spec fn contribution_of(known: Contributions, version: Version?) -> Contribution {
+  if version is some(name) and known.get(name) is some(contribution) {
+    contribution
+  } else {
+    Contribution {}
+  }
+}
+
+// Whether a replacement takes back and adds just what its two versions contribute.
+pub spec fn Outcome.agrees_with(self, known: Contributions) -> Bool {
+  :replaced(Replacement { earlier, later, .. }) = self else return true
+  identical(earlier.contribution, contribution_of(known, earlier.version))
+    and identical(later.contribution, contribution_of(known, later.version))
+}
+
+// Whether a replacement takes back this version, and puts another in its place.
+pub spec fn Outcome.starts_from(self, in_force: Version?) -> Bool {
+  :replaced(Replacement { earlier, later, .. }) = self else return true
+  earlier.version == in_force and later.version != in_force
+}
+
+pub spec fn Ledger.accepted(self, known: Contributions) -> [Contribution] {
+  @reports.values().map(standing => contribution_of(known, standing.in_force))
+}
+
+// Rule 1. Whether every total equals a fresh count of the versions that are in force.
+pub spec fn Ledger.is_balanced(self, known: Contributions) -> Bool {
+  @totals.equal_fresh_count(@accepted(known))
+}
+
+pub fn Ledger.new() -> Ledger {
+  claim every known: Contributions { result.is_balanced(known) }
+
+  Ledger { totals: Totals.new() }
+}
 
 pub fn Ledger.in_force(self, report: Str) -> Version? { @reports.get(report)?.in_force }
 
 // A replacement has to take back the version that's in force, so it can't be applied twice.
 pub fn Ledger.can_apply(self, step: Step) -> Bool {
+  // While the totals are right, they never stand in the way of a correction.
+  claim every known: Contributions {
+    if @is_balanced(known) and step.outcome.agrees_with(known) {
+      result == step.outcome.starts_from(@in_force(step.report))
+    }
+  }
+
   :replaced(replacement) = step.outcome else return true
   replacement.earlier.version == @in_force(step.report)
     and replacement.later.version != replacement.earlier.version
@@ -57,6 +102,11 @@ pub fn Ledger.can_apply(self, step: Step) -> Bool {
 
 pub fn Ledger.apply(edit self, step: Step) {
   require @can_apply(step)
+
+  // Rule 1. The totals stay equal to a fresh count of the versions in force.
+  claim every known: Contributions {
+    if (old self).is_balanced(known) and step.outcome.agrees_with(known) { @is_balanced(known) }
+  }
 
   // Rule 3. Unless the file was accepted, the earlier version and the totals stay as they were.
   claim if step.outcome is not :replaced(_) {
@@ -146,4 +196,21 @@ fn revise(edit running: Totals, earlier: Contribution, later: Contribution) -> L
   }
 
   changes
+}
+
+// Rules 1 and 2, of the figures that get published. Each amount is the sum over the reports in
+// force, and its households are those that any of them includes, once each.
+pub proof fn figures_are_a_fresh_count(ledger: Ledger, known: Contributions, scope: Scope) {
+  require ledger.is_balanced(known)
+
+  spec published = ledger.totals.all_figures().get(scope) else Figures {}
+  spec households = ledger.totals.households(scope)
+  claim published.amount == ledger.accepted(known).sum(report => report.amount(scope))
+  claim published.households == households.size
+  claim every household: Text {
+    households.count(each => each == household)
+      == if ledger.accepted(known).any(report => report.includes(scope, household)) { 1 } else { 0 }
+  } by {
+    totals.each_household_counts_once(ledger.totals, ledger.accepted(known), scope, household)
+  }
 }

@@ -53,6 +53,8 @@ pub fn Totals.figures(self, scope: Scope) -> Figures {
 
 // Every total that a report has ever added to.
 pub fn Totals.all_figures(self) -> Map<Scope, Figures> {
+  claim every scope: Scope { (result.get(scope) else Figures {}) == @figures(scope) }
+
   Map.of(@by_scope.keys(), scope => (scope, @figures(scope)))
 }
 
