@@ -6,7 +6,7 @@ import file_changes
 import io
 import sha256
 import ./contribution { Contribution }
-import ./ledger { Version }
+import ./ledger { Contributions, Version, contribution_of }
 
 pub data Archive { top: Path }
 
@@ -23,6 +23,17 @@ pub fn digest_of(contents: [u8]) -> Text { codec.hex(sha256.sha256(contents)) }
 // Where a version's copy is, from the top of the books.
 pub fn copy_name(version: Version) -> Text { "copies/{version.copy_digest}.csv" }
 
+// Whether each contribution that has been stored or read back so far is the one that `known` has
+// for its version. A version names its contribution by SHA-256, which is checked at each read.
+pub spec fn agrees_with(known: Contributions) -> Bool {
+  (every Archive.keep(_, _, stored) returned version {
+    identical(stored, contribution_of(known, version))
+  })
+    and every Archive.contribution(_, version) returned found {
+      identical(found, contribution_of(known, version))
+    }
+}
+
 // Makes the folders, which hold household codes, and clears away the saves that a crash cut short.
 pub fn Archive.prepare(self) {
   io.make_private_folders(@copies())
@@ -33,6 +44,11 @@ pub fn Archive.prepare(self) {
 
 // Both files are durable when this returns, so a step may then refer to them.
 pub fn Archive.keep(self, captured: [u8], contribution: Contribution) -> Version {
+  claim if succeeds {
+    result.copy_digest == digest_of(captured)
+      and result.contribution_digest == digest_of(bytes.encode(contribution))
+  }
+
   encoded = bytes.encode(contribution)
   version = Version { copy_digest: digest_of(captured), contribution_digest: digest_of(encoded) }
   io.save("{@copies()}/{version.copy_digest}.csv", captured)
@@ -46,6 +62,13 @@ pub fn Archive.captured(self, version: Version) -> List<u8> {
 }
 
 pub fn Archive.contribution(self, version: Version) -> Contribution {
+  claim if succeeds {
+    any io.read(_, _) returned encoded {
+      digest_of(encoded) == version.contribution_digest
+        and bytes.try_decode<Contribution>(encoded) == result
+    }
+  }
+
   digest = version.contribution_digest
   damaged = Damaged { file: "contributions/{digest}" }
   encoded = read_if_intact("{@contributions()}/{digest}", digest) else fail damaged

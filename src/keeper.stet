@@ -9,7 +9,7 @@ import ./books { Books }
 import ./contribution { Contribution }
 import ./inbox { Inbox, Stamp, Survey }
 import ./journal { Journal }
-import ./ledger { Ledger, Outcome, Replacement, Revision, Side, Step, Version }
+import ./ledger { Contributions, Ledger, Outcome, Replacement, Revision, Side, Step, Version }
 import ./publication { Publication }
 import ./report
 
@@ -86,10 +86,38 @@ fn announce_latest(revisions: [Revision]) {
   Console.line("revision {revisions.size}: {action} {latest.report}")
 }
 
+// Whether `side` is just what this file says.
+spec fn stands_for(side: Side, captured: [u8], submission: report.Submission) -> Bool {
+  match submission {
+    :withdrawal => side.version is none and side.contribution.shares.is_empty()
+    :report(rows) => {
+      side.version?.copy_digest == archive.digest_of(captured) and side.contribution.sums_up(rows)
+    }
+  }
+}
+
 // Decides what a captured file does to its report, and stores what that step will refer to.
 fn judge(captured: [u8], in_force: Version?, kept: Archive) -> Outcome {
   // Rule 3. Only a valid report or a withdrawal takes the place of what's in force.
   claim if succeeds and result is :replaced(_) { report.parse returned _ }
+
+  // Rule 1. What's taken back is the version in force, and what's added is this very file.
+  claim if succeeds and result is :replaced(Replacement { later, .. }) {
+    result.starts_from(in_force) and any report.parse(parsed) returned submission {
+      parsed == captured and stands_for(later, captured, submission)
+    }
+  }
+
+  claim every known: Contributions {
+    if succeeds and archive.agrees_with(known) { result.agrees_with(known) }
+  }
+
+  // A valid file is only passed over if what it says is already so.
+  claim if succeeds and result is :refused(_) { report.parse(captured) failed _ }
+  claim if succeeds and result is :unchanged {
+    in_force?.copy_digest == archive.digest_of(captured)
+      or (in_force is none and report.parse(captured) returned :withdrawal)
+  }
 
   if in_force?.copy_digest == archive.digest_of(captured) { return :unchanged }
   submission = report.parse(captured) catch problem { return :refused("{problem}") }
