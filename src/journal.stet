@@ -2,7 +2,7 @@
 // contribution to subtract and the one to add, so after a crash it has either happened or not.
 import bytes
 import server/wal
-import ./ledger { Ledger, Step }
+import ./ledger { Contributions, Ledger, Step }
 
 pub type Journal { log: wal.BlockingLog, pub readonly ledger: Ledger }
 
@@ -32,6 +32,13 @@ pub fn Journal.commit(edit self, step: Step) {
 
   // Nothing is counted, and so nothing can be published, until it's on disk.
   claim before Ledger.apply(_, _) { wal.BlockingLog.append returned _ }
+
+  // Rule 1, whether or not the step could be saved.
+  claim every known: Contributions {
+    if (old @ledger).is_balanced(known) and step.outcome.agrees_with(known) {
+      @ledger.is_balanced(known)
+    }
+  }
 
   @log.append(concat([[step_tag], bytes.encode(step)]))
   @ledger.apply(step)

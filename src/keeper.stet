@@ -36,9 +36,21 @@ pub fn Keeper.open(inbox_path: Path, books: Books, settle: Duration) -> Keeper {
   Keeper { inbox_path, books, settle, journal: Journal.open(books.journal()), _lock: lock }
 }
 
+// Whether `after` equals a fresh count if `before` did, given that the archive has given back what
+// it stored.
+spec fn stays_balanced(before: Ledger, after: Ledger) -> Bool {
+  every known: Contributions {
+    if before.is_balanced(known) and archive.agrees_with(known) { after.is_balanced(known) }
+  }
+}
+
 // Takes in each file that has changed since it was last read, publishes, and returns what still
 // needs somebody's attention. A problem with one report doesn't hold up the others.
 pub fn Keeper.sync(edit self) -> Problems {
+  // Rule 1. A ledger that was right is right when it's published, and for the next sync.
+  claim before Publication.of(published, _) { stays_balanced(old @journal.ledger, published) }
+  claim stays_balanced(old @journal.ledger, @journal.ledger)
+
   inbox = Inbox.open(@inbox_path)
   survey = inbox.survey()
   changed =
@@ -48,6 +60,8 @@ pub fn Keeper.sync(edit self) -> Problems {
   _turn = @books.begin_changes()
   var delays = Problems()
   for name in changed.sorted() {
+    invariant stays_balanced(old @journal.ledger, @journal.ledger)
+
     if @take_in(inbox, name, survey.files[name]) is some(reason) { delays[name] = reason }
   }
 
@@ -58,6 +72,21 @@ pub fn Keeper.sync(edit self) -> Problems {
 
 // Commits one file's step, or else returns why the file has to be tried again later.
 fn Keeper.take_in(edit self, inbox: Inbox, name: Str, stamp: Stamp) -> Text? {
+  claim stays_balanced(old @journal.ledger, @journal.ledger)
+
+  // Rules 4 and 5. The one step is about this report, and is decided from its stable copy.
+  claim Journal.commit.calls.size <= 1
+  claim before judge(judged, _, _) {
+    last Inbox.capture(inbox, name, stamp) returned some(captured) and captured == judged
+  }
+
+  claim before Journal.commit(_, step) {
+    step.report == name
+      and step.stamp == stamp
+      and last judge returned outcome
+      and identical(outcome, step.outcome)
+  }
+
   if not fits_in_memory(stamp.size) { return "it's too large for this machine's memory" }
   stable = inbox.capture(name, stamp) catch e { return cannot_read(e.reason) }
   captured = stable else return "it's still being written"
