@@ -12,6 +12,13 @@ fn Stamp.of(file: unix.Metadata) -> Stamp {
   Stamp { inode: file.inode, size: file.size, modified: file.modified, changed: file.changed }
 }
 
+spec fn Stamp.describes(self, file: unix.Metadata) -> Bool {
+  @inode == file.inode
+    and @size == file.size
+    and @modified == file.modified
+    and @changed == file.changed
+}
+
 // What's in the inbox, by its path there.
 pub data Survey { files: Map<Text, Stamp> = Map(), unreadable: Map<Text, system.FsError> = Map() }
 
@@ -54,6 +61,17 @@ fn Inbox.look_at(self, path: Str, edit survey: Survey, edit waiting: List<Text>)
 pub fn Inbox.capture(self, name: Str, stamp: Stamp) -> List<u8>? {
   // Rule 7.
   claim never uses files except [files.read]
+
+  // Rule 4. The file still had this stamp after it was read, and no writer was seen.
+  claim if succeeds and result is some(contents) {
+    (any io.File.read_all(_, _) returned bytes { bytes == contents })
+      and (after io.File.read_all(_, _) returned _ {
+        any file_details.metadata_of(_) returned now { stamp.describes(now) }
+      })
+      and any io.Folder.is_open_for_writing(_, asked) returned is_open {
+        asked == name and is_open != true
+      }
+  }
 
   @read_if_unchanged(name, stamp) catch e {
     if e.reason is not :missing | :changed | :busy | :too_large { fail e }

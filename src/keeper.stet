@@ -51,16 +51,36 @@ pub fn Keeper.sync(edit self) -> Problems {
   claim before Publication.of(published, _) { stays_balanced(old @journal.ledger, published) }
   claim stays_balanced(old @journal.ledger, @journal.ledger)
 
+  // No file is passed over. Each has been read as it is now, or else it's reported.
+  claim if succeeds {
+    any Inbox.survey(_) returned found {
+      (every name, stamp in found.files {
+        @journal.ledger.has_read(name, stamp) or result.has(name)
+      }) and every name, _ in found.unreadable { result.has(name) }
+    }
+  }
+
+  claim if succeeds { Publication.save returned _ }
+
+  // Rule 4. A file is only read after a pause since it was stamped.
+  claim before Inbox.capture(_, _, _) {
+    after Inbox.survey(_) returned _ { pause(old @settle) returned _ }
+  }
+
   inbox = Inbox.open(@inbox_path)
   survey = inbox.survey()
   changed =
     survey.files.filter((name, stamp) => @journal.ledger.reports.get(name)?.stamp != stamp).keys()
-  if not changed.is_empty() and tasks.sleep(@settle) is not :woke { fail NoAnswer {} }
+  if not changed.is_empty() { pause(@settle) }
 
   _turn = @books.begin_changes()
   var delays = Problems()
-  for name in changed.sorted() {
+  in_order = changed.sorted()
+  for at, name in in_order {
     invariant stays_balanced(old @journal.ledger, @journal.ledger)
+    invariant every file, stamp in survey.files {
+      @journal.ledger.has_read(file, stamp) or delays.has(file) or in_order[at..].has(file)
+    }
 
     if @take_in(inbox, name, survey.files[name]) is some(reason) { delays[name] = reason }
   }
@@ -70,9 +90,18 @@ pub fn Keeper.sync(edit self) -> Problems {
   problems
 }
 
+fn pause(time: Duration) {
+  if tasks.sleep(time) is not :woke { fail NoAnswer {} }
+}
+
 // Commits one file's step, or else returns why the file has to be tried again later.
 fn Keeper.take_in(edit self, inbox: Inbox, name: Str, stamp: Stamp) -> Text? {
   claim stays_balanced(old @journal.ledger, @journal.ledger)
+
+  claim if succeeds and result is none { @journal.ledger.has_read(name, stamp) }
+  claim every other: Text {
+    other == name or @journal.ledger.reports.get(other) == (old @journal.ledger).reports.get(other)
+  }
 
   // Rules 4 and 5. The one step is about this report, and is decided from its stable copy.
   claim Journal.commit.calls.size <= 1

@@ -39,6 +39,16 @@ pub type Ledger {
   pub readonly reports: Map<Text, Standing> = Map(),
   pub readonly revisions: List<Revision> = [],
 }
+  // Rule 6. No method changes a figure without a revision that says so, or rewrites the list.
+  claim every method {
+    if @revisions == old @revisions {
+      every scope: Scope { @totals.figures(scope) == (old @totals).figures(scope) }
+    } else {
+      @revisions.last() is some(revision)
+        and @revisions == old @revisions + [revision]
+        and lists_differences(revision.changes, old @totals, @totals)
+    }
+  }
 
 pub Step is Bytes { is_saved = true }
 pub Ledger is Bytes { is_saved = true }
@@ -85,6 +95,10 @@ pub fn Ledger.new() -> Ledger {
 
 pub fn Ledger.in_force(self, report: Str) -> Version? { @reports.get(report)?.in_force }
 
+pub spec fn Ledger.has_read(self, report: Text, stamp: Stamp) -> Bool {
+  @reports.get(report)?.stamp == stamp
+}
+
 // A replacement has to take back the version that's in force, so it can't be applied twice.
 pub fn Ledger.can_apply(self, step: Step) -> Bool {
   // While the totals are right, they never stand in the way of a correction.
@@ -119,6 +133,14 @@ pub fn Ledger.apply(edit self, step: Step) {
     other == step.report or @in_force(other) == (old self).in_force(other)
   }
 
+  // The file is noted as read, along with why it was refused.
+  claim @has_read(step.report, step.stamp)
+  claim @reports.get(step.report)?.refusal
+    == if step.outcome is :refused(reason) { some(reason) } else { none }
+  claim every other: Text {
+    other == step.report or @reports.get(other) == (old @reports).get(other)
+  }
+
   // Rule 5. A replacement is made in full, and can't be made again.
   claim if step.outcome is :replaced(replacement) {
     @in_force(step.report) == replacement.later.version
@@ -135,6 +157,8 @@ pub fn Ledger.apply(edit self, step: Step) {
     @revisions.last() is some(revision)
       and @revisions == old @revisions + [revision]
       and revision.report == step.report
+      and revision.earlier == (old self).in_force(step.report)
+      and revision.later == @in_force(step.report)
       and lists_differences(revision.changes, old @totals, @totals)
   }
 
