@@ -12,6 +12,10 @@ const log_name = "ledger"
 const step_tag: u8 = 'S'
 const checkpoint_tag: u8 = 'C'
 
+spec fn is_record_of(record: [u8], step: Step) -> Bool {
+  record.first() == step_tag and bytes.spells(record[1..], step)
+}
+
 // Recovers the ledger, or starts an empty one. No other process can open it until this one ends.
 pub fn Journal.open(folder: Path, checkpoint_size: Int = 4 << 20) -> Journal {
   var recovered = Ledger.new()
@@ -33,6 +37,10 @@ pub fn Journal.commit(edit self, step: Step) {
   // Nothing is counted, and so nothing can be published, until it's on disk.
   claim before Ledger.apply(_, _) { wal.BlockingLog.append returned _ }
 
+  // The step is saved whole, in one record.
+  claim wal.BlockingLog.append.calls.size <= 1
+  claim before wal.BlockingLog.append(_, record) { is_record_of(record, step) }
+
   // Rule 1, whether or not the step could be saved.
   claim every known: Contributions {
     if (old @ledger).is_balanced(known) and step.outcome.agrees_with(known) {
@@ -51,6 +59,19 @@ pub fn Journal.commit(edit self, step: Step) {
 
 // Returns false if the record is damaged, or doesn't follow from those before it.
 fn replay(edit recovered: Ledger, record: [u8]) -> Bool {
+  // A step that's read back is applied just if it's due, and keeps rule 1 as it did at first.
+  claim if record.first() == step_tag and bytes.try_decode<Step>(record[1..]) is some(step) {
+    result == (old recovered).can_apply(step)
+      and (Ledger.apply(_, step) returned _) == result
+      and every known: Contributions {
+        if (old recovered).is_balanced(known) and step.outcome.agrees_with(known) {
+          recovered.is_balanced(known)
+        }
+      }
+  }
+
+  claim if not result { identical(recovered, old recovered) }
+
   if record.first() == checkpoint_tag {
     recovered = bytes.try_decode<Ledger>(record[1..]) else return false
     return true

@@ -70,3 +70,13 @@ test "a record that's repeated or unknown isn't replayed" {
   expect replay(edit recovered, record)
   expect not replay(edit recovered, each(record, [], [step_tag], [checkpoint_tag], [0]))
 }
+
+// The prover can't show that a file's times read back, and an office can set them to anything.
+test "a step reads back whatever its file's stamp is" {
+  number = each(Int.min_value(), -1, 0, 1 << 40, Int.max_value())
+  odd = system.FileTime.from_seconds(number, each(0, 1, 999_999_999))
+  stamp = Stamp { inode: number, size: number, modified: odd, changed: odd }
+  var journal = Journal.open("journal", checkpoint_size: each(1, 1 << 20))
+  journal.commit(Step { ..correction(1), stamp })
+  expect read("journal").reports.get("a.csv")?.stamp == stamp
+}

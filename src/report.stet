@@ -51,6 +51,9 @@ const header: List<Text> = ["district", "activity", "household", "amount"]
 const padding = ascii_set(", \t\r\n")
 
 pub fn parse(contents: [u8]) -> Submission fails Problem {
+  // Rule 3. Rows are only accepted once an END row has vouched for just those rows.
+  claim if succeeds and result is :report(rows) { check_controls(rows) returned _ }
+
   text = contents.utf8() else fail Problem.not_utf8
   if is_withdrawal(text) { return :withdrawal }
 
@@ -121,6 +124,12 @@ fn is_unprintable(char: Char) -> Bool {
 fn parse_number(cell: Str) -> Amount? { Amount.of(try cell.trim().parse_digits(10)) }
 
 fn check_controls(rows: [Row], count: Str, sum: Str) fails RowFault {
+  claim succeeds
+    == (parse_number(count) is some(stated_count)
+      and stated_count == rows.size
+      and parse_number(sum) is some(stated_sum)
+      and stated_sum == rows.sum(row => row.amount))
+
   if parse_number(count) != rows.size { fail RowFault.wrong_count }
   if parse_number(sum) is not some(stated) or stated != rows.sum(row => i128(row.amount)) {
     fail RowFault.wrong_sum
