@@ -61,6 +61,7 @@ pub fn Keeper.sync(edit self) -> Problems {
   }
 
   claim if succeeds { Publication.save returned _ }
+  claim before Publication.save(sheets, _) { last Publication.of returned made and made == sheets }
 
   // Rule 4. A file is only read after a pause since it was stamped.
   claim before Inbox.capture(_, _, _) {

@@ -11,6 +11,13 @@ pub data Publication { figures: Text, revisions: Text, reports: Text }
 
 // `problems` has what's wrong with a report or a folder, by its path in the inbox.
 pub fn Publication.of(ledger: Ledger, problems: Map<Text, Text>) -> Publication {
+  claim any figures_sheet(all) returned sheet {
+    sheet == result.figures
+      and every scope: Scope { figures_in(all, scope) == ledger.totals.figures(scope) }
+  }
+
+  claim revisions_sheet(ledger.revisions) returned result.revisions
+
   Publication {
     figures: figures_sheet(ledger.totals.all_figures()),
     revisions: revisions_sheet(ledger.revisions),
@@ -52,17 +59,33 @@ fn scope_cells(scope: Scope) -> List<Text> {
 
 fn sort_key(scope: Scope) -> (Str, Str) { (scope.district else "", scope.activity else "") }
 
+spec fn figures_in(all: Map<Scope, Figures>, scope: Scope) -> Figures {
+  all.get(scope) else Figures {}
+}
+
 // The overall total is always there. Any other is left out while no report adds to it.
 pub fn figures_sheet(all: Map<Scope, Figures>) -> Text {
+  // Each total that isn't zero gets a row, and each row has that total's own figures.
+  claim every scope, figures in all { figures == Figures {} or write_total(_, scope) called }
+  claim before write_total(_, scope, figures) { figures == figures_in(all, scope) }
+
   var sheet = new_sheet(["total", "district", "activity", "amount", "households"])
   var scopes = all.keys().filter(scope => all[scope] != Figures {})
   scopes.push_unique(Scope {})
-  for scope in scopes.sorted_by(scope => sort_key(scope)) {
-    figures = all.get(scope) else Figures {}
-    sheet.write_row(scope_cells(scope) + ["{figures.amount}", "{figures.households}"])
+  prove every scope, figures in all { figures == Figures {} or scopes.has(scope) }
+  in_order = scopes.sorted_by(scope => sort_key(scope))
+  prove every scope, figures in all { figures == Figures {} or in_order.has(scope) }
+  for at, scope in in_order {
+    invariant every done in in_order[..at] { write_total(_, done) called }
+
+    write_total(edit sheet, scope, all.get(scope) else Figures {})
   }
 
   sheet.take_text()
+}
+
+fn write_total(edit sheet: csv.Writer, scope: Scope, figures: Figures) {
+  sheet.write_row(scope_cells(scope) + ["{figures.amount}", "{figures.households}"])
 }
 
 fn copy_cell(version: Version?) -> Text { version.map(kept => archive.copy_name(kept)) else "" }
