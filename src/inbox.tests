@@ -30,6 +30,12 @@ test "nor does a name that can't be looked up" {
   expect survey.files.keys() == ["b.csv"] and survey.unreadable.get("a.csv") == :denied
 }
 
+test "a hidden folder isn't even opened" {
+  inbox = inbox_with([".trash/a.csv"])
+  file_details.chmod("in/.trash", 0)
+  expect inbox.survey() == Survey {}
+}
+
 test "only the version that was surveyed is captured" {
   inbox = inbox_with(["a.csv"])
   stamp = stamp_of(inbox, "a.csv")
@@ -37,6 +43,13 @@ test "only the version that was surveyed is captured" {
   io.save("in/a.csv", "other")
   expect inbox.capture("a.csv", stamp) is none
   io.remove("in/a.csv")
+  expect inbox.capture("a.csv", stamp) is none
+}
+
+test "a file that has grown is still being written" {
+  inbox = inbox_with(["a.csv"])
+  stamp = stamp_of(inbox, "a.csv")
+  io.append_lines("in/a.csv", "more\n")
   expect inbox.capture("a.csv", stamp) is none
 }
 

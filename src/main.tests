@@ -2,6 +2,7 @@
 import csv
 import file_details
 import sim
+import time
 import server/scenarios {
   CommandResult, becomes_true, check_concurrent, main_host, power_loss, read_file, remove_file,
   run_command, start_command, wait, write_file,
@@ -187,6 +188,32 @@ test "a damaged contribution holds up its own report alone" with scenarios {
     send("feb.csv", report_of(["north,food,h1,6"]))
     send("mar.csv", report_of(["north,food,h2,1"]))
     expect run_sync().stderr.contains("missing or damaged") and overall() == "6,2"
+  })
+}
+
+test "a file is read once it has settled, and its revision has that time" with scenarios {
+  (option, settle) = each(("", 2s), ("--settle 30s", 30s))
+  with_keeper(() => {
+    send("jan.csv", report_of(["north,food,h1,5"]))
+    sent_at = Clock.now()
+    expect run_command("{sync_command} {option}").exit_code == 0
+    revised_at = time.parse(csv.rows(sheet("revisions"), ',')[1][1]) else panic("it's a time")
+    expect settle <= revised_at - sent_at < settle + 1s
+    expect refusal("{sync_command} --settle 19ms").contains("at least 20ms")
+  })
+}
+
+test "a correction that's being written is reported in place of the last refusal" with scenarios {
+  with_keeper(() => {
+    send("jan.csv", "")
+    _ = run_sync()
+    send("jan.csv", "district")
+    running = start_command(sync_command)
+    wait(1s)
+    send("jan.csv", report_of(["north,food,h1,5"]))
+    expect running.wait_for_exit(5s) == 1 and overall() == "0,0"
+    expect running.stderr()
+      == "keeper: jan.csv: it's still being written (nothing from it is counted)\n"
   })
 }
 

@@ -53,9 +53,16 @@ test "a sum that overflows is refused" {
   expect parse("{head}{largest}{largest}a,b,c,2\nEND,,3,0") fails Problem.bad_row(5, :wrong_sum)
 }
 
+test "no name can be blank" {
+  row = each(" ,b,c", "a, ,c", "a,b, ", "a,b,\u{a0}")
+  expect parse("{head}{row},1\nEND,,1,1") fails Problem.bad_row(2, :blank_name)
+}
+
 test "a name can't hide a character" {
   hidden = each("\u{0}", "\u{1b}", "\u{200b}", "\u{202e}", "\t", "\n")
-  expect parse("{head}a,b,\"c{hidden}d\",1\nEND,,1,1") fails Problem.bad_row(2, :unprintable_name)
+  row = each("NAME,b,c", "a,NAME,c", "a,b,NAME").replace("NAME", "\"c{hidden}d\"")
+  expect parse("{head}{row},1\nEND,,1,1") fails Problem.bad_row(2, :unprintable_name)
+  expect refusal("{head}ශ්\u{200d}රී,b,c,1\nEND,,1,1") == "accepted"
   expect refusal("{head}قلعه\u{200c}نو,b,c,1\nEND,,1,1") == "accepted"
 }
 
