@@ -43,7 +43,7 @@
 - A file that's larger than a twentieth of the machine's memory isn't read, and is reported as a
   problem, since taking it in could use up the memory.
 - If the stored contribution of a report is damaged, corrections to that report wait until it's
-  restored. If the journal is lost, the keeper refuses to start.
+  restored. If the journal is lost or damaged, sync, watch and audit all refuse to start.
 - Only one sync or watch can use the books at a time. An audit can run beside either.
 - The books have to start as an empty or missing folder, apart from the inbox.
 - watch logs a problem when it appears or changes, and sync logs every problem that's outstanding.

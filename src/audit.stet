@@ -14,6 +14,7 @@ pub data Audit { fresh_figures: Text, findings: List<Text> }
 pub fn run(books: Books) -> Audit {
   // The archive is only added to, so a keeper can go on while the copies are counted.
   turn = books.pause_changes()
+  books.check_journal()
   ledger = journal.read(books.journal())
   figures = read_sheet(publication.figures_path(books.published()))
   revisions = read_sheet(publication.revisions_path(books.published()))

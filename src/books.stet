@@ -23,11 +23,7 @@ pub fn Books.take_over(self) -> io.Lock {
     fail error.other("another keeper is using {@top.display()}")
   }
 
-  // Starting afresh would publish over the history, and drop the reports whose files are now bad.
-  if io.exists(@published()) and not @has_journal() {
-    fail error.other("{@top.display()} has lost its journal, so restore it from a backup")
-  }
-
+  @check_journal()
   @archive().prepare()
   lock
 }
@@ -37,6 +33,13 @@ pub fn Books.take_over(self) -> io.Lock {
 pub fn Books.begin_changes(self) -> io.Lock { io.lock("{@top}/") }
 
 pub fn Books.pause_changes(self) -> io.Lock { io.lock("{@top}/", shared: true) }
+
+// Starting afresh would publish over the history, and drop the reports whose files are now bad.
+pub fn Books.check_journal(self) {
+  if io.exists(@published()) and not @has_journal() {
+    fail error.other("{@top.display()} has lost its journal, so restore it from a backup")
+  }
+}
 
 fn Books.has_journal(self) -> Bool {
   io.exists(@journal()) and io.list(@journal()).any(entry => entry.stat.size > 0)

@@ -68,7 +68,10 @@ test "a record that's repeated or unknown isn't replayed" {
   var recovered = Ledger.new()
   record = concat([[step_tag], bytes.encode(correction(1))])
   expect replay(edit recovered, record)
-  expect not replay(edit recovered, each(record, [], [step_tag], [checkpoint_tag], [0]))
+  expect not replay(
+    edit recovered,
+    each(record, [], [step_tag], [checkpoint_tag], [checkpoint_tag, 0xff], [0]),
+  )
 }
 
 // The prover can't show that a file's times read back, and an office can set them to anything.

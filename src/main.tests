@@ -291,6 +291,50 @@ test "an audit finds damage anywhere that a figure depends on" with scenarios {
   })
 }
 
+test "an audit finds a sheet that's missing" with scenarios {
+  name = each("figures.csv", "revisions.csv")
+  with_keeper(() => {
+    _ = run_sync()
+    remove_file("books/published/{name}")
+    result = run_audit()
+    expect result.exit_code == 1 and result.stderr.contains("{name} doesn't match")
+  })
+}
+
+test "an audit prints its own count, and not the running totals" with scenarios {
+  with_keeper(() => {
+    send("jan.csv", report_of(["north,food,h1,5"]))
+    _ = run_sync()
+    for name in files_in("books/copies/") { remove_file(name) }
+    expect run_audit().stdout == Model.new().figures() and overall() == "5,1"
+  })
+}
+
+test "a journal that's emptied or damaged is refused, and the sheets are kept" with scenarios {
+  is_emptied = each(true, false)
+  with_keeper(() => {
+    for amount in 1..=3 {
+      send("jan.csv", report_of(["north,food,h1,{amount}"]))
+      _ = run_sync()
+    }
+
+    before = published()
+    for name, contents in contents_of("books/journal/") {
+      write_file(name, if is_emptied { [] } else { with_first_name_altered(contents) })
+    }
+
+    expect run_sync().exit_code == 2 and run_audit().exit_code == 2 and published() == before
+    if is_emptied {
+      expect refusal(sync_command).contains("has lost its journal")
+    }
+  })
+}
+
+fn with_first_name_altered(take contents: List<u8>) -> List<u8> {
+  if contents.find_bytes("north") is some(at) { contents[at] = 'w' }
+  contents
+}
+
 test "two commands at once act as if one ran after the other" with scenarios {
   set_time_limit(120s)
   audit_command = "audit --books books"
@@ -519,6 +563,9 @@ test "whatever fails in the first run, the next one finishes the work" with scen
     upload(edit expected, :jan, :whole([food(:h1, 4)]))
     _ = simulate(() => run_sync())
     expect run_sync().exit_code == 0
+
+    // No half-saved file is left in the archive.
+    expect files_in("books/copies/").size == 1 and files_in("books/contributions/").size == 1
     power_loss()
     expect_published(expected)
   })
