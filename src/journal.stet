@@ -36,6 +36,7 @@ pub fn Journal.commit(edit self, step: Step) {
 
   // Nothing is counted, and so nothing can be published, until it's on disk.
   claim before Ledger.apply(_, _) { wal.BlockingLog.append returned _ }
+  claim if succeeds { Ledger.apply(_, step) returned _ }
 
   // The step is saved whole, in one record.
   claim wal.BlockingLog.append.calls.size <= 1

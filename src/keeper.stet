@@ -51,16 +51,25 @@ pub fn Keeper.sync(edit self) -> Problems {
   claim before Publication.of(published, _) { stays_balanced(old @journal.ledger, published) }
   claim stays_balanced(old @journal.ledger, @journal.ledger)
 
-  // No file is passed over. Each has been read as it is now, or else it's reported.
+  // No file is passed over. Each has been accepted as it is now, or else it's reported.
   claim if succeeds {
     any Inbox.survey(_) returned found {
       (every name, stamp in found.files {
-        @journal.ledger.has_read(name, stamp) or result.has(name)
+        result.has(name)
+          or (@journal.ledger.has_read(name, stamp)
+            and @journal.ledger.reports[name].refusal is none)
       }) and every name, _ in found.unreadable { result.has(name) }
     }
   }
 
-  claim if succeeds { Publication.save returned _ }
+  // The sheets that are saved are made from the final ledger, and have every problem.
+  claim if succeeds {
+    Publication.save returned _
+      and last Publication.of(published, problems) returned _
+      and identical(published, @journal.ledger)
+      and identical(problems, result)
+  }
+
   claim before Publication.save(sheets, _) { last Publication.of returned made and made == sheets }
 
   // Rule 4. A file is only read after a pause since it was stamped.
