@@ -72,7 +72,6 @@ pub fn figures_sheet(all: Map<Scope, Figures>) -> Text {
   var sheet = new_sheet(["total", "district", "activity", "amount", "households"])
   var scopes = all.keys().filter(scope => all[scope] != Figures {})
   scopes.push_unique(Scope {})
-  prove every scope, figures in all { figures == Figures {} or scopes.has(scope) }
   in_order = scopes.sorted_by(scope => sort_key(scope))
   prove every scope, figures in all { figures == Figures {} or in_order.has(scope) }
   for at, scope in in_order {
