@@ -13,6 +13,12 @@
   counts once overall. If offices number their households separately, their codes need a prefix.
 - **Are totals kept by month?** No. The spec names only district, activity and household, so each
   total runs over all the reports. Amounts are added across activities, so they need one unit.
+- **Can household codes be guessed?** The sheets name each copy by its SHA-256. For a report of very
+  few rows, someone who reads them could try likely codes until the digest matches. It's taken that
+  readers of the sheets won't. If they might, the copies need names that say nothing of their text.
+- **What if a code is typed in the wrong place?** Districts, activities and file names are published,
+  and the keeper can't tell that one is a household's code. Rule 7 covers the household column, and
+  all that's in a refused file.
 
 ## Rules that must always hold
 1. Every total equals a fresh count of the accepted reports, even after a crash or a power cut.
@@ -28,6 +34,8 @@
   doesn't end in .csv, in either case.
 - No link in the inbox is followed. A link, a pipe or a device that's named like a report is
   reported as a problem.
+- A folder that can't be read is reported as a problem. The reports in it stay in force, and are
+  reported as missing meanwhile.
 - Districts and activities are published in lower case. One that a spreadsheet would run as a
   formula gets a ' before it.
 - A name with a control character or an invisible one makes its report invalid. The zero-width

@@ -63,22 +63,48 @@ With 4,800 reports of 1,000 rows, the first sync took 11 s. A later one with a c
 a second and about 500 MB, mostly to load the totals and write the sheets.
 
 ## What's proved
-- A report's contribution has, for each total, exactly the amounts and the households of its rows.
-- If the totals equal a fresh count of some reports, they still do after one report's contribution
-  is replaced. A household is then counted in a total once if any of the reports includes it there,
-  and otherwise not at all. That the contribution which is taken back is the one in force is
-  checked at run time, by its SHA-256.
-- A step that refuses a file changes no total, and leaves the same version in force. A step replaces
-  a report only if the parser accepted the file. What the parser accepts is only tested.
-- A replacement adds one revision, which names its report and has the old and new figures of every
-  total that changed, and of no other. The same step can't be applied twice in a row.
-- A new step is counted only after the journal has confirmed it.
+Each point ends with where its proof stops, if that's short of what you see.
+
+- **What a file adds.** A replacement takes back the version in force. It adds, to each total,
+  exactly the amounts and the households of the rows that the parser found in the captured file, or
+  nothing for a withdrawal. Rows are accepted only if the END row's two numbers match them. Reading
+  the CSV, the names and the numbers is only tested.
+- **The totals.** New books equal a fresh count of the reports in force. If they do before a sync,
+  they do when it publishes, and when it ends or fails. A household then counts once in a total if
+  any of those reports includes it there, and otherwise not at all. This takes it that a stored
+  contribution reads back as it was saved, which is checked at run time.
+- **Refusals.** A file is refused only if the parser fails on it. That changes no total, and leaves
+  the same version in force.
+- **Nothing is left out in silence.** When a sync finishes, each file that it found has been accepted
+  as it was then, or is among the problems. So is each folder or file that the survey couldn't read,
+  and each report in force whose file is gone. That the survey finds every file is only tested.
+- **A stable copy.** A file is used only if its inode, size and times after the read are those that
+  were noted before the pause, and no writer was seen. The length of the pause, and that a write
+  always shows in those, are only tested.
+- **Revisions.** No figure in the ledger changes without a new revision, and the list is only added
+  to. A revision names its report and both versions, and has the old and new figures of every total
+  that changed, and of no other. The same replacement can't be applied twice in a row.
+- **The journal.** A step is written as one record, and is counted only after the journal has
+  confirmed it. Replaying a step keeps the totals equal to a fresh count, if it reads back as it was
+  written. That it does, and checkpoints, are only tested, so the proof doesn't span a restart.
+- **The sheets.** A sync that finishes has handed its final ledger and all its problems to the sheets.
+  figures.csv gets a row for every total that isn't zero, made from that total's figures. The text
+  of the rows, and saving them, are only tested.
+
+The compiler checks that surveying the inbox and capturing a report can only read files.
+
+## What's checked at run time
+- The keeper writes only in the books, and won't start if they overlap the inbox.
+- A stored contribution or copy matches its SHA-256 whenever it's read.
+- A step takes back the version that's in force, both when it's made and when it's replayed.
 
 ## What's only tested
-- That a report which is cut short at any byte is refused.
+- That a report which is cut short anywhere before the last digit of its END row is refused.
 - Capturing a stable copy, with an overwrite at each of a sync's file operations.
 - Recovery, with simulated kills, power cuts and disk errors, and with real kills.
-- The text of the sheets, against a plain model and against a separate count of years of reports.
-- Watching, two commands at once, and that no household code is published.
-
-The runtime checks that the keeper writes only in the books.
+- That a lost or damaged journal is refused. Damage to its last record can look like a write that a
+  crash cut short, and isn't tested.
+- The text of all three sheets and the copies that they name, against a plain model. The figures and
+  the revisions are also compared with a separate count of years of reports.
+- Watching, even where no event comes, two commands at once, and the audit.
+- That no household code is published, even in a refusal of any kind.
