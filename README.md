@@ -77,7 +77,8 @@ Each point ends with where its proof stops, if that's short of what you see.
   the same version in force.
 - **Nothing is left out in silence.** When a sync finishes, each file that it found has been accepted
   as it was then, or is among the problems. So is each folder or file that the survey couldn't read,
-  and each report in force whose file is gone. That the survey finds every file is only tested.
+  and each report in force whose file is gone. That the survey finds every file, and that a valid
+  one isn't put off as a problem, are only tested.
 - **A stable copy.** A file is used only if its inode, size and times after the read are those that
   were noted before the pause, and no writer was seen. The length of the pause, and that a write
   always shows in those, are only tested.

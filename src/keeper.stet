@@ -62,6 +62,15 @@ pub fn Keeper.sync(edit self) -> Problems {
     }
   }
 
+  // So is each report in force whose file has gone.
+  claim if succeeds {
+    any Inbox.survey(_) returned found {
+      every name: Text {
+        @journal.ledger.in_force(name) is none or found.files.has(name) or result.has(name)
+      }
+    }
+  }
+
   // The sheets that are saved are made from the final ledger, and have every problem.
   claim if succeeds {
     Publication.save returned _
