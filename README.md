@@ -75,10 +75,10 @@ Each point ends with where its proof stops, if that's short of what you see.
   contribution reads back as it was saved, which is checked at run time.
 - **Refusals.** A file is refused only if the parser fails on it. That changes no total, and leaves
   the same version in force.
-- **Nothing is left out in silence.** When a sync finishes, each file that it found has been accepted
-  as it was then, or is among the problems. So is each folder or file that the survey couldn't read,
-  and each report in force whose file is gone. That the survey finds every file, and that a valid
-  one isn't put off as a problem, are only tested.
+- **Nothing is left out in silence.** When a sync finishes, each file that it found has been
+  accepted as it was then, or is among the problems. So is each folder or file that the survey
+  couldn't read, and each report in force whose file is gone. That the survey finds every file, and
+  that a valid one isn't put off as a problem, are only tested.
 - **A stable copy.** A file is used only if its inode, size and times after the read are those that
   were noted before the pause, and no writer was seen. The length of the pause, and that a write
   always shows in those, are only tested.
@@ -88,9 +88,9 @@ Each point ends with where its proof stops, if that's short of what you see.
 - **The journal.** A step is written as one record, and is counted only after the journal has
   confirmed it. Replaying a step keeps the totals equal to a fresh count, if it reads back as it was
   written. That it does, and checkpoints, are only tested, so the proof doesn't span a restart.
-- **The sheets.** A sync that finishes has handed its final ledger and all its problems to the sheets.
-  figures.csv gets a row for every total that isn't zero, made from that total's figures. The text
-  of the rows, and saving them, are only tested.
+- **The sheets.** A sync that finishes has handed its final ledger and all its problems to the
+  sheets. figures.csv gets a row for every total that isn't zero, made from that total's figures.
+  The text of the rows, and saving them, are only tested.
 
 The compiler checks that surveying the inbox and capturing a report can only read files.
 
