@@ -335,6 +335,26 @@ fn with_first_name_altered(take contents: List<u8>) -> List<u8> {
   contents
 }
 
+test "a journal that has lost its end doesn't bring back a withdrawn report" with scenarios {
+  with_keeper(() => {
+    send("jan.csv", report_of(["north,food,h1,5"]))
+    _ = run_sync()
+    send("jan.csv", "WITHDRAWN")
+    _ = run_sync()
+    remove_file("in/jan.csv")
+
+    before = published()
+    for name, contents in contents_of("books/journal/") {
+      if contents.find_bytes("jan.csv") is some(first) {
+        last = first + 1 + (contents[first + 1..].find_bytes("jan.csv") else panic("it has two"))
+        write_file(name, contents[..last])
+      }
+    }
+
+    expect run_audit().exit_code == 2 and run_sync().exit_code == 2 and published() == before
+  })
+}
+
 test "two commands at once act as if one ran after the other" with scenarios {
   set_time_limit(120s)
   audit_command = "audit --books books"
