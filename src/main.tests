@@ -1,6 +1,7 @@
 // These tests run the real main on a simulated machine.
 import csv
 import file_details
+import io
 import sim
 import time
 import server/scenarios {
@@ -352,6 +353,62 @@ test "a journal that has lost its end doesn't bring back a withdrawn report" wit
     }
 
     expect run_audit().exit_code == 2 and run_sync().exit_code == 2 and published() == before
+  })
+}
+
+type Harm = removed | cut_at(u8) | zeroed_from(u8) | altered_at(u8) | restored(u8)
+
+// `versions` has what the journal's files held after each sync. A position is in 256ths of a file.
+fn harm_journal(harm: Harm, versions: [Map<Text, List<u8>>]) {
+  for name, contents in contents_of("books/journal/") {
+    used = contents.find_last_where(byte => byte != 0) else continue
+    var harmed = copy contents
+    match harm {
+      :removed => {
+        remove_file(name)
+        continue
+      }
+      :cut_at(part) => harmed.truncate(used * Int(part) / 256)
+      :zeroed_from(part) => for edit byte in harmed[used * Int(part) / 256..] { byte = 0 }
+      :altered_at(part) => harmed[used * Int(part) / 256] ^= 1
+      :restored(number) => harmed = versions[Int(number) % versions.size][name]
+    }
+
+    write_file(name, harmed)
+  }
+}
+
+test "no harm to the journal takes back what was published" (harm: Harm, sheets_are_lost: Bool)
+    with scenarios {
+  set_time_limit(120s)
+  with_keeper(() => {
+    var versions = List<Map<Text, List<u8>>>()
+    for amount in 1..=3 {
+      send("jan.csv", report_of(["north,food,h1,{amount}"]))
+      _ = run_sync()
+      versions.push(contents_of("books/journal/"))
+    }
+
+    send("jan.csv", "")  // So nothing can be made good from the inbox.
+    (figures, revisions) = (sheet("figures"), sheet("revisions"))
+    harm_journal(harm, versions)
+    if sheets_are_lost {
+      main_host().run_function(() => io.remove_tree("books/published"))
+    }
+
+    // Either the whole history is there, or every run refuses and leaves the sheets alone.
+    left = contents_of("books/published/")
+    audited = run_audit()
+    is_whole = audited.exit_code != 2
+    if is_whole { expect audited.stdout == figures }
+    for _ in 0..2 {
+      expect run_sync().exit_code == if is_whole { 1 } else { 2 }
+      if is_whole {
+        expect sheet("figures") == figures and sheet("revisions") == revisions
+      } else {
+        expect contents_of("books/published/") == left
+      }
+    }
   })
 }
 
