@@ -27,6 +27,7 @@
 4. A report is never counted from a mix of two versions, or while it's being written.
 5. A correction counts completely or not at all, and never twice.
 6. Every change to a published figure is in the list of revisions, with the report that caused it.
+   A revision that has been published stays there.
 7. The keeper never changes a field office's files, and never publishes a household's code.
 
 ## Other rules
@@ -51,7 +52,9 @@
 - A file that's larger than a twentieth of the machine's memory isn't read, and is reported as a
   problem, since taking it in could use up the memory.
 - If the stored contribution of a report is damaged, corrections to that report wait until it's
-  restored. If the journal is lost or damaged, sync, watch and audit all refuse to start.
+  restored.
+- If the journal is lost or damaged, or lacks a revision that was published, sync, watch and audit
+  all refuse to start.
 - Only one sync or watch can use the books at a time. An audit can run beside either.
 - The books have to start as an empty or missing folder, apart from the inbox.
 - watch logs a problem when it appears or changes, and sync logs every problem that's outstanding.

@@ -55,9 +55,14 @@ or as root. Elsewhere, it's the END row that shows an upload to be incomplete.
 | published/reports.csv | Whether each report is in force, and what's wrong with its latest file |
 | copies/, contributions/ | Each version that was ever accepted, and what it added, named by SHA-256 |
 | journal/ | The totals, the revisions and which versions are in force |
+| last-revision | How many revisions have been published, so that a journal that lacks some is refused |
 
-Each sheet is replaced whole. The last three folders hold household codes, so they're private to the
-keeper's user. Back up the whole folder, while no keeper is running.
+Each sheet is replaced whole. The folders other than published/ hold household codes, so they're
+private to the keeper's user. Back up the whole folder, while no keeper is running.
+
+If the journal lacks some revisions and no backup has them, move published/ out of the books and
+delete last-revision. The keeper then goes on from what's left and what's in the inbox now. The old
+sheets show which reports have to be sent or withdrawn again.
 
 With 4,800 reports of 1,000 rows, the first sync took 11 s. A later one with a correction took under
 a second and about 500 MB, mostly to load the totals and write the sheets.
@@ -96,6 +101,7 @@ The compiler checks that surveying the inbox and capturing a report can only rea
 
 ## What's checked at run time
 - The keeper writes only in the books, and won't start if they overlap the inbox.
+- The journal has as many revisions as were published, whenever it's opened.
 - A stored contribution or copy matches its SHA-256 whenever it's read.
 - A step takes back the version that's in force, both when it's made and when it's replayed.
 
@@ -103,8 +109,8 @@ The compiler checks that surveying the inbox and capturing a report can only rea
 - That a report which is cut short anywhere before the last digit of its END row is refused.
 - Capturing a stable copy, with an overwrite at each of a sync's file operations.
 - Recovery, with simulated kills, power cuts and disk errors, and with real kills.
-- That a lost or damaged journal is refused. Damage to its last record can look like a write that a
-  crash cut short, and isn't tested.
+- That a journal which is lost, damaged, cut short or out of date never takes back a published
+  revision. It's judged by the number of its revisions, so one from other books might pass.
 - The text of all three sheets and the copies that they name, against a plain model. The figures and
   the revisions are also compared with a separate count of years of reports.
 - Watching, even where no event comes, two commands at once, and the audit.

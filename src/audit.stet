@@ -16,6 +16,7 @@ pub fn run(books: Books) -> Audit {
   turn = books.pause_changes()
   books.check_journal()
   ledger = journal.read(books.journal())
+  books.check_revisions(ledger.revisions.size)
   figures = read_sheet(publication.figures_path(books.published()))
   revisions = read_sheet(publication.revisions_path(books.published()))
   _ = take turn

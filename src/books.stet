@@ -41,6 +41,26 @@ pub fn Books.check_journal(self) {
   }
 }
 
+fn Books.last_revision(self) -> Path { "{@top}/last-revision" }
+
+// A journal that has lost its end looks like one whose last write a crash cut short. So the number
+// of revisions is also kept outside it, before they're published.
+pub fn Books.note_revisions(self, count: Int) {
+  io.update(@last_revision(), _ => copy "{count}\n".bytes)
+}
+
+// Fails if a journal with this many revisions lacks some that were noted.
+pub fn Books.check_revisions(self, count: Int) {
+  note = io.read(@last_revision()) catch io.Error { reason: :missing, .. } { return }
+  noted = note.trim().parse_digits(10)
+    else fail error.other("{@last_revision().display()} is damaged, so delete it")
+  if count < noted {
+    fail error.other(
+      "the journal in {@top.display()} has only {count} of its {noted} revisions, so restore it"
+    )
+  }
+}
+
 fn Books.has_journal(self) -> Bool {
   io.exists(@journal()) and io.list(@journal()).any(entry => entry.stat.size > 0)
 }

@@ -26,6 +26,11 @@ pub type Problems = Map<Text, Text>
 
 // Recovers from wherever the last run stopped.
 pub fn Keeper.open(inbox_path: Path, books: Books, settle: Duration) -> Keeper {
+  // Rule 6. It never goes on from a journal that lacks a published revision.
+  claim if succeeds {
+    Books.check_revisions(books, result.journal.ledger.revisions.size) returned _
+  }
+
   _ = Inbox.open(inbox_path)  // A mistyped inbox shouldn't leave new books behind.
   if io.is_within(books.top, inbox_path) or io.is_within(inbox_path, books.top) {
     fail error.other("the inbox and the books can't be inside one another")
@@ -33,7 +38,9 @@ pub fn Keeper.open(inbox_path: Path, books: Books, settle: Duration) -> Keeper {
 
   lock = books.take_over()
   _turn = books.begin_changes()
-  Keeper { inbox_path, books, settle, journal: Journal.open(books.journal()), _lock: lock }
+  journal = Journal.open(books.journal())
+  books.check_revisions(journal.ledger.revisions.size)
+  Keeper { inbox_path, books, settle, journal, _lock: lock }
 }
 
 // Whether `after` equals a fresh count if `before` did, given that the archive has given back what
@@ -81,6 +88,11 @@ pub fn Keeper.sync(edit self) -> Problems {
 
   claim before Publication.save(sheets, _) { last Publication.of returned made and made == sheets }
 
+  // Rule 6. The next run can tell if the journal has lost a revision that's published here.
+  claim before Publication.of(published, _) {
+    Books.note_revisions(_, published.revisions.size) returned _
+  }
+
   // Rule 4. A file is only read after a pause since it was stamped.
   claim before Inbox.capture(_, _, _) {
     after Inbox.survey(_) returned _ { pause(old @settle) returned _ }
@@ -105,6 +117,7 @@ pub fn Keeper.sync(edit self) -> Problems {
   }
 
   problems = find_problems(@journal.ledger, survey, delays)
+  @books.note_revisions(@journal.ledger.revisions.size)
   Publication.of(@journal.ledger, problems).save(@books.published())
   problems
 }

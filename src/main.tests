@@ -412,6 +412,21 @@ test "no harm to the journal takes back what was published" (harm: Harm, sheets_
   })
 }
 
+test "without last-revision, the keeper goes on from the journal as it is" with scenarios {
+  with_keeper(() => {
+    send("jan.csv", report_of(["north,food,h1,5"]))
+    _ = run_sync()
+    write_file("books/last-revision", "2\n")
+    expect refusal(sync_command).contains("has only 1 of its 2 revisions")
+    write_file("books/last-revision", "")
+    expect refusal(sync_command).contains("\"books/last-revision\" is damaged")
+
+    remove_file("books/last-revision")
+    expect run_audit().exit_code == 0 and run_sync() == CommandResult {}
+    expect read_file("books/last-revision") == "1\n"
+  })
+}
+
 test "two commands at once act as if one ran after the other" with scenarios {
   set_time_limit(120s)
   audit_command = "audit --books books"
@@ -654,7 +669,7 @@ test "an overwrite at any point of a sync is neither mixed in nor missed" with s
     send("jan.csv", report_of(["north,food,h1,1"]))
     _ = run_sync()
     send("jan.csv", report_of(["north,food,h1,2"]))
-    operation = each(1..=200)
+    operation = each(1..=260)
     (_, overwrite) = sim.pause_at_file_operation(
       operation,
       1m,
@@ -665,7 +680,7 @@ test "an overwrite at any point of a sync is neither mixed in nor missed" with s
       },
     )
 
-    if operation == 200 { expect overwrite is none }  // So no operation was left out.
+    if operation == 260 { expect overwrite is none }  // So no operation was left out.
     expect overall() is "1,1" | "2,1" | "4,1"
     expect run_sync().exit_code == 0 and run_audit().exit_code == 0
     expect overall() == if overwrite is none { "2,1" } else { "4,1" }
