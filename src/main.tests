@@ -687,6 +687,33 @@ test "an overwrite at any point of a sync is neither mixed in nor missed" with s
   })
 }
 
+test "after a kill, nothing is published until the journal is safe on disk again" with scenarios {
+  set_time_limit(120s)
+  with_keeper(() => {
+    // Its many households make the journal far larger than the sheets.
+    lines = List.filled_by(1000, number => "north,food,h{number},1")
+    send("jan.csv", report_of(lines.map(line => line[..])))
+    _ = run_sync()
+    send("feb.csv", report_of(["north,food,h1,2"]))
+    operation = each(1..=260)
+    _ = sim.pause_at_file_operation(operation, 1m, () => run_sync(), caller => sim.kill(caller))
+
+    // There's room for the sheets, but not for the copy of the journal that follows a crash.
+    main_host().edit_disk(disk => disk.free_bytes = 5000)
+    before = published()
+    result = run_sync()
+    if result.stderr.contains("the log couldn't be copied") {
+      expect result.exit_code == 2 and published() == before
+    }
+
+    revisions = sheet("revisions")
+    power_loss()
+    main_host().edit_disk(disk => disk.free_bytes = 1 << 30)
+    expect run_sync().exit_code == 0 and overall() == "1002,1000"
+    expect sheet("revisions").starts_with(revisions)
+  })
+}
+
 fn refusal(arguments: Str) -> Text {
   result = run_command(arguments)
   expect result.exit_code == 2
