@@ -1,6 +1,7 @@
 // Keeps the ledger on disk. A step is one record in a write-ahead log, and holds both the
 // contribution to subtract and the one to add, so after a crash it has either happened or not.
 import bytes
+import error
 import server/wal
 import ./ledger { Contributions, Ledger, Step }
 
@@ -20,6 +21,12 @@ spec fn is_record_of(record: [u8], step: Step) -> Bool {
 pub fn Journal.open(folder: Path, checkpoint_size: Int = 4 << 20) -> Journal {
   var recovered = Ledger.new()
   var log = wal.open_blocking(folder, log_name, record => replay(edit recovered, record))
+
+  // After a crash, what was replayed is only sure to last once the log has been copied.
+  if not log.is_ok() {
+    fail error.other("the journal can't be recovered until the disk has room")
+  }
+
   log.set_checkpoint_size(checkpoint_size)
   Journal { log, ledger: recovered }
 }
