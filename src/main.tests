@@ -192,6 +192,23 @@ test "a damaged contribution holds up its own report alone" with scenarios {
   })
 }
 
+test "a contribution that can't be read holds up its own report alone" with scenarios {
+  with_keeper(() => {
+    send("feb.csv", report_of(["north,food,h1,5"]))
+    _ = run_sync()
+    stored = files_in("books/contributions/")
+    main_host().edit_disk(disk => disk.denied = stored)
+    send("feb.csv", report_of(["north,food,h1,6"]))
+    send("mar.csv", report_of(["north,food,h2,1"]))
+    expect run_sync().exit_code == 1 and overall() == "6,2"
+    problem = "the keeper's file {stored[0].trim_prefix("books/")} can't be read: access is denied"
+    expect csv.rows(sheet("reports"), ',')[1][..3] == ["feb.csv", "yes", problem]
+
+    main_host().edit_disk(disk => disk.denied.clear())
+    expect run_sync().exit_code == 0 and overall() == "7,2"
+  })
+}
+
 test "a file is read once it has settled, and its revision has that time" with scenarios {
   (option, settle) = each(("", 2s), ("--settle 30s", 30s))
   with_keeper(() => {
