@@ -56,12 +56,12 @@ pub fn Archive.keep(self, captured: [u8], contribution: Contribution) -> Version
   version
 }
 
-pub fn Archive.captured(self, version: Version) -> List<u8> {
+pub fn Archive.captured(self, version: Version) -> List<u8> fails Damaged {
   read_if_intact("{@copies()}/{version.copy_digest}.csv", version.copy_digest)
     else fail Damaged { file: copy_name(version) }
 }
 
-pub fn Archive.contribution(self, version: Version) -> Contribution {
+pub fn Archive.contribution(self, version: Version) -> Contribution fails Damaged {
   claim if succeeds {
     any io.read(_, _) returned encoded {
       digest_of(encoded) == version.contribution_digest
