@@ -51,8 +51,8 @@
 - A total that no report adds to any more is left out of figures.csv, except the overall one.
 - A file that's larger than a twentieth of the machine's memory isn't read, and is reported as a
   problem, since taking it in could use up the memory.
-- If the stored contribution of a report is damaged, corrections to that report wait until it's
-  restored.
+- If the stored contribution of a report is damaged or can't be read, corrections to that report
+  wait until it's restored.
 - If the journal is lost or damaged, or lacks a revision that was published, sync, watch and audit
   all refuse to start.
 - Only one sync or watch can use the books at a time. An audit can run beside either.

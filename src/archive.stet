@@ -5,15 +5,18 @@ import codec
 import file_changes
 import io
 import sha256
+import system
 import ./contribution { Contribution }
 import ./ledger { Contributions, Version, contribution_of }
 
 pub data Archive { top: Path }
 
-pub data Damaged { file: Text }
+// `read_error` is none if the file is missing, or isn't what was stored.
+pub data Damaged { file: Text, read_error: system.FsError? = none }
 
 Damaged is Shown {
   fn text(self) -> Text {
+    if @read_error is some(reason) { return "the keeper's file {@file} can't be read: {reason}" }
     "the keeper's file {@file} is missing or damaged, so restore it"
   }
 }
@@ -57,8 +60,7 @@ pub fn Archive.keep(self, captured: [u8], contribution: Contribution) -> Version
 }
 
 pub fn Archive.captured(self, version: Version) -> List<u8> fails Damaged {
-  read_if_intact("{@copies()}/{version.copy_digest}.csv", version.copy_digest)
-    else fail Damaged { file: copy_name(version) }
+  read_intact("{@copies()}/{version.copy_digest}.csv", copy_name(version), version.copy_digest)
 }
 
 pub fn Archive.contribution(self, version: Version) -> Contribution fails Damaged {
@@ -70,16 +72,20 @@ pub fn Archive.contribution(self, version: Version) -> Contribution fails Damage
   }
 
   digest = version.contribution_digest
-  damaged = Damaged { file: "contributions/{digest}" }
-  encoded = read_if_intact("{@contributions()}/{digest}", digest) else fail damaged
-  bytes.try_decode<Contribution>(encoded) else fail damaged
+  file = "contributions/{digest}"
+  encoded = read_intact("{@contributions()}/{digest}", file, digest)
+  bytes.try_decode<Contribution>(encoded) else fail Damaged { file }
 }
 
 fn Archive.copies(self) -> Path { "{@top}/copies" }
 fn Archive.contributions(self) -> Path { "{@top}/contributions" }
 
-fn read_if_intact(path: Path, digest: Str) -> List<u8>? {
-  contents = io.read(path) catch io.Error { reason: :missing, .. } { return none }
-  if digest_of(contents) != digest { return none }
+// `file` is what a failure calls it, since the problems are published and the books' path isn't.
+fn read_intact(path: Path, file: Str, digest: Str) -> List<u8> {
+  contents = io.read(path) catch e {
+    fail Damaged { file, read_error: if e.reason is :missing { none } else { e.reason } }
+  }
+
+  if digest_of(contents) != digest { fail Damaged { file } }
   contents
 }
