@@ -66,6 +66,14 @@ test "a name can't hide a character" {
   expect refusal("{head}قلعه\u{200c}نو,b,c,1\nEND,,1,1") == "accepted"
 }
 
+test "a stray joiner doesn't make one household two, or stand for a name" {
+  row = each("north,food,HH-1\u{200c}", "\u{200d},food,HH-2")
+  expect parse("{head}north,food,HH-1,1\n{row},1\nEND,,2,2") fails Problem.bad_row(
+    3,
+    :unprintable_name,
+  )
+}
+
 table Cell | text: Str {
   plain    | "a"
   end      | "END"
