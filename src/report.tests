@@ -74,6 +74,21 @@ test "a stray joiner doesn't make one household two, or stand for a name" {
   )
 }
 
+test "no invisible character makes another code of one in Latin letters or digits" {
+  code = each("hh-1", "sé7", "۱۲۳", "")
+  for number in 0..=0x10ffff {
+    char = Char.of(u32(number)) else continue
+    if unicode.category(char) is not :control and not unicode.is_default_ignorable(char) {
+      continue
+    }
+
+    for at in unicode.char_indices(code).map(place => place.0) + [code.size] {
+      name = parse_name("{code[..at]}{char}{code[at..]}") catch _ { continue }
+      expect name == code
+    }
+  }
+}
+
 table Cell | text: Str {
   plain    | "a"
   end      | "END"
