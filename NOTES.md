@@ -40,7 +40,8 @@
 - Districts and activities are published in lower case. One that a spreadsheet would run as a
   formula gets a ' before it.
 - A name with a control character or an invisible one makes its report invalid. The zero-width
-  joiner and non-joiner are allowed, since some scripts need them.
+  joiner and non-joiner are allowed beside a letter of a script with no capitals, or a vowel sign or
+  other mark, since Persian and the Indic scripts need them.
 - An amount, and the sum of one report's amounts, is from 0 to 2^63 - 1. Totals can be larger.
 - A household may be on several rows. Their amounts add up, and it counts even if they're 0.
 - A report with no rows is valid, and is in force.

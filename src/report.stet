@@ -110,15 +110,32 @@ fn parse_row(district: Str, activity: Str, household: Str, amount: Str) -> Row f
 fn parse_name(cell: Str) -> Text fails RowFault {
   name = unicode.name_key(cell)
   if name.is_empty() { fail RowFault.blank_name }
-  if name.chars.any(char => is_unprintable(char)) { fail RowFault.unprintable_name }
+  if hides_a_character(name) { fail RowFault.unprintable_name }
   name
 }
 
-// An invisible character would make one household look like two. The two joiners are allowed, since
-// Persian and the Indic scripts can't be spelled without them.
+// An invisible character would make one household look like two. Persian and the Indic scripts
+// can't be spelled without the two joiners, so those are allowed beside such a script's letters.
+fn hides_a_character(name: Str) -> Bool {
+  if not name.chars.any(char => is_unprintable(char)) { return false }
+  chars = name.char_list()
+  for at, char in chars {
+    is_needed = char is '\u{200c}' | '\u{200d}'
+      and (may_join(chars.get(at - 1)) or may_join(chars.get(at + 1)))
+    if is_unprintable(char) and not is_needed { return true }
+  }
+
+  false
+}
+
 fn is_unprintable(char: Char) -> Bool {
-  if char is '\u{200c}' | '\u{200d}' { return false }
   char.is_unsafe_to_print() or unicode.is_default_ignorable(char)
+}
+
+// Whether it's a letter of a script with no capitals, or a mark such as a vowel sign.
+fn may_join(neighbor: Char?) -> Bool {
+  char = neighbor else return false
+  unicode.category(char) is :other_letter | :modifier_letter | :nonspacing_mark | :spacing_mark
 }
 
 fn parse_number(cell: Str) -> Amount? { Amount.of(try cell.trim().parse_digits(10)) }

@@ -63,6 +63,7 @@ test "a name can't hide a character" {
   row = each("NAME,b,c", "a,NAME,c", "a,b,NAME").replace("NAME", "\"c{hidden}d\"")
   expect parse("{head}{row},1\nEND,,1,1") fails Problem.bad_row(2, :unprintable_name)
   expect refusal("{head}ශ්\u{200d}රී,b,c,1\nEND,,1,1") == "accepted"
+  expect refusal("{head}കണ്ണൂര്\u{200d},CD\u{200c}ها,c,1\nEND,,1,1") == "accepted"
   expect refusal("{head}قلعه\u{200c}نو,b,c,1\nEND,,1,1") == "accepted"
 }
 
