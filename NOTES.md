@@ -50,8 +50,9 @@
 - Files that changed together are taken in by the order of their paths. A version that's overwritten
   before the keeper has read it is never counted.
 - A total that no report adds to any more is left out of figures.csv, except the overall one.
-- A file that's larger than a twentieth of the machine's memory isn't read, and is reported as a
-  problem, since taking it in could use up the memory.
+- A report that could use up the machine's memory isn't taken in, and is reported as a problem. It's
+  reckoned to need 50 times its size, 1 KB for each row and 2.5 KB for each total that it adds to, so
+  each GB allows about 500,000 ordinary rows.
 - If the stored contribution of a report is damaged or can't be read, corrections to that report
   wait until it's restored.
 - If the journal is lost or damaged, or lacks a revision that was published, sync, watch and audit

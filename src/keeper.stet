@@ -3,13 +3,13 @@ import error
 import io
 import system
 import tasks
-import unix { Machine }
 import ./archive { Archive }
 import ./books { Books }
 import ./contribution { Contribution }
 import ./inbox { Inbox, Stamp, Survey }
 import ./journal { Journal }
 import ./ledger { Contributions, Ledger, Outcome, Replacement, Revision, Side, Step, Version }
+import ./memory
 import ./publication { Publication }
 import ./report
 
@@ -148,26 +148,23 @@ fn Keeper.take_in(edit self, inbox: Inbox, name: Str, stamp: Stamp) -> Text? {
       and identical(outcome, step.outcome)
   }
 
-  if not fits_in_memory(stamp.size) { return "it's too large for this machine's memory" }
+  memory.check_file(stamp.size) catch memory.TooLarge(e) { return "{e}" }
   stable = inbox.capture(name, stamp) catch e { return cannot_read(e.reason) }
   captured = stable else return "it's still being written"
   in_force = @journal.ledger.in_force(name)
-  outcome = judge(captured, in_force, @books.archive()) catch archive.Damaged(e) { return "{e}" }
+  outcome = judge(captured, in_force, @books.archive()) catch e {
+    match e {
+      archive.Damaged(_) | memory.TooLarge(_) => return "{e}"
+      else => fail e
+    }
+  }
+
   step = Step { report: name, stamp, outcome }
 
   // allow(slow-guard): it loops over the earlier report's households, as subtracting them does.
   @journal.commit(step)
   if step.outcome is :replaced(_) { announce_latest(@journal.ledger.revisions) }
   none
-}
-
-// Taking in a report needs up to about 20 times its size. Running out of memory would stop every
-// run at that file, and so hold up all the reports after it.
-fn fits_in_memory(file_size: Int) -> Bool {
-  match Machine.memory() {
-    :ok(memory) => file_size <= memory.total / 20
-    :failed(reason) => fail error.other("the size of the memory can't be read: {reason}")
-  }
 }
 
 fn announce_latest(revisions: [Revision]) {
@@ -222,6 +219,7 @@ fn judge(captured: [u8], in_force: Version?, kept: Archive) -> Outcome {
   later = match submission {
     :withdrawal => Side {}
     :report(rows) => {
+      memory.check_rows(captured.size, rows)
       contribution = Contribution.of(rows)
       Side { version: kept.keep(captured, contribution), contribution }
     }

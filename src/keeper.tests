@@ -5,9 +5,10 @@ import ./scenes { report_of }
 with Fs, Disk, FileInfo, FileControl = FakeDisk.new(), Machine = FakeMachine.new()
 with Log = FakeLog.new()
 
-test "a file of up to a twentieth of the memory is read" {
-  Machine.memory_info.total = 2000
-  expect fits_in_memory(100) and not fits_in_memory(101)
+test "a file of up to a fiftieth of the memory is read" {
+  Machine.memory_info.total = 5000
+  memory.check_file(100)
+  expect memory.check_file(each(101, Int.max_value())) fails memory.TooLarge {}
 }
 
 // Whether a report of these rows is taken in. Another, which comes after it, has to be either way.
