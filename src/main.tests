@@ -154,6 +154,17 @@ test "a new office's folder or file that can't be read is reported, until it can
   })
 }
 
+test "a report in a folder that can't be read isn't called missing" with scenarios {
+  with_keeper(() => {
+    send("south/2026/feb.csv", report_of(["south,food,h2,2"]))
+    _ = run_sync()
+    main_host().edit_disk(disk => disk.denied.push("in/south"))
+    expect run_sync().exit_code == 1 and overall() == "2,1"
+    expect csv.rows(sheet("reports"), ',')[2][..3]
+      == ["south/2026/feb.csv", "yes", "it can't be read: access is denied"]
+  })
+}
+
 test "a correction that can't be opened is reported, and is tried again" with scenarios {
   with_keeper(() => {
     send("jan.csv", report_of(["north,food,h1,5"]))
