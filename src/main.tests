@@ -165,6 +165,21 @@ test "a report in a folder that can't be read isn't called missing" with scenari
   })
 }
 
+test "whichever folder is closed, just the file that's gone is called missing" with scenarios {
+  folder: Path = each("in/south", "in/south/2026")
+  mode = each(0, 0o100, 0o400)
+  with_keeper(() => {
+    names = ["south/jan.csv", "south/2026/feb.csv", "south/2026.csv", "southeast/mar.csv"]
+    for name in names { send(name, report_of(["south,food,h2,2"])) }
+    _ = run_sync()
+    remove_file("in/southeast/mar.csv")
+    main_host().run_function(() => file_details.chmod(folder, mode))
+    expect run_sync().exit_code == 1 and overall() == "8,1"
+    missing = csv.rows(sheet("reports"), ',').filter(row => row[2].contains("missing"))
+    expect missing.map(row => copy row[0]) == ["southeast/mar.csv"]
+  })
+}
+
 test "a correction that can't be opened is reported, and is tried again" with scenarios {
   with_keeper(() => {
     send("jan.csv", report_of(["north,food,h1,5"]))
