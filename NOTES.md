@@ -36,7 +36,7 @@
 - No link in the inbox is followed. A link, a pipe or a device that's named like a report is
   reported as a problem.
 - A folder that can't be read is reported as a problem. The reports in it stay in force, and are
-  reported as missing meanwhile.
+  reported as unreadable meanwhile.
 - Districts and activities are published in lower case. One that a spreadsheet would run as a
   formula gets a ' before it.
 - A name with a control character or an invisible one makes its report invalid. The zero-width

@@ -230,6 +230,17 @@ fn judge(captured: [u8], in_force: Version?, kept: Archive) -> Outcome {
 
 fn cannot_read(reason: system.FsError) -> Text { "it can't be read: {reason}" }
 
+// A file may still be there, if a folder above it couldn't be read.
+fn why_not_found(survey: Survey, name: Str) -> Text {
+  var path = name
+  while path.cut_last('/') is (folder, some(_)) {
+    if survey.unreadable.get(folder) is some(reason) { return cannot_read(reason) }
+    path = folder
+  }
+
+  "it's missing: put it back, or withdraw it with a file that says WITHDRAWN"
+}
+
 // Whether a report's file was refused, or has gone while the report is in force.
 spec fn is_out_of_step(ledger: Ledger, survey: Survey, name: Text) -> Bool {
   standing = ledger.reports.get(name) else return false
@@ -249,7 +260,7 @@ fn find_problems(ledger: Ledger, survey: Survey, delays: Problems) -> Problems {
     if survey.files.has(name) {
       if standing.refusal is some(reason) { problems[name] = reason }
     } else if standing.in_force is not none {
-      problems[name] = "it's missing: put it back, or withdraw it with a file that says WITHDRAWN"
+      problems[name] = why_not_found(survey, name)
     }
   }
 
