@@ -141,6 +141,7 @@ fn Keeper.take_in(edit self, inbox: Inbox, name: Str, stamp: Stamp) -> Text? {
     last Inbox.capture(inbox, name, stamp) returned some(captured) and captured == judged
   }
 
+  claim before judge(_, version, _) { version == (old @journal.ledger).in_force(name) }
   claim before Journal.commit(_, step) {
     step.report == name
       and step.stamp == stamp

@@ -54,6 +54,11 @@ pub fn parse(contents: [u8]) -> Submission fails Problem {
   // Rule 3. Rows are only accepted once an END row has vouched for just those rows.
   claim if succeeds and result is :report(rows) { check_controls(rows) returned _ }
 
+  // Nor is a file that's empty, cut short or invalid ever taken for a withdrawal.
+  claim if succeeds {
+    (result is :withdrawal) == (contents.utf8() is some(whole) and is_withdrawal(whole))
+  }
+
   text = contents.utf8() else fail Problem.not_utf8
   if is_withdrawal(text) { return :withdrawal }
 
