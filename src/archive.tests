@@ -22,6 +22,17 @@ test "what was kept survives a power cut" {
   expect Fs.files.has("books/{copy_name(version)}")
 }
 
+test "a save that a crash cut short is cleared away, even if no other save follows" {
+  archive = new_archive()
+  cut_after = each(0..=30)
+  Disk.power_loss_after = cut_after
+  version = archive.keep("the report", sample()) catch _ { none }
+  if cut_after == 30 { expect version is not none }  // So no write was left out.
+  Disk.restart(each(0..4))
+  archive.prepare()
+  expect not Fs.files.keys().any(name => name.contains("/."))
+}
+
 test "a file that was altered or removed is never used" {
   archive = new_archive()
   version = archive.keep("the report", sample())

@@ -484,6 +484,27 @@ test "two commands at once act as if one ran after the other" with scenarios {
   })
 }
 
+test "a keeper doesn't recover the journal while an audit may be reading it" with scenarios {
+  with_keeper(() => {
+    send("jan.csv", report_of(["north,food,h1,5"]))
+    _ = run_sync()
+    for name, contents in contents_of("books/journal/") {
+      if contents.contains("jan.csv") { write_file(name, concat([contents, "a torn record"])) }
+    }
+
+    before = contents_of("books/journal/")
+    running = main_host().run_function(() => {
+      _turn = books.Books { top: "books" }.pause_changes()
+      started = start_command(sync_command)
+      wait(5s)
+      expect contents_of("books/journal/") == before
+      started
+    })
+
+    expect running.wait_for_exit(5s) == 0 and contents_of("books/journal/") != before
+  })
+}
+
 const watch_command = "watch --inbox in --books books"
 
 test "watch takes in each change soon, beside audits and to the exclusion of sync" with scenarios {
