@@ -27,16 +27,18 @@ It runs on Linux.
 |-|-|
 | `sync --inbox FOLDER --books FOLDER` | Recovers if need be, takes in what has changed, and publishes |
 | `watch --inbox FOLDER --books FOLDER` | The same at each change and once a minute, until it's killed |
-| `audit --books FOLDER` | Prints a fresh count of the accepted copies, and compares the books with it |
+| `audit --books FOLDER` | Prints a fresh count of the copies in force, and checks the totals, figures.csv and revisions.csv |
 | `check FILE` | Says whether a report is valid, so that an office can ask before it sends one |
 
 The exit code is 0 if all is well, 1 if a report or the audit needs attention, and 2 if the keeper
-couldn't work, as on a full disk. After that or a crash, just run it again.
+couldn't work, as on a full disk. After that or a crash, just run it again. A sync whose own output
+can't be written ends with 101, or 141 for a closed pipe.
 
 ## Reports
 A report is a UTF-8 file at any depth in the inbox, whose name ends in .csv. Its last row is END, an
 empty cell, the number of rows and the sum of their amounts, which are whole numbers. Case and
-surrounding spaces don't matter in a district, an activity or a household code.
+surrounding spaces don't matter in a district, an activity or a household code, except that Turkish
+ı and İ don't pair with I and i.
 
 - **To correct a report,** overwrite it. If the new file is cut short or invalid, the earlier one
   stays in force.
@@ -45,7 +47,9 @@ surrounding spaces don't matter in a district, an activity or a household code.
 
 A file is read once it has been unchanged for two seconds (`--settle`), and nobody has it open for
 writing. The keeper can only see an open writer on a local disk, and if it runs as the file's owner
-or as root. Elsewhere, it's the END row that shows an upload to be incomplete.
+or as root. Elsewhere, it's the END row that shows an upload to be incomplete. So an upload has to
+empty the file first or replace it, since one that stops while writing over the old bytes leaves the
+old END row in place.
 
 ## The books
 | In the books | What it has |
@@ -72,24 +76,25 @@ Each point ends with where its proof stops, if that's short of what you see.
 
 - **What a file adds.** A replacement takes back the version in force. It adds, to each total,
   exactly the amounts and the households of the rows that the parser found in the captured file, or
-  nothing for a withdrawal. Rows are accepted only if the END row's two numbers match them. Reading
-  the CSV, the names and the numbers is only tested.
+  nothing for a withdrawal. Rows are accepted only if the END row's two numbers match them, and only
+  the word WITHDRAWN withdraws. Reading the CSV, the names, the numbers and that word is only tested.
 - **The totals.** New books equal a fresh count of the reports in force. If they do before a sync,
   they do when it publishes, and when it ends or fails. A household then counts once in a total if
   any of those reports includes it there, and otherwise not at all. This takes it that a stored
   contribution reads back as it was saved, which is checked at run time.
 - **Refusals.** A file is refused only if the parser fails on it. That changes no total, and leaves
   the same version in force.
-- **Nothing is left out in silence.** When a sync finishes, each file that it found has been
+- **No report that's found is left out in silence.** When a sync finishes, each one has been
   accepted as it was then, or is among the problems. So is each folder or file that the survey
-  couldn't read, and each report in force whose file is gone. That the survey finds every file, and
-  that a valid one isn't put off as a problem, are only tested.
+  couldn't read, and each report in force whose file is gone. Finding the reports, and not putting
+  off a valid one, are only tested. Hidden names, other endings and linked folders are ignored.
 - **A stable copy.** A file is used only if its inode, size and times after the read are those that
   were noted before the pause, and no writer was seen. The length of the pause, and that a write
   always shows in those, are only tested.
 - **Revisions.** No figure in the ledger changes without a new revision, and the list is only added
   to. A revision names its report and both versions, and has the old and new figures of every total
-  that changed, and of no other. The same replacement can't be applied twice in a row.
+  that changed, and of no other. The same replacement can't be applied twice in a row. That the list
+  survives a restart is only tested.
 - **The journal.** A step is written as one record, and is counted only after the journal has
   confirmed it. Replaying a step keeps the totals equal to a fresh count, if it reads back as it was
   written. That it does, and checkpoints, are only tested, so the proof doesn't span a restart.
@@ -113,5 +118,6 @@ The compiler checks that surveying the inbox and capturing a report can only rea
   revision. It's judged by the number of its revisions, so one from other books might pass.
 - The text of all three sheets and the copies that they name, against a plain model. The figures and
   the revisions are also compared with a separate count of years of reports.
+- That a report which is too large is put off. The memory that reports need was measured by hand.
 - Watching, even where no event comes, two commands at once, and the audit.
 - That no household code is published, even in a refusal of any kind.
