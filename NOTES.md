@@ -4,13 +4,13 @@
 - **What does a report look like?** The spec gives no format. A report is CSV with one whole-number
   amount on each row, and a closing row with control totals, since without one a file that was cut
   between two rows can't be told from a shorter correction.
-- **How is a report withdrawn?** By overwriting it with the word WITHDRAWN. Deleting the file doesn't
-  withdraw it, because an upload that deletes first and then fails, or a disk that isn't mounted,
-  would look the same.
+- **How is a report withdrawn?** By overwriting it with the word WITHDRAWN. Deleting the file
+  doesn't withdraw it, because an upload that deletes first and then fails, or a disk that isn't
+  mounted, would look the same.
 - **What makes two files the same report?** Their path in the inbox. A file under a new name is a
-  new report, so the old name has to be withdrawn. A copy such as "jan (1).csv" is counted again with
-  no warning, and WITHDRAWN under a mistyped name does nothing, also with no warning. Either could be
-  reported as a problem instead.
+  new report, so the old name has to be withdrawn. A copy such as "jan (1).csv" is counted again
+  with no warning, and WITHDRAWN under a mistyped name does nothing, also with no warning. Either
+  could be reported as a problem instead.
 - **May an office overwrite a file in place, without emptying it first?** It's taken that none does.
   If such an upload stops partway, the file is a mix of two versions that still has the old END row.
   It's accepted if the amounts still add up, which breaks rules 3 and 4. To rule that out, the END
@@ -30,10 +30,10 @@
   few rows, someone who reads them could try likely codes until the digest matches. For one row with
   a five-digit code, that takes under a second. It's taken that readers of the sheets won't. If they
   might, the copies need names that say nothing of their text.
-- **What if a code is typed in the wrong place?** Districts, activities and file names are published,
-  and the keeper can't tell that one is a household's code. Rule 7 covers the household column, and
-  all that's in a refused file. What's been published stays in revisions.csv, even after a
-  correction, and every later sync has to hold those rows in memory.
+- **What if a code is typed in the wrong place?** Districts, activities and file names are
+  published, and the keeper can't tell that one is a household's code. Rule 7 covers the household
+  column, and all that's in a refused file. What's been published stays in revisions.csv, even after
+  a correction, and every later sync has to hold those rows in memory.
 
 ## Rules that must always hold
 1. Every total equals a fresh count of the accepted reports, even after a crash or a power cut.
@@ -60,15 +60,15 @@
 - An amount, and the sum of one report's amounts, is from 0 to 2^63 - 1. Totals can be larger.
 - A household may be on several rows. Their amounts add up, and it counts even if they're 0.
 - A report with no rows is valid, and is in force.
-- Sending the same bytes again makes no revision. A correction that changes no figure gets one row in
-  revisions.csv, with no total.
+- Sending the same bytes again makes no revision. A correction that changes no figure gets one row
+  in revisions.csv, with no total.
 - Files that changed together are taken in by the order of their paths. A version that's overwritten
   before the keeper has read it is never counted.
 - A total that no report adds to any more is left out of figures.csv, except the overall one.
 - A report that could use up the machine's memory isn't taken in, and is reported as a problem. It's
-  reckoned to need 50 times its size, 1 KB for each row and 2.5 KB for each total that it adds to, so
-  each GB allows about 500,000 ordinary rows. The books as a whole have to fit too, and that isn't
-  checked.
+  reckoned to need 50 times its size, 1 KB for each row and 2.5 KB for each total that it adds to,
+  so each GB allows about 500,000 ordinary rows. The books as a whole have to fit too, and that
+  isn't checked.
 - If the stored contribution of a report is damaged or can't be read, corrections to that report
   wait until it's restored.
 - If the journal is lost or damaged, or lacks a revision that was published, sync, watch and audit

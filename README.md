@@ -77,7 +77,8 @@ Each point ends with where its proof stops, if that's short of what you see.
 - **What a file adds.** A replacement takes back the version in force. It adds, to each total,
   exactly the amounts and the households of the rows that the parser found in the captured file, or
   nothing for a withdrawal. Rows are accepted only if the END row's two numbers match them, and only
-  the word WITHDRAWN withdraws. Reading the CSV, the names, the numbers and that word is only tested.
+  the word WITHDRAWN withdraws. Reading the CSV, the names, the numbers and that word is only
+  tested.
 - **The totals.** New books equal a fresh count of the reports in force. If they do before a sync,
   they do when it publishes, and when it ends or fails. A household then counts once in a total if
   any of those reports includes it there, and otherwise not at all. This takes it that a stored
