@@ -81,6 +81,28 @@ test "a bad correction leaves the earlier report in force, until it's mended" wi
   })
 }
 
+test "spaces don't split a district, an activity or a household" with scenarios {
+  with_keeper(() => {
+    send("a.csv", report_of(["North East,food aid,HH 1,5", "North\u{a0}East,food  aid,HH  1,7"]))
+    send("b.csv", report_of([
+      "North \u{3000}East,food\u{202f}aid,HH\u{a0}1,9",
+      "North East,food aid,HH1,1",
+    ]))
+
+    result = run_sync()
+    expect result.exit_code == 0
+    expect result.stdout == "revision 1: added a.csv\nrevision 2: added b.csv\n"
+    expect sheet("figures").lines()[1..] == [
+      "overall,,,22,2",
+      "activity,,food aid,22,2",
+      "district,north east,,22,2",
+      "district and activity,north east,food aid,22,2",
+    ]
+
+    expect run_audit() == CommandResult { stdout: sheet("figures") }
+  })
+}
+
 // What follows the header in a file with each fault. CODE is wherever a refusal might quote from.
 table bad_row(fault: report.RowFault) -> Str {
   :cell_count       => "CODE,CODE,CODE\n"
