@@ -24,6 +24,44 @@ test "a name has one spelling" {
     == parse("{head}Se\u{301}gou,food,HH-1,1\nEND,,1,1")
 }
 
+// Unicode's category Zs, written out.
+const spaces = "\u{20}\u{a0}\u{1680}\u{2000}\u{2001}\u{2002}\u{2003}\u{2004}\u{2005}\u{2006}"
+  + "\u{2007}\u{2008}\u{2009}\u{200a}\u{202f}\u{205f}\u{3000}"
+
+// A run of one or more spaces of any kinds.
+data Gap { first: u8, more: List<u8> }
+
+fn Gap.text(self) -> Text {
+  kinds = spaces.char_list()
+  ([@first] + @more).map(kind => "{kinds[Int(kind) % kinds.size]}").join("")
+}
+
+test "a name is its words with one space between them, however the spaces were typed" (
+  margin: Gap,
+  gaps: List<Gap>,
+) {
+  var typed = "{margin.text()}É", plain = "é"
+  for number, gap in gaps {
+    typed.add("{gap.text()}W{number}")
+    plain.add(" w{number}")
+  }
+
+  cell = "{typed}{margin.text()}"
+  expect parse("{head}{cell},{cell},{cell},1\nEND,,1,1")
+    == :report([Row { district: plain, activity: plain, household: plain, amount: 1 }])
+}
+
+test "nothing but a space stands for a space" {
+  for number in 0..=0x10ffff {
+    char = Char.of(u32(number)) else continue
+    is_space = spaces.contains("{char}")
+    if is_space or char.is_space() or number < 0x3100 or unicode.is_default_ignorable(char) {
+      name = parse_name("hh {char} 1") catch _ { "" }
+      expect (name == "hh 1") == is_space
+    }
+  }
+}
+
 test "a withdrawal is the word alone" {
   expect parse(each("WITHDRAWN", "withdrawn\n", "\u{feff}WITHDRAWN,,,\r\n")) == :withdrawal
   expect parse(each("", "WITHDRAW", "WITHDRAWN\n{head}END,,0,0\n")) fails Problem(_)
