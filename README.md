@@ -38,7 +38,8 @@ can't be written ends with 101, or 141 for a closed pipe.
 A report is a UTF-8 file at any depth in the inbox, whose name ends in .csv. Its last row is END, an
 empty cell, the number of rows and the sum of their amounts, which are whole numbers. Case and
 surrounding spaces don't matter in a district, an activity or a household code, except that Turkish
-ı and İ don't pair with I and i.
+ı and İ don't pair with I and i. Inside one, any run of Unicode's space separators counts, and is
+published, as one ordinary space. `HH 1` and `HH1` are different, and a tab makes a report invalid.
 
 - **To correct a report,** overwrite it. If the new file is cut short or invalid, the earlier one
   stays in force.

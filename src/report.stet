@@ -10,7 +10,7 @@
 import csv
 import unicode
 
-// Names are in the form of `unicode.name_key`, so each has only one spelling.
+// Names are single-spaced and in the form of `unicode.name_key`, so each has only one spelling.
 pub data Row { district: Text, activity: Text, household: Text, amount: Amount }
 pub type Amount = Int where it >= 0
 
@@ -116,8 +116,28 @@ fn parse_name(cell: Str) -> Text fails RowFault {
   name = unicode.name_key(cell)
   if name.is_empty() { fail RowFault.blank_name }
   if hides_a_character(name) { fail RowFault.unprintable_name }
-  name
+  if has_odd_spaces(name) { single_spaced(name) } else { name }
 }
+
+// Whether it has two spaces in a row, or one of another kind, such as a no-break space.
+fn has_odd_spaces(name: Str) -> Bool {
+  name.contains("  ") or name.chars.any(char => char > '\u{7f}' and is_space_separator(char))
+}
+
+fn single_spaced(name: Str) -> Text {
+  var spaced = ""
+  for char in name.chars {
+    if not is_space_separator(char) {
+      spaced.push_char(char)
+    } else if not spaced.ends_with(" ") {
+      spaced.push(' ')
+    }
+  }
+
+  spaced
+}
+
+fn is_space_separator(char: Char) -> Bool { unicode.category(char) is :space_separator }
 
 // An invisible character would make one household look like two. Persian and the Indic scripts
 // can't be spelled without the two joiners, so those are allowed beside such a script's letters.
