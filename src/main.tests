@@ -9,6 +9,7 @@ import server/scenarios {
   run_command, start_command, wait, write_file,
 }
 import ./model { Aid, Model }
+import ./old_books
 import ./scenes {
   contents_of, files_in, overall, published, report_of, revision_rows, run_audit, run_sync, send,
   sheet, sync_command,
@@ -100,6 +101,24 @@ test "spaces don't split a district, an activity or a household" with scenarios 
     ]
 
     expect run_audit() == CommandResult { stdout: sheet("figures") }
+  })
+}
+
+test "old books count a report with odd spaces again, once, from its kept copy" with scenarios {
+  with_keeper(() => {
+    old_books.accept("a.csv", ["north east,food,hh 1,5"])
+    old_books.accept("b.csv", ["north\u{a0}east,food,hh  1,7"])
+    remove_file("in/b.csv")
+    expect run_sync().stdout == "revision 3: corrected b.csv\n" and overall() == "12,1"
+    for row in csv.rows(sheet("revisions"), ',').filter(row => row[0] == "3") {
+      expect row[11] == row[12]
+    }
+
+    expect run_audit() == CommandResult { stdout: sheet("figures") }
+    expect run_sync().stdout == ""
+
+    send("b.csv", "WITHDRAWN")
+    expect run_sync().exit_code == 0 and overall() == "5,1" and run_audit().exit_code == 0
   })
 }
 

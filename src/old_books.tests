@@ -1,0 +1,40 @@
+// Makes books as earlier releases left them. Those counted spaces as they were typed, and took in
+// a file under any name.
+import server/scenarios { main_host }
+import ./books { Books }
+import ./contribution { Contribution }
+import ./inbox { Inbox }
+import ./journal { Journal }
+import ./ledger { Ledger, Outcome, Replacement, Side, Step }
+import ./report { Row }
+import ./scenes { report_of, send }
+
+// Sends a new report and counts it. Its rows have to be in lower case.
+pub fn accept(name: Str, lines: [Str]) {
+  text = report_of(lines)
+  contribution = Contribution.of(lines.map(line => row_as_typed(line)))
+  version = main_host().run_function(() => {
+    books = Books { top: "books" }
+    _lock = books.take_over()
+    books.archive().keep(text, contribution)
+  })
+
+  later = Side { version, contribution }
+  record(name, text, :replaced(Replacement { at: Moment.epoch(), earlier: Side {}, later }))
+}
+
+// Sends a file, and notes it as read with this outcome.
+pub fn record(name: Str, contents: Str, outcome: Outcome) {
+  send(name, contents)
+  main_host().run_function(() => {
+    books = Books { top: "books" }
+    _lock = books.take_over()
+    var log = Journal.open(books.journal())
+    log.commit(Step { report: name, stamp: Inbox.open("in").survey().files[name], outcome })
+  })
+}
+
+fn row_as_typed(line: Str) -> Row {
+  [district, activity, household, amount] = line.split(',').list() else panic("it has four cells")
+  Row { district, activity, household, amount: amount.to_int() else panic("it's a number") }
+}
