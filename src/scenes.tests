@@ -1,4 +1,5 @@
 // Helpers for the tests that run the real main on a simulated machine.
+import csv
 import server/scenarios { CommandResult, main_host, read_file, run_command, write_file }
 
 pub const sync_command = "sync --inbox in --books books"
@@ -43,4 +44,10 @@ pub fn revision_rows() -> List<Text> {
     cells = line.split(',').list()
     "{cells[0]},{cells[2..11].join(",")}"
   })
+}
+
+// The problems in reports.csv, by their paths.
+pub fn problems() -> Map<Text, Text> {
+  rows = csv.rows(sheet("reports"), ',')[1..].filter(row => row[2] != "")
+  Map.of(rows, row => (copy row[0], copy row[2]))
 }
