@@ -57,6 +57,10 @@
 - A name with a control character or an invisible one makes its report invalid. The zero-width
   joiner and non-joiner are allowed beside a letter of a script with no capitals, or a vowel sign or
   other mark, since Persian and the Indic scripts need them.
+- Books from a release that counted spaces as they were typed are mended by the next sync, before it
+  takes in any file. Each report in force with such a name is counted again from its kept copy, as a
+  correction whose two copies are the same. One whose copy is damaged, too large or no longer valid
+  stays counted as it was, and is a problem until that's mended or the report is replaced.
 - An amount, and the sum of one report's amounts, is from 0 to 2^63 - 1. Totals can be larger.
 - A household may be on several rows. Their amounts add up, and it counts even if they're 0.
 - A report with no rows is valid, and is in force.

@@ -17,6 +17,16 @@ pub spec fn Scope.covers(self, row: Row) -> Bool {
     and (@activity is none or @activity == row.activity)
 }
 
+pub fn Scope.has_odd_spaces(self) -> Bool {
+  report.has_odd_spaces(@district else "") or report.has_odd_spaces(@activity else "")
+}
+
+pub fn Contribution.has_odd_spaces(self) -> Bool {
+  @shares.any((scope, share) => {
+    scope.has_odd_spaces() or share.households.any(code => report.has_odd_spaces(code))
+  })
+}
+
 pub spec fn Contribution.amount(self, scope: Scope) -> Int {
   if @shares.get(scope) is some(share) { share.amount } else { 0 }
 }

@@ -8,7 +8,9 @@ import ./books { Books }
 import ./contribution { Contribution }
 import ./inbox { Inbox, Stamp, Survey }
 import ./journal { Journal }
-import ./ledger { Contributions, Ledger, Outcome, Replacement, Revision, Side, Step, Version }
+import ./ledger {
+  Contributions, Ledger, Outcome, Replacement, Revision, Side, Standing, Step, Version,
+}
 import ./memory
 import ./publication { Publication }
 import ./report
@@ -105,7 +107,7 @@ pub fn Keeper.sync(edit self) -> Problems {
   if not changed.is_empty() { pause(@settle) }
 
   _turn = @books.begin_changes()
-  var delays = Problems()
+  var miscounted = @recount_odd_spaces(), delays = Problems()
   in_order = changed.sorted()
   for at, name in in_order {
     invariant stays_balanced(old @journal.ledger, @journal.ledger)
@@ -116,7 +118,14 @@ pub fn Keeper.sync(edit self) -> Problems {
     if @take_in(inbox, name, survey.files[name]) is some(reason) { delays[name] = reason }
   }
 
-  problems = find_problems(@journal.ledger, survey, delays)
+  // A report that couldn't be counted again may have been replaced since.
+  if not miscounted.is_empty() { miscounted = @recount_odd_spaces() }
+
+  var problems = find_problems(@journal.ledger, survey, delays)
+  for name, reason in miscounted {
+    if not problems.has(name) { problems[name] = reason }
+  }
+
   @books.note_revisions(@journal.ledger.revisions.size)
   Publication.of(@journal.ledger, problems).save(@books.published())
   problems
@@ -160,12 +169,55 @@ fn Keeper.take_in(edit self, inbox: Inbox, name: Str, stamp: Stamp) -> Text? {
     }
   }
 
-  step = Step { report: name, stamp, outcome }
+  @commit(Step { report: name, stamp, outcome })
+  none
+}
 
+// Earlier releases counted spaces as they were typed. This counts each report that still has such
+// a name again, and returns why any of them couldn't be.
+fn Keeper.recount_odd_spaces(edit self) -> Problems {
+  claim stays_balanced(old @journal.ledger, @journal.ledger)
+  claim has_same_files(old @journal.ledger, @journal.ledger)
+
+  var miscounted = Problems()
+  if not @journal.ledger.totals.has_odd_spaces() { return miscounted }
+  for name in @journal.ledger.reports.keys().sorted() {
+    invariant stays_balanced(old @journal.ledger, @journal.ledger)
+    invariant has_same_files(old @journal.ledger, @journal.ledger)
+
+    Standing { stamp, in_force: some(version), .. } =
+      copy @journal.ledger.reports[name] else continue
+    needed = recount(version, @books.archive()) catch e {
+      miscounted[name] = match e {
+        archive.Damaged(_) | memory.TooLarge(_) => "its spaces can't be counted again: {e}"
+        report.Problem(_) => "its spaces can't be counted again: its kept copy is invalid: {e}"
+        else => fail e
+      }
+
+      continue
+    }
+
+    if needed is some(replacement) {
+      @commit(Step { report: name, stamp, outcome: :replaced(replacement) })
+    }
+  }
+
+  miscounted
+}
+
+// Whether both have read and refused the same files, and have the same copies in force.
+spec fn has_same_files(before: Ledger, after: Ledger) -> Bool {
+  every name: Text {
+    after.reports.get(name)?.stamp == before.reports.get(name)?.stamp
+      and after.reports.get(name)?.refusal == before.reports.get(name)?.refusal
+      and after.in_force(name)?.copy_digest == before.in_force(name)?.copy_digest
+  }
+}
+
+fn Keeper.commit(edit self, step: Step) {
   // allow(slow-guard): it loops over the earlier report's households, as subtracting them does.
   @journal.commit(step)
   if step.outcome is :replaced(_) { announce_latest(@journal.ledger.revisions) }
-  none
 }
 
 fn announce_latest(revisions: [Revision]) {
@@ -219,14 +271,36 @@ fn judge(captured: [u8], in_force: Version?, kept: Archive) -> Outcome {
 
   later = match submission {
     :withdrawal => Side {}
-    :report(rows) => {
-      memory.check_rows(captured.size, rows)
-      contribution = Contribution.of(rows)
-      Side { version: kept.keep(captured, contribution), contribution }
-    }
+    :report(rows) => store(captured, rows, kept)
   }
 
   :replaced(Replacement { at: Clock.now(), earlier, later })
+}
+
+// Replaces a version with a fresh count of its own copy, or returns none if it has no odd spaces.
+fn recount(version: Version, kept: Archive) -> Replacement? {
+  // Rule 1. What's taken back is this version, and what's added is the very copy that it names.
+  claim if succeeds and result is some(Replacement { earlier, later, .. }) {
+    earlier.version == version and any report.parse(parsed) returned submission {
+      archive.digest_of(parsed) == version.copy_digest
+        and submission is :report(_)
+        and stands_for(later, parsed, submission)
+    }
+  }
+
+  earlier = Side { version, contribution: kept.contribution(version) }
+  if not earlier.contribution.has_odd_spaces() { return none }
+  captured = kept.captured(version)
+  memory.check_file(captured.size)
+  :report(rows) = report.parse(captured) else panic("a withdrawal is never in force")
+  later = store(captured, rows, kept)
+  Replacement { at: Clock.now(), earlier, later }
+}
+
+fn store(captured: [u8], rows: [report.Row], kept: Archive) -> Side {
+  memory.check_rows(captured.size, rows)
+  contribution = Contribution.of(rows)
+  Side { version: kept.keep(captured, contribution), contribution }
 }
 
 fn cannot_read(reason: system.FsError) -> Text { "it can't be read: {reason}" }

@@ -13,6 +13,11 @@ pub data Step { report: Text, stamp: Stamp, outcome: Outcome }
 pub type Outcome = unchanged | refused(reason: Text) | replaced(Replacement)
 pub data Replacement { at: Moment, earlier: Side, later: Side }
 
+// Whether it counts the copy in force again. No file is read for that.
+pub fn Replacement.is_recount(self) -> Bool {
+  @earlier.version?.copy_digest == @later.version?.copy_digest
+}
+
 // One side of a replacement. It's empty before a new report, and after a withdrawal.
 pub data Side { version: Version? = none, contribution: Contribution = Contribution {} }
 
@@ -133,10 +138,14 @@ pub fn Ledger.apply(edit self, step: Step) {
     other == step.report or @in_force(other) == (old self).in_force(other)
   }
 
-  // The file is noted as read, along with why it was refused.
+  // The file is noted as read, along with why it was refused. A recount doesn't lift a refusal.
   claim @has_read(step.report, step.stamp)
-  claim @reports.get(step.report)?.refusal
-    == if step.outcome is :refused(reason) { some(reason) } else { none }
+  claim @reports.get(step.report)?.refusal == match step.outcome {
+    :refused(reason) => some(reason)
+    :replaced(replacement) if replacement.is_recount() => (old @reports).get(step.report)?.refusal
+    else => none
+  }
+
   claim every other: Text {
     other == step.report or @reports.get(other) == (old @reports).get(other)
   }
@@ -166,7 +175,9 @@ pub fn Ledger.apply(edit self, step: Step) {
   match step.outcome {
     :unchanged => {}
     :refused(reason) => standing.refusal = reason
-    :replaced(Replacement { at, earlier, later }) => {
+    :replaced(replacement) => {
+      Replacement { at, earlier, later } = replacement
+      if replacement.is_recount() { standing.refusal = @reports.get(step.report)?.refusal }
       standing.in_force = later.version
       changes = revise(edit @totals, earlier.contribution, later.contribution)
       @revisions.push(Revision {

@@ -120,7 +120,7 @@ fn parse_name(cell: Str) -> Text fails RowFault {
 }
 
 // Whether it has two spaces in a row, or one of another kind, such as a no-break space.
-fn has_odd_spaces(name: Str) -> Bool {
+pub fn has_odd_spaces(name: Str) -> Bool {
   name.contains("  ") or name.chars.any(char => char > '\u{7f}' and is_space_separator(char))
 }
 

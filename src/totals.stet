@@ -1,6 +1,7 @@
 // The running totals. Replacing a report takes time in proportion to that report alone.
 import bytes { Bytes }
 import ./contribution { Contribution, Scope, Share }
+import ./report
 
 // What's published of one total.
 pub data Figures { amount: i128 = 0, households: Size = 0 }
@@ -56,6 +57,13 @@ pub fn Totals.all_figures(self) -> Map<Scope, Figures> {
   claim every scope: Scope { (result.get(scope) else Figures {}) == @figures(scope) }
 
   Map.of(@by_scope.keys(), scope => (scope, @figures(scope)))
+}
+
+// Whether they count a name that has odd spaces. Every household is in the overall total.
+pub fn Totals.has_odd_spaces(self) -> Bool {
+  overall = @by_scope.get(Scope {}) else return false
+  overall.mentions.any((code, _) => report.has_odd_spaces(code))
+    or @by_scope.any((scope, total) => not total.mentions.is_empty() and scope.has_odd_spaces())
 }
 
 // Whether every household of `contribution` is counted, so that it can be taken back.
