@@ -285,6 +285,24 @@ test "no refusal gives away a household's code" with scenarios {
   })
 }
 
+const copy_problem = "it looks like a copy: overwrite the original with it, or rename it"
+
+test "a numbered copy isn't counted, and is reported at every sync" with scenarios {
+  with_keeper(() => {
+    send("jan.csv", report_of(["South,food,H1,5"]))
+    send("jan (1).csv", report_of(["South,food,H1,5"]))
+    send("s/feb (12).CSV", report_of(["South,food,H2,100"]))
+    send("plan (2027).csv", report_of(["South,food,H3,20"]))
+    for output in ["revision 1: added jan.csv\nrevision 2: added \"plan (2027).csv\"\n", ""] {
+      result = run_sync()
+      expect result.stdout == output and result.exit_code == 1
+      expect result.stderr.count(copy_problem) == 2
+    }
+
+    expect run_audit() == CommandResult { stdout: sheet("figures") } and overall() == "25,2"
+  })
+}
+
 test "a file that disappears stays in force until it's withdrawn" with scenarios {
   with_keeper(() => {
     send("jan.csv", report_of(["north,food,h1,5"]))
