@@ -140,6 +140,7 @@ fn TypedRow.line(self) -> Text {
 
 fn TypedRow.plain(self) -> TypedRow { TypedRow { ..self, spacing: (:plain, :plain, :plain) } }
 
+type Month = feb | jan | mar
 type TypedRows = List<TypedRow> where it.size <= 3
 
 // What became of a report's file after the old books had accepted it.
@@ -300,6 +301,52 @@ test "a numbered copy isn't counted, and is reported at every sync" with scenari
     }
 
     expect run_audit() == CommandResult { stdout: sheet("figures") } and overall() == "25,2"
+  })
+}
+
+test "just a space and one or two digits in brackets, before .csv, mark a copy" with scenarios {
+  stem = each("jan", "", "south (1)/jan (2027)")
+  with_keeper(() => {
+    var copies = Set<Text>(), others = List<Text>()
+    for space in [" ", "", "_"] {
+      for mark in [
+        "(0)", "(7)", "(07)", "(99)", "()", "(100)", "(a)", "(+1)", "[1]", "(1) x", "1)",
+      ] {
+        for ending in [".csv", ".Csv"] {
+          name = "{stem}{space}{mark}{ending}"
+          send(name, report_of(["north,food,h1,1"]))
+          is_copy = space == " " and mark is "(0)" | "(7)" | "(07)" | "(99)"
+          if is_copy { copies.add(name) } else { others.push(name) }
+        }
+      }
+    }
+
+    expect run_sync().exit_code == 1 and overall() == "{others.size},1"
+    expect problems() == Map.of(copies.keys(), name => (copy name, copy copy_problem))
+  })
+}
+
+test "a numbered copy that's in force is reported, and can be corrected or withdrawn"
+    with scenarios {
+  with_keeper(() => {
+    name = "jan (1).csv"
+    old_books.accept(name, ["north,food,h1,5"])
+    expect run_sync().exit_code == 1 and overall() == "5,1" and problems()[name] == copy_problem
+    send(name, "")
+    expect run_sync().exit_code == 1 and overall() == "5,1" and problems()[name].contains("END row")
+    send(name, report_of(["north,food,h1,6"]))
+    expect run_sync().exit_code == 1 and overall() == "6,1" and problems()[name] == copy_problem
+    send(name, "WITHDRAWN")
+    expect run_sync().exit_code == 0 and overall() == "0,0"
+    send(name, report_of(["north,food,h1,6"]))
+    expect run_sync().exit_code == 1 and overall() == "0,0" and problems()[name] == copy_problem
+  })
+}
+
+test "a numbered copy that old books refused is reported as a copy" with scenarios {
+  with_keeper(() => {
+    old_books.record("jan (1).csv", "", :refused("it's empty"))
+    expect run_sync().exit_code == 1 and problems()["jan (1).csv"] == copy_problem
   })
 }
 
@@ -756,10 +803,17 @@ test "a file that keeps changing isn't read, and doesn't hold up the others" wit
   })
 }
 
-type Month = feb | jan | mar
+// In the order of their paths.
+table File | path: Str {
+  feb      | "feb.csv"
+  jan_copy | "jan (1).csv"
+  jan      | "jan.csv"
+  mar      | "mar.csv"
+}
+
 type Rows = List<Aid> where it.size <= 4
 type Upload = whole(Rows) | cut_short(Rows, u8) | withdrawal | deletion
-type Rounds = List<Map<Month, Upload>> where it.size <= 8
+type Rounds = List<Map<File, Upload>> where it.size <= 8
 
 fn text_of(rows: [Aid]) -> Text {
   lines = rows.map(aid => aid.line())
@@ -767,8 +821,8 @@ fn text_of(rows: [Aid]) -> Text {
 }
 
 // Changes the inbox, and tells the model what the next sync should accept.
-fn upload(edit expected: Model, month: Month, what: Upload) {
-  name = "{month.name}.csv"
+fn upload(edit expected: Model, file: File, what: Upload) {
+  name = file.path
   match what {
     :whole(rows) => {
       send(name, text_of(rows))
@@ -810,6 +864,7 @@ fn expect_reports_listed(expected: Model) {
     match expected.troubles.get(name) {
       none => expect problem == ""
       some(:missing) => expect problem.starts_with("it's missing")
+      some(:stray_copy) => expect problem == copy_problem
       some(:refused) => expect run_command("check in/{name}").stderr == "keeper: {problem}\n"
     }
   }
@@ -837,8 +892,8 @@ test "the sheets match a model that recounts everything" (rounds: Rounds) with s
   with_keeper(() => {
     var expected = Model.new()
     for round in rounds {
-      for month in Month.all {
-        if round.get(month) is some(what) { upload(edit expected, month, what) }
+      for file in File.all {
+        if round.get(file) is some(what) { upload(edit expected, file, what) }
       }
 
       sent = contents_of("in/")

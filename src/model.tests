@@ -10,7 +10,7 @@ pub fn Aid.line(self) -> Text {
   "{@district.name},{@activity.name},{@household.name},{@amount}"
 }
 
-pub type Trouble = refused | missing
+pub type Trouble = refused | missing | stray_copy
 
 // A report's rows before and after one revision. They're none while it isn't in force.
 pub data Revised { name: Text, before: List<Aid>?, after: List<Aid>? }
@@ -73,7 +73,11 @@ pub fn Model.listed(self) -> List<Text> {
   Set.of(@history.map(revised => copy revised.name) + @troubles.keys()).keys().sorted()
 }
 
-pub fn Model.refuse(edit self, name: Str) { @troubles[name] = :refused }
+fn is_copy(name: Str) -> Bool { name.ends_with(" (1).csv") }
+
+pub fn Model.refuse(edit self, name: Str) {
+  @troubles[name] = if is_copy(name) { :stray_copy } else { :refused }
+}
 
 pub fn Model.lose(edit self, name: Str) {
   if @accepted.has(name) { @troubles[name] = :missing } else { @troubles.swap_remove(name) }
@@ -81,6 +85,7 @@ pub fn Model.lose(edit self, name: Str) {
 
 // `rows` is none for a withdrawal.
 pub fn Model.accept(edit self, name: Str, rows: List<Aid>?) {
+  if is_copy(name) and rows is not none { return @refuse(name) }
   @troubles.swap_remove(name)
   if @accepted.get(name) == rows { return }
   action = if rows is none {
