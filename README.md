@@ -46,6 +46,13 @@ published, as one ordinary space. `HH 1` and `HH1` are different, and a tab make
 - **To withdraw it,** overwrite it with the word WITHDRAWN. After the next sync the file may be
   deleted. A report that's only deleted or renamed stays in force, and is reported as missing.
 
+These are problems too. Like any other, each is in reports.csv and gives exit 1 at every sync until
+its cause is gone, and holds up no other report.
+- **A numbered copy,** whose name ends in a space and one or two digits in round brackets, such as
+  `jan (1).csv`, isn't taken in. One that's already in force stays so, and can be corrected, but is
+  a problem until it's withdrawn. Copies under other names, such as `jan - Copy.csv`, aren't
+  noticed, and count as reports of their own.
+
 A file is read once it has been unchanged for two seconds (`--settle`), and nobody has it open for
 writing. The keeper can only see an open writer on a local disk, and if it runs as the file's owner
 or as root. Elsewhere, it's the END row that shows an upload to be incomplete. So an upload has to

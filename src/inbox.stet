@@ -31,6 +31,16 @@ pub fn is_hidden(path: Str) -> Bool { path.split('/').any(name => name.starts_wi
 
 pub fn is_report(path: Str) -> Bool { not is_hidden(path) and path.lower_ascii().ends_with(".csv") }
 
+// Whether it's named like "jan (1).csv", as browsers and file managers name a second copy.
+pub fn is_numbered_copy(path: Str) -> Bool {
+  (start, some(end)) = path.cut_last('(') else return false
+  (number, some(ending)) = end.cut(')') else return false
+  start.ends_with(" ")
+    and 1 <= number.size <= 2
+    and number.bytes.all(byte => byte.is_digit())
+    and ending.equals_no_case_ascii(".csv")
+}
+
 // Stamps every report, and reads none of them.
 pub fn Inbox.survey(self) -> Survey {
   // Rule 7.

@@ -6,7 +6,7 @@ import tasks
 import ./archive { Archive }
 import ./books { Books }
 import ./contribution { Contribution }
-import ./inbox { Inbox, Stamp, Survey }
+import ./inbox { Inbox, Stamp, Survey, is_numbered_copy }
 import ./journal { Journal }
 import ./ledger {
   Contributions, Ledger, Outcome, Replacement, Revision, Side, Standing, Step, Version,
@@ -146,11 +146,14 @@ fn Keeper.take_in(edit self, inbox: Inbox, name: Str, stamp: Stamp) -> Text? {
 
   // Rules 4 and 5. The one step is about this report, and is decided from its stable copy.
   claim Journal.commit.calls.size <= 1
-  claim before judge(judged, _, _) {
+  claim before judge(_, judged, _, _) {
     last Inbox.capture(inbox, name, stamp) returned some(captured) and captured == judged
   }
 
-  claim before judge(_, version, _) { version == (old @journal.ledger).in_force(name) }
+  claim before judge(named, _, version, _) {
+    named == name and version == (old @journal.ledger).in_force(name)
+  }
+
   claim before Journal.commit(_, step) {
     step.report == name
       and step.stamp == stamp
@@ -162,7 +165,7 @@ fn Keeper.take_in(edit self, inbox: Inbox, name: Str, stamp: Stamp) -> Text? {
   stable = inbox.capture(name, stamp) catch e { return cannot_read(e.reason) }
   captured = stable else return "it's still being written"
   in_force = @journal.ledger.in_force(name)
-  outcome = judge(captured, in_force, @books.archive()) catch e {
+  outcome = judge(name, captured, in_force, @books.archive()) catch e {
     match e {
       archive.Damaged(_) | memory.TooLarge(_) => return "{e}"
       else => fail e
@@ -237,7 +240,7 @@ spec fn stands_for(side: Side, captured: [u8], submission: report.Submission) ->
 }
 
 // Decides what a captured file does to its report, and stores what that step will refer to.
-fn judge(captured: [u8], in_force: Version?, kept: Archive) -> Outcome {
+fn judge(name: Str, captured: [u8], in_force: Version?, kept: Archive) -> Outcome {
   // Rule 3. Only a valid report or a withdrawal takes the place of what's in force.
   claim if succeeds and result is :replaced(_) { report.parse returned _ }
 
@@ -252,8 +255,14 @@ fn judge(captured: [u8], in_force: Version?, kept: Archive) -> Outcome {
     if succeeds and archive.agrees_with(known) { result.agrees_with(known) }
   }
 
-  // A valid file is only passed over if what it says is already so.
-  claim if succeeds and result is :refused(_) { report.parse(captured) failed _ }
+  // Rule 8. A numbered copy never comes into force.
+  claim if succeeds and in_force is none and is_numbered_copy(name) { result is not :replaced(_) }
+
+  // Any other valid file is only passed over if what it says is already so.
+  claim if succeeds and result is :refused(_) {
+    report.parse(captured) failed _ or (in_force is none and is_numbered_copy(name))
+  }
+
   claim if succeeds and result is :unchanged {
     in_force?.copy_digest == archive.digest_of(captured)
       or (in_force is none and report.parse(captured) returned :withdrawal)
@@ -261,7 +270,10 @@ fn judge(captured: [u8], in_force: Version?, kept: Archive) -> Outcome {
 
   if in_force?.copy_digest == archive.digest_of(captured) { return :unchanged }
   submission = report.parse(captured) catch problem { return :refused("{problem}") }
-  if submission is :withdrawal and in_force is none { return :unchanged }
+  if in_force is none {
+    if submission is :withdrawal { return :unchanged }
+    if is_numbered_copy(name) { return :refused(looks_like_a_copy) }
+  }
 
   earlier = if in_force is some(version) {
     Side { version, contribution: kept.contribution(version) }
@@ -303,6 +315,8 @@ fn store(captured: [u8], rows: [report.Row], kept: Archive) -> Side {
   Side { version: kept.keep(captured, contribution), contribution }
 }
 
+const looks_like_a_copy = "it looks like a copy: overwrite the original with it, or rename it"
+
 fn cannot_read(reason: system.FsError) -> Text { "it can't be read: {reason}" }
 
 // A file may still be there, if a folder above it couldn't be read.
@@ -316,10 +330,22 @@ fn why_not_found(survey: Survey, name: Str) -> Text {
   "it's missing: put it back, or withdraw it with a file that says WITHDRAWN"
 }
 
-// Whether a report's file was refused, or has gone while the report is in force.
+// What's wrong with a file that has been read. It goes by the ledger, so it also holds for a file
+// that an earlier release read.
+fn fault_of(name: Str, standing: Standing) -> Text? {
+  if not is_numbered_copy(name) { return standing.refusal }
+  if standing.in_force is not none { return standing.refusal else looks_like_a_copy }
+
+  // Mending an invalid copy wouldn't help.
+  if standing.refusal is not none { looks_like_a_copy } else { none }
+}
+
+// Whether a report's file was refused or is a numbered copy that's counted, or has gone while the
+// report is in force.
 spec fn is_out_of_step(ledger: Ledger, survey: Survey, name: Text) -> Bool {
   standing = ledger.reports.get(name) else return false
-  if survey.files.has(name) { standing.refusal is not none } else { standing.in_force is not none }
+  if not survey.files.has(name) { return standing.in_force is not none }
+  standing.refusal is not none or (standing.in_force is not none and is_numbered_copy(name))
 }
 
 // `delays` has the files that couldn't be taken in just now.
@@ -333,7 +359,7 @@ fn find_problems(ledger: Ledger, survey: Survey, delays: Problems) -> Problems {
   var problems = Problems()
   for name, standing in ledger.reports {
     if survey.files.has(name) {
-      if standing.refusal is some(reason) { problems[name] = reason }
+      if fault_of(name, standing) is some(reason) { problems[name] = reason }
     } else if standing.in_force is not none {
       problems[name] = why_not_found(survey, name)
     }
