@@ -350,6 +350,27 @@ test "a numbered copy that old books refused is reported as a copy" with scenari
   })
 }
 
+const withdrawal_problem = "there's nothing to withdraw: check the name, and delete this file"
+
+test "a withdrawal under a mistyped name is reported" with scenarios {
+  with_keeper(() => {
+    send("2027-01.csv", report_of(["South,food,H1,5"]))
+    send("2027-1.csv", "WITHDRAWN\n")
+    result = run_sync()
+    expect result.exit_code == 1 and result.stdout == "revision 1: added 2027-01.csv\n"
+    expect result.stderr.contains("2027-1.csv: {withdrawal_problem}")
+
+    send("2027-01.csv", "WITHDRAWN\n")
+    send("2027-1.csv", report_of(["South,food,H2,8"]))
+    expect run_sync() == CommandResult {
+      stdout: "revision 2: withdrawn 2027-01.csv\nrevision 3: added 2027-1.csv\n",
+    }
+
+    send("2027-01.csv", "withdrawn,,,\r\n")
+    expect run_sync() == CommandResult {}
+  })
+}
+
 test "a file that disappears stays in force until it's withdrawn" with scenarios {
   with_keeper(() => {
     send("jan.csv", report_of(["north,food,h1,5"]))
