@@ -71,7 +71,22 @@ pub fn Keeper.sync(edit self) -> Problems {
     }
   }
 
-  // So is each report in force whose file has gone.
+  // Rule 8. A file that isn't reported is counted and isn't a numbered copy, or else it stands for
+  // a report that once was counted.
+  claim if succeeds {
+    any Inbox.survey(_) returned found {
+      every name, _ in found.files {
+        result.has(name)
+          or (if @journal.ledger.in_force(name) is none {
+            @journal.ledger.has_revised(name)
+          } else {
+            not is_numbered_copy(name)
+          })
+      }
+    }
+  }
+
+  // Each report in force whose file has gone is reported.
   claim if succeeds {
     any Inbox.survey(_) returned found {
       every name: Text {

@@ -104,6 +104,11 @@ pub spec fn Ledger.has_read(self, report: Text, stamp: Stamp) -> Bool {
   @reports.get(report)?.stamp == stamp
 }
 
+// Whether it has ever been in force, since only then does a revision name it.
+pub spec fn Ledger.has_revised(self, report: Text) -> Bool {
+  @revisions.any(revision => revision.report == report)
+}
+
 // A replacement has to take back the version that's in force, so it can't be applied twice.
 pub fn Ledger.can_apply(self, step: Step) -> Bool {
   // While the totals are right, they never stand in the way of a correction.

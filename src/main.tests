@@ -371,6 +371,19 @@ test "a withdrawal under a mistyped name is reported" with scenarios {
   })
 }
 
+test "so is one that old books have already read, until it's deleted" with scenarios {
+  name = each("jan.csv", "jan (1).csv")
+  with_keeper(() => {
+    old_books.record(name, "WITHDRAWN", :unchanged)
+    for _ in 0..2 {
+      expect run_sync().exit_code == 1 and problems()[name] == withdrawal_problem
+    }
+
+    remove_file("in/{name}")
+    expect run_sync() == CommandResult {} and not sheet("reports").contains("jan")
+  })
+}
+
 test "a file that disappears stays in force until it's withdrawn" with scenarios {
   with_keeper(() => {
     send("jan.csv", report_of(["north,food,h1,5"]))
@@ -886,6 +899,7 @@ fn expect_reports_listed(expected: Model) {
       none => expect problem == ""
       some(:missing) => expect problem.starts_with("it's missing")
       some(:stray_copy) => expect problem == copy_problem
+      some(:nothing_to_withdraw) => expect problem == withdrawal_problem
       some(:refused) => expect run_command("check in/{name}").stderr == "keeper: {problem}\n"
     }
   }

@@ -10,7 +10,7 @@ pub fn Aid.line(self) -> Text {
   "{@district.name},{@activity.name},{@household.name},{@amount}"
 }
 
-pub type Trouble = refused | missing | stray_copy
+pub type Trouble = refused | missing | stray_copy | nothing_to_withdraw
 
 // A report's rows before and after one revision. They're none while it isn't in force.
 pub data Revised { name: Text, before: List<Aid>?, after: List<Aid>? }
@@ -86,6 +86,11 @@ pub fn Model.lose(edit self, name: Str) {
 // `rows` is none for a withdrawal.
 pub fn Model.accept(edit self, name: Str, rows: List<Aid>?) {
   if is_copy(name) and rows is not none { return @refuse(name) }
+  if rows is none and not @history.any(revised => revised.name == name) {
+    @troubles[name] = :nothing_to_withdraw
+    return
+  }
+
   @troubles.swap_remove(name)
   if @accepted.get(name) == rows { return }
   action = if rows is none {
