@@ -44,7 +44,7 @@
 6. Every change to a published figure is in the list of revisions, with the report that caused it.
    A revision that has been published stays there.
 7. The keeper never changes a field office's files, and never publishes a household's code.
-8. A numbered copy is never passed over in silence.
+8. A numbered copy or a withdrawal of nothing is never passed over in silence.
 
 ## Other rules
 - A name that begins with a dot is ignored, along with all that's below it. So is a file whose name

@@ -52,6 +52,8 @@ its cause is gone, and holds up no other report.
   `jan (1).csv`, isn't taken in. One that's already in force stays so, and can be corrected, but is
   a problem until it's withdrawn. Copies under other names, such as `jan - Copy.csv`, aren't
   noticed, and count as reports of their own.
+- **WITHDRAWN under a name that has never been in force,** which is probably mistyped. Under a name
+  that once was, it's no problem, however often it's sent.
 
 A file is read once it has been unchanged for two seconds (`--settle`), and nobody has it open for
 writing. The keeper can only see an open writer on a local disk, and if it runs as the file's owner

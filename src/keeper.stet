@@ -331,6 +331,7 @@ fn store(captured: [u8], rows: [report.Row], kept: Archive) -> Side {
 }
 
 const looks_like_a_copy = "it looks like a copy: overwrite the original with it, or rename it"
+const nothing_to_withdraw = "there's nothing to withdraw: check the name, and delete this file"
 
 fn cannot_read(reason: system.FsError) -> Text { "it can't be read: {reason}" }
 
@@ -347,20 +348,31 @@ fn why_not_found(survey: Survey, name: Str) -> Text {
 
 // What's wrong with a file that has been read. It goes by the ledger, so it also holds for a file
 // that an earlier release read.
-fn fault_of(name: Str, standing: Standing) -> Text? {
-  if not is_numbered_copy(name) { return standing.refusal }
-  if standing.in_force is not none { return standing.refusal else looks_like_a_copy }
+fn fault_of(name: Str, standing: Standing, was_in_force: Bool) -> Text? {
+  is_copy = is_numbered_copy(name)
+  match (standing.in_force, standing.refusal) {
+    (some(_), some(reason)) => reason
+    (some(_), none) => if is_copy { looks_like_a_copy } else { none }
 
-  // Mending an invalid copy wouldn't help.
-  if standing.refusal is not none { looks_like_a_copy } else { none }
+    // Mending an invalid copy wouldn't help.
+    (none, some(reason)) => if is_copy { looks_like_a_copy } else { reason }
+
+    // Only a withdrawal is neither refused nor counted.
+    (none, none) => if was_in_force { none } else { nothing_to_withdraw }
+  }
 }
 
-// Whether a report's file was refused or is a numbered copy that's counted, or has gone while the
-// report is in force.
+// Whether a report's file was refused, is a numbered copy that's counted, withdraws nothing, or has
+// gone while the report is in force.
 spec fn is_out_of_step(ledger: Ledger, survey: Survey, name: Text) -> Bool {
   standing = ledger.reports.get(name) else return false
   if not survey.files.has(name) { return standing.in_force is not none }
-  standing.refusal is not none or (standing.in_force is not none and is_numbered_copy(name))
+  standing.refusal is not none
+    or (if standing.in_force is none {
+      not ledger.has_revised(name)
+    } else {
+      is_numbered_copy(name)
+    })
 }
 
 // `delays` has the files that couldn't be taken in just now.
@@ -371,10 +383,13 @@ fn find_problems(ledger: Ledger, survey: Survey, delays: Problems) -> Problems {
       == (survey.unreadable.has(name) or delays.has(name) or is_out_of_step(ledger, survey, name))
   }
 
+  ever_in_force = ledger.ever_in_force()
   var problems = Problems()
   for name, standing in ledger.reports {
     if survey.files.has(name) {
-      if fault_of(name, standing) is some(reason) { problems[name] = reason }
+      if fault_of(name, standing, ever_in_force.has(name)) is some(reason) {
+        problems[name] = reason
+      }
     } else if standing.in_force is not none {
       problems[name] = why_not_found(survey, name)
     }

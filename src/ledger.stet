@@ -109,6 +109,12 @@ pub spec fn Ledger.has_revised(self, report: Text) -> Bool {
   @revisions.any(revision => revision.report == report)
 }
 
+pub fn Ledger.ever_in_force(self) -> Set<Text> {
+  claim every report: Text { result.has(report) == @has_revised(report) }
+
+  Set.of(@revisions.map(revision => copy revision.report))
+}
+
 // A replacement has to take back the version that's in force, so it can't be applied twice.
 pub fn Ledger.can_apply(self, step: Step) -> Bool {
   // While the totals are right, they never stand in the way of a correction.

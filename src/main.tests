@@ -805,7 +805,7 @@ test "with no event, as on a network disk, watch finds each change in a minute" 
 test "watch logs a problem again when it changes or comes back" with scenarios {
   with_keeper(() => {
     watcher = start_command(watch_command)
-    for contents in ["district", "", "WITHDRAWN", ""] {
+    for contents in ["district", "", "district,activity,household,amount\nEND,,0,0", ""] {
       send("jan.csv", contents)
       wait(3m)
     }

@@ -120,7 +120,7 @@ fn change_cells(change: Change) -> List<Text> {
 
 fn reports_sheet(ledger: Ledger, problems: Map<Text, Text>) -> Text {
   var sheet = new_sheet(["report", "in_force", "problem", "copy"])
-  var names = Set.of(ledger.revisions.map(revision => copy revision.report))
+  var names = ledger.ever_in_force()
   names.extend(problems.keys())
   for name in names.keys().sorted() {
     version = ledger.in_force(name)
