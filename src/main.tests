@@ -395,6 +395,28 @@ test "a file that disappears stays in force until it's withdrawn" with scenarios
   })
 }
 
+fn make_link(name: Str, target: Path) {
+  top: Path = "in"
+  at = top.inside(name) else panic("it's in the inbox")
+  main_host().run_function(() => file_details.make_symlink(target, at))
+}
+
+test "a linked office is reported, and isn't followed" with scenarios {
+  with_keeper(() => {
+    send("jan.csv", report_of(["north,food,h1,5"]))
+    write_file("office/feb.csv", report_of(["south,food,h2,2"]))
+    make_link("south", "../office")
+    for _ in 0..2 {
+      result = run_sync()
+      expect result.exit_code == 1 and result.stderr.contains("south: it's a link")
+      expect overall() == "5,1" and problems().keys() == ["south"]
+    }
+
+    main_host().run_function(() => io.remove("in/south"))
+    expect run_sync() == CommandResult {}
+  })
+}
+
 test "a new office's folder or file that can't be read is reported, until it can" with scenarios {
   place = each("south", "south/feb.csv")
   with_keeper(() => {
