@@ -395,10 +395,13 @@ test "a file that disappears stays in force until it's withdrawn" with scenarios
   })
 }
 
-fn make_link(name: Str, target: Path) {
+fn in_inbox(name: Str) -> Path {
   top: Path = "in"
-  at = top.inside(name) else panic("it's in the inbox")
-  main_host().run_function(() => file_details.make_symlink(target, at))
+  top.inside(name) else panic("it's in the inbox")
+}
+
+fn make_link(name: Str, target: Path) {
+  main_host().run_function(() => file_details.make_symlink(target, in_inbox(name)))
 }
 
 test "a linked office is reported, and isn't followed" with scenarios {
@@ -414,6 +417,32 @@ test "a linked office is reported, and isn't followed" with scenarios {
 
     main_host().run_function(() => io.remove("in/south"))
     expect run_sync() == CommandResult {}
+  })
+}
+
+test "any link that isn't hidden is reported, and so is each report that it stands in for"
+    with scenarios {
+  set_time_limit(120s)
+  place = each("south", "south/2026", "south/jan.csv", "new (1).csv", "a.txt", ".old", ".trash/a")
+  target: Path = each("../office", "../office/jan.csv", "../../office", "nowhere", "south", ".")
+  with_keeper(() => {
+    names: List<Text> = ["south/2026/feb.csv", "south/jan.csv", "southeast/mar.csv"]
+    for name in names + [".trash/b.csv"] { send(name, report_of(["south,food,h1,1"])) }
+    for name in ["jan.csv", "2026/feb.csv"] { write_file("office/{name}", "WITHDRAWN") }
+    _ = run_sync()
+    main_host().run_function(() => io.remove_tree(in_inbox(place)))
+    make_link(place, target)
+    send("zone.csv", report_of(["north,food,h2,10"]))
+
+    var expected = Set.of(names.filter(name => name.starts_with("{place}/")))
+    if not place.starts_with(".") { expected.add(place) }
+    for _ in 0..2 {
+      expect run_sync().exit_code == if expected.is_empty() { 0 } else { 1 }
+      expect overall() == "13,2" and Set.of(problems().keys()) == expected
+      for _, problem in problems() {
+        expect problem.contains("a link") and not problem.lower_ascii().contains("withdraw")
+      }
+    }
   })
 }
 
@@ -833,6 +862,17 @@ test "watch logs a problem again when it changes or comes back" with scenarios {
     }
 
     expect watcher.stderr().count("jan.csv") == 3 and watcher.stderr().count("no END row") == 2
+  })
+}
+
+test "watch notices a link, and its removal, as soon as any other change" with scenarios {
+  with_keeper(() => {
+    watcher = start_command(watch_command)
+    wait(5s)
+    make_link("south", "../office")
+    expect becomes_true(5s, () => watcher.stderr().contains("south: it's a link"))
+    main_host().run_function(() => io.remove("in/south"))
+    expect becomes_true(5s, () => problems().is_empty())
   })
 }
 
