@@ -44,13 +44,12 @@
 6. Every change to a published figure is in the list of revisions, with the report that caused it.
    A revision that has been published stays there.
 7. The keeper never changes a field office's files, and never publishes a household's code.
-8. A numbered copy or a withdrawal of nothing is never passed over in silence.
+8. A link, a numbered copy or a withdrawal of nothing is never passed over in silence.
 
 ## Other rules
 - A name that begins with a dot is ignored, along with all that's below it. So is a file whose name
   doesn't end in .csv, in either case.
-- No link in the inbox is followed. A link, a pipe or a device that's named like a report is
-  reported as a problem.
+- A pipe or a device that's named like a report is reported as a problem.
 - A folder that can't be read is reported as a problem. The reports in it stay in force, and are
   reported as unreadable meanwhile.
 - Districts and activities are published in lower case. One that a spreadsheet would run as a

@@ -54,6 +54,8 @@ its cause is gone, and holds up no other report.
   noticed, and count as reports of their own.
 - **WITHDRAWN under a name that has never been in force,** which is probably mistyped. Under a name
   that once was, it's no problem, however often it's sent.
+- **A link** in the inbox that isn't hidden, whatever it points at. None is followed. If one has
+  replaced a report or a folder, those reports stay in force.
 
 A file is read once it has been unchanged for two seconds (`--settle`), and nobody has it open for
 writing. The keeper can only see an open writer on a local disk, and if it runs as the file's owner
@@ -98,7 +100,7 @@ Each point ends with where its proof stops, if that's short of what you see.
 - **No report that's found is left out in silence.** When a sync finishes, each one has been
   accepted as it was then, or is among the problems. So is each folder or file that the survey
   couldn't read, and each report in force whose file is gone. Finding the reports, and not putting
-  off a valid one, are only tested. Hidden names, other endings and linked folders are ignored.
+  off a valid one, are only tested. Hidden names, and files with other endings, are ignored.
 - **A stable copy.** A file is used only if its inode, size and times after the read are those that
   were noted before the pause, and no writer was seen. The length of the pause, and that a write
   always shows in those, are only tested.

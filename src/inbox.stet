@@ -19,7 +19,7 @@ spec fn Stamp.describes(self, file: unix.Metadata) -> Bool {
     and @changed == file.changed
 }
 
-// What's in the inbox, by its path there.
+// What's in the inbox, by its path there. A link is unreadable, with the reason `:link`.
 pub data Survey { files: Map<Text, Stamp> = Map(), unreadable: Map<Text, system.FsError> = Map() }
 
 pub type Inbox { folder: io.Folder }
@@ -58,11 +58,17 @@ pub fn Inbox.survey(self) -> Survey {
 // Each entry is looked up by itself, since `walk` gives up on a whole folder if one lookup fails.
 fn Inbox.look_at(self, path: Str, edit survey: Survey, edit waiting: List<Text>) {
   entry = file_details.metadata_in(@folder, path) else return
-  if entry.kind is :folder {
+  if entry.kind is :link {
+    survey.unreadable[path] = :link
+  } else if entry.kind is :folder {
     for name in @folder.list_names(path) { waiting.push("{path}/{name}") }
   } else if is_report(path) {
     survey.files[path] = Stamp.of(entry)
   }
+}
+
+pub fn Inbox.is_link(self, path: Str) -> Bool {
+  file_details.metadata_in(@folder, path)?.kind == :link
 }
 
 // Returns the version of a file that has this stamp, or none if the file is being written or has

@@ -74,5 +74,6 @@ test "a file isn't captured while it's open for writing" {
 test "a link isn't followed" {
   inbox = inbox_with(["a.csv"])
   file_details.make_symlink("a.csv", "in/b.csv")
-  expect inbox.capture("b.csv", stamp_of(inbox, "b.csv")) fails io.Error { reason: :link, .. }
+  expect inbox.survey().files.keys() == ["a.csv"]
+  expect inbox.capture("b.csv", stamp_of(inbox, "a.csv")) fails io.Error { reason: :link, .. }
 }

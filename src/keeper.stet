@@ -333,14 +333,20 @@ fn store(captured: [u8], rows: [report.Row], kept: Archive) -> Side {
 const looks_like_a_copy = "it looks like a copy: overwrite the original with it, or rename it"
 const nothing_to_withdraw = "there's nothing to withdraw: check the name, and delete this file"
 
-fn cannot_read(reason: system.FsError) -> Text { "it can't be read: {reason}" }
+fn cannot_read(reason: system.FsError) -> Text {
+  if reason is :link { return "it's a link, and links aren't followed" }
+  "it can't be read: {reason}"
+}
 
-// A file may still be there, if a folder above it couldn't be read.
+// A file may still be there, if a folder above it couldn't be read or is a link.
 fn why_not_found(survey: Survey, name: Str) -> Text {
   var path = name
   while path.cut_last('/') is (folder, some(_)) {
-    if survey.unreadable.get(folder) is some(reason) { return cannot_read(reason) }
-    path = folder
+    match survey.unreadable.get(folder) {
+      some(:link) => return "its folder {folder} is a link, and links aren't followed"
+      some(reason) => return cannot_read(reason)
+      none => path = folder
+    }
   }
 
   "it's missing: put it back, or withdraw it with a file that says WITHDRAWN"

@@ -3,7 +3,7 @@
 import file_watch
 import system
 import tasks
-import ./inbox
+import ./inbox { Inbox }
 import ./keeper { Keeper, Problems }
 
 // An event only says when to look. What has changed always comes from a survey, so events that are
@@ -13,18 +13,31 @@ pub fn run(edit running: Keeper, rescan: Duration) {
   while not tasks.is_canceled() {
     // The watch begins before the survey, so that no change falls between the two. A new one for
     // each round follows an inbox that has been replaced or mounted again.
-    var watch = file_watch.watch_tree_filtered(running.inbox_path, [], is_ignored)
+    var watch = file_watch.watch_tree_filtered(running.inbox_path, [], (path, is_folder) => {
+      is_ignored(running.inbox_path, logged, path, is_folder)
+    })
+
     problems = running.sync()
     for name, problem in problems {
       if logged.get(name) != problem { running.log_problem(name, problem) }
     }
 
     logged = problems
-    _ = tasks.limit_waits(rescan, () => watch.next_skipping(is_ignored))
+    _ = tasks.limit_waits(rescan, () => {
+      watch.next_skipping(
+        (path, is_folder) => is_ignored(running.inbox_path, logged, path, is_folder)
+      )
+    })
   }
 }
 
-fn is_ignored(raw_path: [u8], is_folder: Bool) -> Bool {
+// A link matters whatever it's called. One that has been removed is still among the problems.
+fn is_ignored(top: Path, problems: Problems, raw_path: [u8], is_folder: Bool) -> Bool {
   path = system.decode_file_name(raw_path)
-  if is_folder { inbox.is_hidden(path) } else { not inbox.is_report(path) }
+  if inbox.is_hidden(path) { return true }
+  if is_folder or inbox.is_report(path) or problems.has(path) { return false }
+
+  // If it can't be looked up, a survey will say why.
+  is_link = Inbox.open(top).is_link(path) catch _ { return false }
+  not is_link
 }

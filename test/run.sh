@@ -66,13 +66,15 @@ has_amount 3
 mkfifo in/pipe.csv
 report 100 > outside.csv
 ln -s ../outside.csv in/link.csv
+ln -s .. in/west
 odd=$(printf 'in/\377\n=x,"y.csv')
 report 10 > "$odd"
 expect_exit 1 sync_books
 expect_text err pipe.csv
-expect_text err link.csv
+expect_text err "link.csv: it's a link"
+expect_text err "west: it's a link"
 has_amount 13
-rm in/pipe.csv in/link.csv
+rm in/pipe.csv in/link.csv in/west
 echo WITHDRAWN > "$odd"
 expect_exit 0 sync_books
 has_amount 3
