@@ -885,6 +885,19 @@ test "watch logs a problem once, however long it lasts" with scenarios {
   })
 }
 
+test "watch carries on after the inbox is moved away for a second" with scenarios {
+  with_keeper(() => {
+    watcher = start_command(watch_command)
+    wait(5s)
+    main_host().run_function(() => io.rename("in", "away"))
+    wait(1s)
+    main_host().run_function(() => io.rename("away", "in"))
+    send("jan.csv", report_of(["north,food,h1,5"]))
+    wait(1m)
+    expect watcher.exit_code() is none and overall() == "5,1"
+  })
+}
+
 test "a file that keeps changing isn't read, and doesn't hold up the others" with scenarios {
   with_keeper(() => {
     send("feb.csv", report_of(["north,food,h2,100"]))
