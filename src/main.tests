@@ -898,6 +898,99 @@ test "watch carries on after the inbox is moved away for a second" with scenario
   })
 }
 
+type Outage = moved | replaced_by_file | closed | unlistable | unsearchable
+
+fn Outage.begin(self) {
+  main_host().run_function(() => match self {
+    :moved => io.rename("in", "away")
+    :replaced_by_file => {
+      io.rename("in", "away")
+      io.save("in", "")
+    }
+    :closed => file_details.chmod("in", 0)
+    :unlistable => file_details.chmod("in", 0o100)
+    :unsearchable => file_details.chmod("in", 0o400)
+  })
+}
+
+fn Outage.end(self) {
+  main_host().run_function(() => {
+    if self is :replaced_by_file { io.remove("in") }
+    if io.exists("away") { io.rename("away", "in") } else { file_details.chmod("in", 0o755) }
+  })
+}
+
+test "watch logs each outage of the inbox once, leaves the sheets, and carries on" with scenarios {
+  set_time_limit(120s)
+  outage = each(Outage.all)
+  with_keeper(() => {
+    send("jan.csv", report_of(["north,food,h1,5"]))
+    send("feb.csv", "")  // Its problem isn't logged again after an outage.
+    watcher = start_command(watch_command)
+    wait(5s)
+    for amount, length in [2s, 61s, 5m] {
+      (sheets, log_size) = (published(), watcher.stderr().lines().size)
+      outage.begin()
+      wait(length)
+      expect published() == sheets
+      outage.end()
+      send("jan.csv", report_of(["north,food,h1,{amount}"]))
+      expect becomes_true(1m, () => overall() == "{amount},1")
+      wait(5s)
+      expect watcher.stderr().lines().size == log_size + 1
+    }
+  })
+}
+
+test "the inbox can go at any point of watch's round" with scenarios {
+  set_time_limit(120s)
+  outage = each(Outage.moved, Outage.closed)
+  with_keeper(() => {
+    send("north/jan.csv", report_of(["north,food,h1,5"]))
+    watcher = start_command(watch_command)
+    wait(5s)
+    operation = each(1..=200)
+    (_, begun) = sim.pause_at_file_operation(
+      operation,
+      1m,
+      () => {
+        send("north/jan.csv", report_of(["north,food,h1,6"]))
+        wait(10s)
+      },
+      _ => outage.begin(),
+    )
+
+    if operation == 200 { expect begun is none }  // So no operation was left out.
+    wait(5s)
+    expect not sheet("reports").contains("missing")
+    outage.end()
+    expect becomes_true(1m, () => overall() == "6,1" and problems().is_empty())
+    expect watcher.exit_code() is none
+  })
+}
+
+test "without the inbox, sync exits with 2, and so does watch at its start" with scenarios {
+  outage = each(Outage.all)
+  with_keeper(() => {
+    send("jan.csv", report_of(["north,food,h1,5"]))
+    _ = run_sync()
+    sheets = published()
+    outage.begin()
+    for command in [sync_command, watch_command] { expect refusal(command).contains("\"in") }
+    expect published() == sheets
+  })
+}
+
+test "watch still exits with 2 if it's the books that fail" with scenarios {
+  with_keeper(() => {
+    watcher = start_command(watch_command)
+    wait(5s)
+    main_host().edit_disk(disk => disk.denied.push("books/published"))
+    send("jan.csv", report_of(["north,food,h1,5"]))
+    expect watcher.wait_for_exit(5s) == 2
+  })
+}
+
 test "a file that keeps changing isn't read, and doesn't hold up the others" with scenarios {
   with_keeper(() => {
     send("feb.csv", report_of(["north,food,h2,100"]))
