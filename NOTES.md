@@ -79,5 +79,4 @@
   all refuse to start.
 - Only one sync or watch can use the books at a time. An audit can run beside either.
 - The books have to start as an empty or missing folder, apart from the inbox.
-- watch exits with 2 if the inbox is missing when it looks, so it needs something to restart it.
 - watch logs a problem when it appears or changes, and sync logs every problem that's outstanding.

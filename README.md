@@ -34,6 +34,9 @@ The exit code is 0 if all is well, 1 if a report or the audit needs attention, a
 couldn't work, as on a full disk. After that or a crash, just run it again. A sync whose own output
 can't be written ends with 101, or 141 for a closed pipe.
 
+If the inbox is missing or unreadable, sync exits with 2, and so does watch at its start. A watch
+that's running logs it once, leaves the sheets alone, and carries on within a minute of its return.
+
 ## Reports
 A report is a UTF-8 file at any depth in the inbox, whose name ends in .csv. Its last row is END, an
 empty cell, the number of rows and the sum of their amounts, which are whole numbers. Case and

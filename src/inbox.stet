@@ -24,7 +24,16 @@ pub data Survey { files: Map<Text, Stamp> = Map(), unreadable: Map<Text, system.
 
 pub type Inbox { folder: io.Folder }
 
-pub fn Inbox.open(path: Path) -> Inbox { Inbox { folder: io.Folder.open_to_read(path) } }
+// The inbox as a whole is missing, or can't be read.
+pub data Unavailable { cause: io.Error }
+
+Unavailable is Shown {
+  fn text(self) -> LogLine { "{@cause}" }
+}
+
+pub fn Inbox.open(path: Path) -> Inbox fails Unavailable {
+  Inbox { folder: io.Folder.open_to_read(path) catch cause { fail Unavailable { cause } } }
+}
 
 // Upload tools give a file a hidden name or another ending until it's complete.
 pub fn is_hidden(path: Str) -> Bool { path.split('/').any(name => name.starts_with(".")) }
@@ -42,11 +51,12 @@ pub fn is_numbered_copy(path: Str) -> Bool {
 }
 
 // Stamps every report, and reads none of them.
-pub fn Inbox.survey(self) -> Survey {
+pub fn Inbox.survey(self) -> Survey fails Unavailable {
   // Rule 7.
   claim never uses files except [files.read]
 
-  var survey = Survey {}, waiting = @folder.list_names()
+  var survey = Survey {}
+  var waiting = @folder.list_names() catch cause { fail Unavailable { cause } }
   while waiting.pop() is some(path) {
     if is_hidden(path) { continue }
     @look_at(path, edit survey, edit waiting) catch e { survey.unreadable[path] = e.reason }

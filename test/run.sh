@@ -117,6 +117,14 @@ await_amount 24
 expect_exit 0 "$PROGRAM" audit --books books
 diff out books/published/figures.csv
 
+# An inbox that goes away for a while.
+mv in away
+sleep 2
+report 8 > away/jan.csv
+mv away in
+await_amount 28
+[ "$(grep -c 'until the inbox is back' watch.log)" = 1 ]
+
 # A killed keeper leaves no lock behind.
 kill -KILL $watcher
 wait $watcher || true
