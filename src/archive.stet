@@ -60,6 +60,8 @@ pub fn Archive.keep(self, captured: [u8], contribution: Contribution) -> Version
 }
 
 pub fn Archive.captured(self, version: Version) -> List<u8> fails Damaged {
+  claim if succeeds { digest_of(result) == version.copy_digest }
+
   read_intact("{@copies()}/{version.copy_digest}.csv", copy_name(version), version.copy_digest)
 }
 

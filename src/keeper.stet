@@ -203,24 +203,32 @@ fn Keeper.recount_odd_spaces(edit self) -> Problems {
     invariant stays_balanced(old @journal.ledger, @journal.ledger)
     invariant has_same_files(old @journal.ledger, @journal.ledger)
 
-    Standing { stamp, in_force: some(version), .. } =
-      copy @journal.ledger.reports[name] else continue
-    needed = recount(version, @books.archive()) catch e {
-      miscounted[name] = match e {
-        archive.Damaged(_) | memory.TooLarge(_) => "its spaces can't be counted again: {e}"
-        report.Problem(_) => "its spaces can't be counted again: its kept copy is invalid: {e}"
-        else => fail e
-      }
-
-      continue
-    }
-
-    if needed is some(replacement) {
-      @commit(Step { report: name, stamp, outcome: :replaced(replacement) })
+    if @recount_report(name) is some(reason) {
+      miscounted[name] = "its spaces can't be counted again: {reason}"
     }
   }
 
   miscounted
+}
+
+// Commits one report's recount if it needs one, or else returns why that has to wait.
+fn Keeper.recount_report(edit self, name: Str) -> Text? {
+  claim stays_balanced(old @journal.ledger, @journal.ledger)
+  claim has_same_files(old @journal.ledger, @journal.ledger)
+
+  version = @journal.ledger.in_force(name) else return none
+  needed = recount(version, @books.archive()) catch e {
+    match e {
+      archive.Damaged(_) | memory.TooLarge(_) => return "{e}"
+      report.Problem(_) => return "its kept copy is invalid: {e}"
+      else => fail e
+    }
+  }
+
+  replacement = needed else return none
+  stamp = @journal.ledger.reports[name].stamp
+  @commit(Step { report: name, stamp, outcome: :replaced(replacement) })
+  none
 }
 
 // Whether both have read and refused the same files, and have the same copies in force.
@@ -308,10 +316,14 @@ fn judge(name: Str, captured: [u8], in_force: Version?, kept: Archive) -> Outcom
 fn recount(version: Version, kept: Archive) -> Replacement? {
   // Rule 1. What's taken back is this version, and what's added is the very copy that it names.
   claim if succeeds and result is some(Replacement { earlier, later, .. }) {
-    earlier.version == version and any report.parse(parsed) returned submission {
-      archive.digest_of(parsed) == version.copy_digest
-        and submission is :report(_)
-        and stands_for(later, parsed, submission)
+    earlier.version == version
+      and later.version?.copy_digest == version.copy_digest
+      and any report.parse(parsed) returned submission { stands_for(later, parsed, submission) }
+  }
+
+  claim every known: Contributions {
+    if succeeds and result is some(replacement) and archive.agrees_with(known) {
+      Outcome.replaced(replacement).agrees_with(known)
     }
   }
 
