@@ -1,54 +1,35 @@
 # Notes
 
 ## Open questions about the spec
-- **What does a report look like?** The spec gives no format. A report is CSV with one whole-number
-  amount on each row, and a closing row with control totals, since without one a file that was cut
-  between two rows can't be told from a shorter correction.
-- **How is a report withdrawn?** By overwriting it with the word WITHDRAWN. Deleting the file
-  doesn't withdraw it, because an upload that deletes first and then fails, or a disk that isn't
-  mounted, would look the same.
-- **What makes two files the same report?** Their path in the inbox. A file under a new name is a
-  new report, so the old name has to be withdrawn. A copy such as "jan (1).csv" is counted again
-  with no warning, and WITHDRAWN under a mistyped name does nothing, also with no warning. Either
-  could be reported as a problem instead.
-- **May an office overwrite a file in place, without emptying it first?** It's taken that none does.
-  If such an upload stops partway, the file is a mix of two versions that still has the old END row.
-  It's accepted if the amounts still add up, which breaks rules 3 and 4. To rule that out, the END
-  row needs a checksum, or uploads have to go by a temporary name.
-- **Should a link to a folder be a problem?** It's ignored, as a file with another ending is. So an
-  office whose folder is a link isn't counted, and sync exits with 0. If every link were reported, a
-  harmless one such as "latest" would always need attention.
-- **Which spellings are one name?** Those that differ only in case, in the spaces around them, or in
-  how an accent is encoded. ŞANLIURFA and Şanlıurfa are two names, since Turkish pairs its i's
-  differently. So are two that differ in the kind or number of spaces inside them, or by a joiner
-  beside a Persian letter. A list of the allowed districts and a pattern for codes would settle it.
-- **Is a household code the same in every district?** It's taken to be, so a household that moves
-  counts once overall. If offices number their households separately, their codes need a prefix.
-- **Are totals kept by month?** No. The spec names only district, activity and household, so each
-  total runs over all the reports. Amounts are added across activities, so they need one unit.
-- **Can household codes be guessed?** The sheets name each copy by its SHA-256. For a report of very
-  few rows, someone who reads them could try likely codes until the digest matches. For one row with
-  a five-digit code, that takes under a second. It's taken that readers of the sheets won't. If they
-  might, the copies need names that say nothing of their text.
-- **What if a code is typed in the wrong place?** Districts, activities and file names are
-  published, and the keeper can't tell that one is a household's code. Rule 7 covers the household
-  column, and all that's in a refused file. What's been published stays in revisions.csv, even after
-  a correction, and every later sync has to hold those rows in memory.
+- **Is a numbered copy that's already in force a problem?** It's taken to be, until it's withdrawn,
+  since it may be doubling the aid. So a real report that old books accepted as "camp (2).csv" gives
+  exit 1 until it's sent under another name and the old one is withdrawn.
 
 ## Rules that must always hold
 1. Every total equals a fresh count of the accepted reports, even after a crash or a power cut.
 2. A household counts once in a total, and stays counted while any accepted report includes it.
-3. A correction that's cut short or invalid leaves the earlier report in force.
-4. A report is never counted from a mix of two versions, or while it's being written.
+3. A correction that's cut short or invalid leaves the earlier report in force, provided that the
+   upload empties or replaces the file. There's no checksum.
+4. A report is never counted from a mix of two versions, or while it's being written, provided that
+   the upload empties or replaces the file.
 5. A correction counts completely or not at all, and never twice.
 6. Every change to a published figure is in the list of revisions, with the report that caused it.
    A revision that has been published stays there.
-7. The keeper never changes a field office's files, and never publishes a household's code.
+7. The keeper never changes a field office's files, and never publishes a household's code. A code
+   that's typed as a district, an activity or a file name is outside this rule.
 8. A link, a numbered copy or a withdrawal of nothing is never passed over in silence.
+9. How spaces were typed never changes a figure.
 
 ## Other rules
+- A report is known by its path in the inbox. A file under a new name is a new report, so the old
+  name has to be withdrawn.
+- A household code is the same in every district, so a household that moves counts once overall.
+  Offices that number their households separately need a prefix.
 - A name that begins with a dot is ignored, along with all that's below it. So is a file whose name
-  doesn't end in .csv, in either case.
+  doesn't end in .csv, in either case, unless it's a link.
+- A numbered copy has an ordinary space and the digits 0 to 9, in the file's own name and not its
+  folder's. One that isn't in force is called a copy even if it's invalid. WITHDRAWN under such a
+  name is judged as under any other. `check` doesn't look at names.
 - A pipe or a device that's named like a report is reported as a problem.
 - A folder that can't be read is reported as a problem. The reports in it stay in force, and are
   reported as unreadable meanwhile.
@@ -80,3 +61,11 @@
 - Only one sync or watch can use the books at a time. An audit can run beside either.
 - The books have to start as an empty or missing folder, apart from the inbox.
 - watch logs a problem when it appears or changes, and sync logs every problem that's outstanding.
+- Totals have no months, so each runs over all the reports. Amounts are added across activities, so
+  they need one unit.
+- ŞANLIURFA and Şanlıurfa are two names, since Turkish pairs its i's differently. So are two that
+  differ by a joiner beside a Persian letter.
+- The sheets name each copy by its SHA-256, from which the codes in a very short report can be
+  guessed. Only headquarters reads them.
+- What's been published stays in revisions.csv, even a code that was typed as a district, and every
+  later sync holds those rows in memory.

@@ -79,6 +79,9 @@ old END row in place.
 Each sheet is replaced whole. The folders other than published/ hold household codes, so they're
 private to the keeper's user. Back up the whole folder, while no keeper is running.
 
+In books from a release that counted spaces as they were typed, the next sync counts each report
+with such a name again. Until then, an audit says that the totals differ.
+
 If the journal lacks some revisions and no backup has them, move published/ out of the books and
 delete last-revision. The keeper then goes on from what's left and what's in the inbox now. The old
 sheets show which reports have to be sent or withdrawn again.
@@ -98,12 +101,19 @@ Each point ends with where its proof stops, if that's short of what you see.
   they do when it publishes, and when it ends or fails. A household then counts once in a total if
   any of those reports includes it there, and otherwise not at all. This takes it that a stored
   contribution reads back as it was saved, which is checked at run time.
-- **Refusals.** A file is refused only if the parser fails on it. That changes no total, and leaves
-  the same version in force.
+- **Counting again.** A recount takes back the version in force, and adds the rows of that same
+  copy. It changes no file's refusal, and no report's copy in force. Which reports need one is only
+  tested.
+- **Refusals.** A file is refused only if the parser fails on it, or it's a numbered copy that isn't
+  in force. That changes no total, and leaves the same version in force.
+- **Copies and withdrawals of nothing.** A numbered copy never comes into force. A file that isn't
+  among a sync's problems is either in force and not a numbered copy, or has a name that once was in
+  force. Telling a copy by its name, and the problems' words, are only tested.
 - **No report that's found is left out in silence.** When a sync finishes, each one has been
   accepted as it was then, or is among the problems. So is each folder or file that the survey
-  couldn't read, and each report in force whose file is gone. Finding the reports, and not putting
-  off a valid one, are only tested. Hidden names, and files with other endings, are ignored.
+  couldn't read, and each report in force whose file is gone. Finding the reports and the links,
+  and not putting off a valid report, are only tested. Hidden names, and files with other endings,
+  are ignored.
 - **A stable copy.** A file is used only if its inode, size and times after the read are those that
   were noted before the pause, and no writer was seen. The length of the pause, and that a write
   always shows in those, are only tested.
@@ -135,5 +145,6 @@ The compiler checks that surveying the inbox and capturing a report can only rea
 - The text of all three sheets and the copies that they name, against a plain model. The figures and
   the revisions are also compared with a separate count of years of reports.
 - That a report which is too large is put off. The memory that reports need was measured by hand.
-- Watching, even where no event comes, two commands at once, and the audit.
+- That spaces change no figure, in new books and in old ones.
+- Watching, even where no event comes or the inbox goes away, two commands at once, and the audit.
 - That no household code is published, even in a refusal of any kind.
