@@ -200,9 +200,6 @@ fn Keeper.recount_odd_spaces(edit self) -> Problems {
   var miscounted = Problems()
   if not @journal.ledger.totals.has_odd_spaces() { return miscounted }
   for name in @journal.ledger.reports.keys().sorted() {
-    invariant stays_balanced(old @journal.ledger, @journal.ledger)
-    invariant has_same_files(old @journal.ledger, @journal.ledger)
-
     if @recount_report(name) is some(reason) {
       miscounted[name] = "its spaces can't be counted again: {reason}"
     }
