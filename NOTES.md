@@ -42,7 +42,8 @@
   takes in any file. Each report in force with such a name is counted again from its kept copy, as a
   correction whose two copies are the same. One whose copy is damaged, too large or no longer valid
   stays counted as it was, and is a problem until that's mended or the report is replaced.
-- An amount, and the sum of one report's amounts, is from 0 to 2^63 - 1. Totals can be larger.
+- An amount, and the sum of one report's amounts, is from 0 to 2^63 - 1. Totals can be larger. A
+  no-break space beside an amount makes its report invalid.
 - A household may be on several rows. Their amounts add up, and it counts even if they're 0.
 - A report with no rows is valid, and is in force.
 - Sending the same bytes again makes no revision. A correction that changes no figure gets one row
