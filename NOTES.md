@@ -1,9 +1,12 @@
 # Notes
 
 ## Open questions about the spec
-- **Is a numbered copy that's already in force a problem?** It's taken to be, until it's withdrawn,
-  since it may be doubling the aid. So a real report that old books accepted as "camp (2).csv" gives
-  exit 1 until it's sent under another name and the old one is withdrawn.
+- **What problems does a sync leave if it's killed or fails?** It never lists them, and may not have
+  reached every file. So that's taken to be a problem in itself: until a sync finishes, `figures`
+  and `why` answer from all that the journal has, with exit 1 unless `--at` is given.
+- **May sync keep a private list of its problems?** The ticket leaves sync unchanged, so they're
+  read from reports.csv, which is checked against the journal. That can't show that somebody took
+  out a problem which only the inbox shows, such as a link, or a new file that's invalid.
 
 ## Rules that must always hold
 1. Every total equals a fresh count of the accepted reports, even after a crash or a power cut.
@@ -18,7 +21,13 @@
 7. The keeper never changes a field office's files, and never publishes a household's code. A code
    that's typed as a district, an activity or a file name is outside this rule.
 8. A link, a numbered copy or a withdrawal of nothing is never passed over in silence.
-9. How spaces were typed never changes a figure.
+9. How spaces were typed never changes a figure, except at a revision before they were counted
+   again.
+10. A period's figures at a revision equal a fresh count of its reports then in force. Once given,
+    they never change, whatever corrections or crashes follow.
+11. The rows of `why` lead without a gap from the total at that revision to the total now.
+12. No report is left out of a period in silence.
+13. `figures` and `why` only read the books, and need nothing kept of a report outside the period.
 
 ## Other rules
 - A report is known by its path in the inbox. A file under a new name is a new report, so the old
@@ -30,6 +39,7 @@
 - A numbered copy has an ordinary space and the digits 0 to 9, in the file's own name and not its
   folder's. One that isn't in force is called a copy even if it's invalid. WITHDRAWN under such a
   name is judged as under any other. `check` doesn't look at names.
+- A numbered copy that's in force stays a problem until it's withdrawn, even if it's a real report.
 - A pipe or a device that's named like a report is reported as a problem.
 - A folder that can't be read is reported as a problem. The reports in it stay in force, and are
   reported as unreadable meanwhile.
@@ -57,13 +67,22 @@
   isn't checked.
 - If the stored contribution of a report is damaged or can't be read, corrections to that report
   wait until it's restored.
-- If the journal is lost or damaged, or lacks a revision that was published, sync, watch and audit
-  all refuse to start.
-- Only one sync or watch can use the books at a time. An audit can run beside either.
+- If the journal is lost or damaged, or lacks a revision that was published, every command that uses
+  the books refuses to start.
+- Only one sync or watch can use the books at a time. audit, `figures` and `why` can run beside
+  either, and wait while it's making changes.
 - The books have to start as an empty or missing folder, apart from the inbox.
 - watch logs a problem when it appears or changes, and sync logs every problem that's outstanding.
-- Totals have no months, so each runs over all the reports. Amounts are added across activities, so
-  they need one unit.
+- The sheets' totals run over all the reports. Amounts are added across activities, so they need one
+  unit.
+- A month's digits are 0 to 9. A path may have the same month twice. A folder or a link that's a
+  problem is dated by its path too, and one with two different months is a problem in every period.
+- `figures` and `why` need the stored contribution of each version that they count, and no kept
+  copy. Unless `--at` is given, they also need reports.csv as a sync wrote it.
+- A district or an activity is known to `why` if any accepted report has had it, in any period. Two
+  that were never on one row have a total of 0.
+- In books that counted spaces as they were typed, `why` explains the total with plain spaces, so a
+  recount is one of its rows. If the name was only ever counted with odd spaces, it explains that.
 - ŞANLIURFA and Şanlıurfa are two names, since Turkish pairs its i's differently. So are two that
   differ by a joiner beside a Persian letter.
 - The sheets name each copy by its SHA-256, from which the codes in a very short report can be
