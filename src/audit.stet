@@ -3,7 +3,6 @@ import io
 import ./archive { Archive }
 import ./books { Books }
 import ./contribution { Scope }
-import ./journal
 import ./ledger { Version }
 import ./publication
 import ./report { Row }
@@ -14,9 +13,7 @@ pub data Audit { fresh_figures: Text, findings: List<Text> }
 pub fn run(books: Books) -> Audit {
   // The archive is only added to, so a keeper can go on while the copies are counted.
   turn = books.pause_changes()
-  books.check_journal()
-  ledger = journal.read(books.journal())
-  books.check_revisions(ledger.revisions.size)
+  ledger = books.read_ledger()
   figures = read_sheet(publication.figures_path(books.published()))
   revisions = read_sheet(publication.revisions_path(books.published()))
   _ = take turn

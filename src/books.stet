@@ -4,6 +4,8 @@ import error
 import file_changes
 import io
 import ./archive { Archive }
+import ./journal
+import ./ledger { Ledger }
 
 const marker = "field report totals"
 
@@ -28,14 +30,22 @@ pub fn Books.take_over(self) -> io.Lock {
   lock
 }
 
-// A keeper holds this from its first change until it has published, and an audit holds
-// `pause_changes` while it reads. So an audit sees the journal and the sheets at one moment.
+// A keeper holds this from its first change until it has published, and other commands hold
+// `pause_changes` while they read. So they see the journal and the sheets at one moment.
 pub fn Books.begin_changes(self) -> io.Lock { io.lock("{@top}/") }
 
 pub fn Books.pause_changes(self) -> io.Lock { io.lock("{@top}/", shared: true) }
 
+// Call it during `pause_changes`. It fails if the journal is lost, damaged or out of date.
+pub fn Books.read_ledger(self) -> Ledger {
+  @check_journal()
+  recovered = journal.read(@journal())
+  @check_revisions(recovered.revisions.size)
+  recovered
+}
+
 // Starting afresh would publish over the history, and drop the reports whose files are now bad.
-pub fn Books.check_journal(self) {
+fn Books.check_journal(self) {
   if io.exists(@published()) and not @has_journal() {
     fail error.other("{@top.display()} has lost its journal, so restore it from a backup")
   }

@@ -37,6 +37,19 @@ pub fn Revision.action(self) -> Str {
   if @earlier is none { "added" } else if @later is none { "withdrawn" } else { "corrected" }
 }
 
+// The version of each report that these revisions leave in force.
+pub fn in_force_after(revisions: [Revision]) -> Map<Text, Version> {
+  var in_force = Map<Text, Version>()
+  for revision in revisions {
+    match revision.later {
+      some(version) => in_force[revision.report] = version
+      none => in_force.swap_remove(revision.report)
+    }
+  }
+
+  in_force
+}
+
 pub data Change { scope: Scope, before: Figures, after: Figures }
 
 pub type Ledger {

@@ -1,10 +1,14 @@
 // The command line. README.md describes each command.
 import cli
+import error
 import io
 import system
+import time { YearMonth }
 import ./audit
 import ./books { Books }
+import ./inquiry { Answer }
 import ./keeper { Keeper }
+import ./period { Period }
 import ./report
 import ./watching
 
@@ -15,6 +19,7 @@ type Command =
   | sync(Keeping)          // take in what has changed, publish, and exit
   | watch(Keeping)         // sync whenever the inbox changes, until it's stopped
   | audit(Auditing)        // count the accepted reports afresh, and compare
+  | figures(Counting)      // print a period's figures
   | check(file: cli.File)  // say whether a report is valid, before it's sent
 
 data Keeping {
@@ -27,12 +32,26 @@ data Auditing {
   books: cli.File,  // the keeper's folder
 }
 
+data Counting {
+  books: cli.File,   // the keeper's folder
+  from: YearMonth?,  // the period's first month, such as 2027-01
+  to: YearMonth?,    // its last month
+  at: Size?,         // as they stood just after this revision, and not the latest
+}
+
 // It has to outlast a tick of the kernel's clock, which file times come from.
 type Pause = Duration where it >= 20ms, "must be at least 20ms"
 
 CommandLine is cli.Cli { command as "COMMAND" }
 
 Auditing is cli.Cli { books as "--books FOLDER" }
+
+Counting is cli.Cli {
+  books as "--books FOLDER"
+  from as "--from MONTH"
+  to as "--to MONTH"
+  at as "--at REVISION"
+}
 
 Keeping is cli.Cli {
   inbox as "--inbox FOLDER"
@@ -70,6 +89,23 @@ fn recount(options: Auditing) -> u8 {
   if result.findings.is_empty() { all_is_well } else { needs_attention }
 }
 
+fn figures(options: Counting) -> u8 {
+  months = period_of(options.from, options.to)
+  give(inquiry.figures(Books { top: options.books.path() }, months, options.at))
+}
+
+fn period_of(from: YearMonth?, to: YearMonth?) -> Period {
+  months = Period { from, to }
+  if months.ends_before_it_begins() { fail error.other("the period ends before it begins") }
+  months
+}
+
+fn give(answer: Answer) -> u8 {
+  io.with_stdout(add => add(answer.sheet))
+  for doubt in answer.doubts { Log.line("keeper: {doubt}") }
+  if answer.doubts.is_empty() { all_is_well } else { needs_attention }
+}
+
 fn check(file: Path) -> u8 {
   submission = report.parse(io.read(file)) catch report.Problem(problem) {
     return io.report(needs_attention, "keeper: {system.unquoted_line("{problem}")}")
@@ -88,6 +124,7 @@ fn run(command: Command) -> u8 {
     :sync(options) => sync(options)
     :watch(options) => watch(options)
     :audit(options) => recount(options)
+    :figures(options) => figures(options)
     :check(file) => check(file.path())
   }
 }

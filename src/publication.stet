@@ -63,13 +63,16 @@ spec fn figures_in(all: Map<Scope, Figures>, scope: Scope) -> Figures {
   all.get(scope) else Figures {}
 }
 
-// The overall total is always there. Any other is left out while no report adds to it.
-pub fn figures_sheet(all: Map<Scope, Figures>) -> Text {
+// The overall total is always there. Any other is left out while no report adds to it. A
+// revision is repeated in a last column.
+pub fn figures_sheet(all: Map<Scope, Figures>, revision: Size? = none) -> Text {
   // Each total that isn't zero gets a row, and each row has that total's own figures.
   claim every scope, figures in all { figures == Figures {} or write_total(_, scope) called }
   claim before write_total(_, scope, figures) { figures == figures_in(all, scope) }
 
-  var sheet = new_sheet(["total", "district", "activity", "amount", "households"])
+  var header: List<Text> = ["total", "district", "activity", "amount", "households"]
+  if revision is not none { header.push("revision") }
+  var sheet = new_sheet(header)
   var scopes = all.keys().filter(scope => all[scope] != Figures {})
   scopes.push_unique(Scope {})
   in_order = scopes.sorted_by(scope => sort_key(scope))
@@ -77,14 +80,16 @@ pub fn figures_sheet(all: Map<Scope, Figures>) -> Text {
   for at, scope in in_order {
     invariant every done in in_order[..at] { write_total(_, done) called }
 
-    write_total(edit sheet, scope, all.get(scope) else Figures {})
+    write_total(edit sheet, scope, all.get(scope) else Figures {}, revision)
   }
 
   sheet.take_text()
 }
 
-fn write_total(edit sheet: csv.Writer, scope: Scope, figures: Figures) {
-  sheet.write_row(scope_cells(scope) + ["{figures.amount}", "{figures.households}"])
+fn write_total(edit sheet: csv.Writer, scope: Scope, figures: Figures, revision: Size?) {
+  var cells = scope_cells(scope) + ["{figures.amount}", "{figures.households}"]
+  if revision is some(number) { cells.push("{number}") }
+  sheet.write_row(cells)
 }
 
 fn copy_cell(version: Version?) -> Text { version.map(kept => archive.copy_name(kept)) else "" }

@@ -1,0 +1,61 @@
+// Answers questions about a period from the books, which it only reads.
+import error
+import ./books { Books }
+import ./ledger { Ledger, Revision, in_force_after }
+import ./period { Period, dating_of }
+import ./publication
+import ./tally { Tally }
+
+// The sheet may be incomplete if there are any doubts.
+pub data Answer { sheet: Text, doubts: List<Doubt> }
+
+pub type Doubt = undated(report: Text)
+
+Doubt is Shown {
+  fn text(self) -> LogLine {
+    match self {
+      :undated(report) => {
+        months: LogLine = if dating_of(report) is :no_month {
+          "no month"
+        } else {
+          "two different months"
+        }
+
+        "{report}: it's undated, since its path has {months}, so it's left out"
+      }
+    }
+  }
+}
+
+// The period's figures just after the revision `at`, or else the latest.
+pub fn figures(books: Books, period: Period, at: Size?) -> Answer {
+  // The archive is only added to, so a keeper can go on while the contributions are counted.
+  turn = books.pause_changes()
+  ledger = books.read_ledger()
+  _ = take turn
+
+  revisions = up_to(ledger, at else ledger.revisions.size)
+  counted = Tally.after(revisions, period, books.archive())
+  Answer {
+    sheet: publication.figures_sheet(counted.totals.all_figures(), revisions.size),
+    doubts: undated_reports(revisions, period),
+  }
+}
+
+fn up_to(ledger: Ledger, revision: Size) -> [Revision] {
+  latest = ledger.revisions.size
+  if revision > latest {
+    fail error.other("the books haven't reached revision {revision}: the latest is {latest}")
+  }
+
+  ledger.revisions[..revision]
+}
+
+// The reports in force that the period leaves out, though they might belong in it.
+fn undated_reports(revisions: [Revision], period: Period) -> List<Doubt> {
+  in_force_after(revisions)
+    .keys()
+    .sorted()
+    .filter(report => not period.includes(report) and not period.rules_out(report))
+    .map(report => Doubt.undated(report))
+}

@@ -1,0 +1,142 @@
+// These tests run `figures` and `why` through the real main, on a simulated machine.
+import server/scenarios { CommandResult, main_host, remove_file, run_command, write_file }
+import ./main as program
+import ./old_books
+import ./scenes { contents_of, files_in, report_of, run_audit, run_sync, send }
+
+fn with_keeper(scene: fn()) {
+  scenarios.run(program.main, autostart: false, files: [("in/.keep", "")], scene)
+}
+
+fn ask(question: Str) -> CommandResult { run_command("{question} --books books") }
+
+// What it says when it gives no answer.
+fn refusal(question: Str) -> Text {
+  result = ask(question)
+  expect result.exit_code == 2 and result.stdout == ""
+  result.stderr
+}
+
+const quarter = "--from 2027-01 --to 2027-03"
+
+fn figures_of(rows: [Str]) -> Text {
+  "total,district,activity,amount,households,revision\n" + rows.map(row => "{row}\n").join("")
+}
+
+// The ticket's first two syncs, which make revisions 1 to 4 and 5 to 7.
+fn report_and_correct() {
+  send("2027-03-31/south.csv", report_of(["South,food,H2,7", "South,food,H3,8"]))
+  send("north/2027-01.csv", report_of(["North,food,H1,30", "North,water,H1,5", "North,food,H2,20"]))
+  send("north/2027-02.csv", report_of(["North,food,H1,10"]))
+  send("north/2027-04.csv", report_of(["North,food,H3,100"]))
+  expect run_sync().exit_code == 0
+
+  send("2027-03-31/south.csv", "WITHDRAWN\n")
+  send("north/2027-01.csv", report_of(["North,food,H2,25"]))
+  send("north/2027-04.csv", report_of(["North,food,H3,90"]))
+  send("south/2027-05.csv", "district,activity,household,amount\nSouth,food,H5,4\n")
+  expect run_sync().exit_code == 1
+}
+
+test "a quarter's figures stay as they were at a revision" with scenarios {
+  with_keeper(() => {
+    report_and_correct()
+    expect ask("figures {quarter} --at 4") == CommandResult {
+      stdout: figures_of([
+        "overall,,,80,3,4",
+        "activity,,food,75,3,4",
+        "activity,,water,5,1,4",
+        "district,north,,65,2,4",
+        "district and activity,north,food,60,2,4",
+        "district and activity,north,water,5,1,4",
+        "district,south,,15,2,4",
+        "district and activity,south,food,15,2,4",
+      ]),
+    }
+
+    expect ask("figures --at 0") == CommandResult { stdout: figures_of(["overall,,,0,0,0"]) }
+    expect ask("figures --to 2026-12") == CommandResult { stdout: figures_of(["overall,,,0,0,7"]) }
+  })
+}
+
+test "an undated report is named if it's in force, and counts if there's no period" with scenarios {
+  with_keeper(() => {
+    report_and_correct()
+    send("south/2027-05.csv", report_of(["South,food,H5,4"]))
+    send("south/2027-01 to 2027-02.csv", report_of(["South,food,H6,1000"]))
+    expect run_sync().exit_code == 0
+    expect ask("figures {quarter}") == CommandResult {
+      exit_code: 1,
+      stdout: figures_of([
+        "overall,,,35,2,9",
+        "activity,,food,35,2,9",
+        "district,north,,35,2,9",
+        "district and activity,north,food,35,2,9",
+      ]),
+      stderr: "keeper: \"south/2027-01 to 2027-02.csv\": it's undated, since its path has two "
+        + "different months, so it's left out\n",
+    }
+
+    whole = ask("figures")
+    expect whole.exit_code == 0 and whole.stdout.lines()[1] == "overall,,,1129,5,9"
+
+    send("south/2027-01 to 2027-02.csv", "WITHDRAWN")
+    _ = run_sync()
+    expect [7, 8, 9, 10].map(at => ask("figures --to 2027-03 --at {at}").exit_code) == [0, 1, 1, 0]
+  })
+}
+
+test "figures from before spaces were counted again are as they were counted then" with scenarios {
+  with_keeper(() => {
+    old_books.accept("2027-01.csv", ["north east,food,hh 1,5"])
+    old_books.accept("2027-02.csv", ["north  east,food,hh  1,7"])
+    given = ask("figures {quarter} --at 2")
+    expect given.stdout.contains("overall,,,12,2,2") and given.stdout.contains("north  east,,7,1,2")
+    _ = run_sync()
+    expect ask("figures {quarter} --at 2") == given
+    expect ask("figures {quarter}").stdout.contains("district,north east,,12,1,3")
+  })
+}
+
+test "a question that makes no sense gets no answer" with scenarios {
+  with_keeper(() => {
+    report_and_correct()
+    for month in ["2027-1", "2027-00", "2027-13", "27-01", "02027-01", "2027-01-31", "''", "Q1"] {
+      for end in ["--from", "--to"] { expect refusal("figures {end} {month}").contains(end) }
+    }
+
+    expect refusal("figures --from 2027-01 --to 2026-12").contains("ends before it begins")
+    expect refusal("figures --at 8").contains("haven't reached revision 8")
+    expect refusal("figures --at -1").contains("--at")
+  })
+}
+
+test "nor do books that an audit refuses" with scenarios {
+  place = each("books/journal/", "books/last-revision", "books/")
+  with_keeper(() => {
+    report_and_correct()
+    for name in files_in(place) { write_file(name, "8\n") }
+    expect refusal("figures --at 0") == run_audit().stderr
+  })
+}
+
+test "figures need just the contributions that they count, and change nothing" with scenarios {
+  with_keeper(() => {
+    send("2027-01.csv", report_of(["north,food,h1,1"]))
+    send("2027-04.csv", report_of(["north,food,h1,2"]))
+    _ = run_sync()
+    unneeded = files_in("books/contributions/")
+    send("2027-01.csv", report_of(["north,food,h1,4"]))
+    _ = run_sync()
+    given = ask("figures {quarter}")
+    for name in unneeded + files_in("books/copies/") { remove_file(name) }
+
+    changes = main_host().edit_disk(disk => disk.changes_tried)
+    expect ask("figures {quarter}") == given and given.exit_code == 0
+    expect main_host().edit_disk(disk => disk.changes_tried) == changes
+    expect refusal("figures {quarter} --at 2").contains("missing or damaged")
+
+    for name in files_in("books/contributions/") { write_file(name, "") }
+    expect refusal("figures {quarter}").contains("missing or damaged")
+  })
+}

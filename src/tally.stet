@@ -1,0 +1,32 @@
+// A period's totals at some revision. The revisions say which versions were in force, and those
+// versions' stored contributions say how they were counted then.
+import ./archive { Archive }
+import ./contribution { Contribution }
+import ./ledger { Revision, Version, in_force_after }
+import ./period { Period }
+import ./totals { Totals }
+
+pub type Tally { pub readonly totals: Totals, counted: Map<Text, Version> = Map() }
+
+// Counts the period's reports that these revisions leave in force, and reads no other version.
+pub fn Tally.after(revisions: [Revision], period: Period, kept: Archive) -> Tally {
+  var tally = Tally { totals: Totals.new() }
+  for report, version in in_force_after(revisions) {
+    if period.includes(report) { tally.replace(report, version, kept) }
+  }
+
+  tally
+}
+
+// `later` is none for a withdrawal.
+fn Tally.replace(edit self, report: Text, later: Version?, kept: Archive) {
+  taken_back = read_contribution(kept, @counted.get(report))
+  added = read_contribution(kept, later)
+  if not @totals.can_subtract(taken_back) { panic("it was added when it came into force") }
+  @totals.replace(taken_back, added)
+  if later is some(version) { @counted[report] = version } else { @counted.swap_remove(report) }
+}
+
+fn read_contribution(kept: Archive, version: Version?) -> Contribution {
+  if version is some(stored) { kept.contribution(stored) } else { Contribution {} }
+}
