@@ -1,10 +1,9 @@
 // Counts the accepted reports afresh from their captured copies, and compares that with the books.
-import io
 import ./archive { Archive }
 import ./books { Books }
 import ./contribution { Scope }
 import ./ledger { Version }
-import ./publication
+import ./publication { read_sheet }
 import ./report { Row }
 import ./totals { Figures }
 
@@ -33,10 +32,6 @@ pub fn run(books: Books) -> Audit {
   }
 
   Audit { fresh_figures, findings }
-}
-
-fn read_sheet(path: Path) -> List<u8>? {
-  io.read(path) catch io.Error { reason: :missing, .. } { none }
 }
 
 fn out_of_date(sheet: Str) -> Text { "{sheet} doesn't match the books, so run sync to publish it" }

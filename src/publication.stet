@@ -4,7 +4,7 @@ import csv
 import io
 import ./archive
 import ./contribution { Scope }
-import ./ledger { Change, Ledger, Revision, Version }
+import ./ledger { Change, Ledger, Revision, Version, in_force_after }
 import ./totals { Figures }
 
 pub data Publication { figures: Text, revisions: Text, reports: Text }
@@ -21,23 +21,29 @@ pub fn Publication.of(ledger: Ledger, problems: Map<Text, Text>) -> Publication 
   Publication {
     figures: figures_sheet(ledger.totals.all_figures()),
     revisions: revisions_sheet(ledger.revisions),
-    reports: reports_sheet(ledger, problems),
+    reports: reports_sheet(ledger.revisions, problems),
   }
 }
 
 pub fn figures_path(folder: Path) -> Path { "{folder}/figures.csv" }
 pub fn revisions_path(folder: Path) -> Path { "{folder}/revisions.csv" }
+pub fn reports_path(folder: Path) -> Path { "{folder}/reports.csv" }
 
 // The revisions go first, so that even after a crash no figure is out without its explanation.
 pub fn Publication.save(self, folder: Path) {
   io.make_folders(folder)
   save_if_different(revisions_path(folder), @revisions)
   save_if_different(figures_path(folder), @figures)
-  save_if_different("{folder}/reports.csv", @reports)
+  save_if_different(reports_path(folder), @reports)
 }
 
 // `io.update` leaves a file that's already right alone, so its time says when it last changed.
 fn save_if_different(path: Path, sheet: Str) { io.update(path, _ => copy sheet.bytes) }
+
+// Returns none if it's missing.
+pub fn read_sheet(path: Path) -> List<u8>? {
+  io.read(path) catch io.Error { reason: :missing, .. } { none }
+}
 
 // Names come from the field, so they're kept from running as formulas.
 fn new_sheet(header: [Text]) -> csv.Writer {
@@ -123,15 +129,53 @@ fn change_cells(change: Change) -> List<Text> {
     + ["{before.amount}", "{after.amount}", "{before.households}", "{after.households}"]
 }
 
-fn reports_sheet(ledger: Ledger, problems: Map<Text, Text>) -> Text {
+fn reports_sheet(revisions: [Revision], problems: Map<Text, Text>) -> Text {
   var sheet = new_sheet(["report", "in_force", "problem", "copy"])
-  var names = ledger.ever_in_force()
+  versions = in_force_after(revisions)
+  var names = Set.of(revisions.map(revision => copy revision.report))
   names.extend(problems.keys())
   for name in names.keys().sorted() {
-    version = ledger.in_force(name)
+    version = versions.get(name)
     in_force = if version is none { "no" } else { "yes" }
     sheet.write_row([name, in_force, problems.get(name) else "", copy_cell(version)])
   }
 
   sheet.take_text()
+}
+
+// The problems in reports.csv, and the revision that it was published at.
+pub data Listing { revision: Size, problems: Map<Text, Text> }
+
+// Returns none unless the sheet is just what a sync would have written at one of these revisions.
+pub fn parse_reports_sheet(sheet: [u8], revisions: [Revision]) -> Listing? {
+  text = try sheet.utf8()
+  rows = csv.rows(text, ',') catch _ { return none }
+  var problems = Map<Text, Text>(), copies = Map<Text, Text>()
+  for index, row in rows {
+    if index == 0 { continue }
+    [name, _, problem, copy_name] = row.map(cell => csv.unescape_formula(cell)) else return none
+    if problem != "" { problems[name] = problem }
+    copies[name] = copy_name
+  }
+
+  revision = try last_revision_with(copies, revisions)
+  if reports_sheet(revisions[..revision], problems) != text { return none }
+  Listing { revision, problems }
+}
+
+// The last revision that left just these copies in force, by their reports' names.
+fn last_revision_with(copies: Map<Text, Text>, revisions: [Revision]) -> Size? {
+  var differing = Set.of(copies.keys().filter(name => copies[name] != ""))
+  var found: Size? = if differing.is_empty() { 0 } else { none }
+  for index, revision in revisions {
+    if copies.get(revision.report) == copy_cell(revision.later) {
+      differing.swap_remove(revision.report)
+    } else {
+      differing.add(revision.report)
+    }
+
+    if differing.is_empty() { found = index + 1 }
+  }
+
+  found
 }
