@@ -59,11 +59,16 @@ pub fn Books.note_revisions(self, count: Int) {
   io.update(@last_revision(), _ => copy "{count}\n".bytes)
 }
 
-// Fails if a journal with this many revisions lacks some that were noted.
-pub fn Books.check_revisions(self, count: Int) {
-  note = io.read(@last_revision()) catch io.Error { reason: :missing, .. } { return }
+pub fn Books.noted_revisions(self) -> Int? {
+  note = io.read(@last_revision()) catch io.Error { reason: :missing, .. } { return none }
   noted = note.trim().parse_digits(10)
     else fail error.other("{@last_revision().display()} is damaged, so delete it")
+  noted
+}
+
+// Fails if a journal with this many revisions lacks some that were noted.
+pub fn Books.check_revisions(self, count: Int) {
+  noted = @noted_revisions() else return
   if count < noted {
     fail error.other(
       "the journal in {@top.display()} has only {count} of its {noted} revisions, so restore it"

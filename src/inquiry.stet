@@ -1,6 +1,8 @@
 // Answers questions about a period from the books, which it only reads.
 import error
+import system
 import ./books { Books }
+import ./last_sync { LastSync }
 import ./ledger { Ledger, Revision, in_force_after }
 import ./period { Period, dating_of }
 import ./publication
@@ -9,20 +11,17 @@ import ./tally { Tally }
 // The sheet may be incomplete if there are any doubts.
 pub data Answer { sheet: Text, doubts: List<Doubt> }
 
-pub type Doubt = undated(report: Text)
+pub type Doubt = undated(report: Text) | problem(path: Text, reason: Text) | unfinished_sync
 
-Doubt is Shown {
-  fn text(self) -> LogLine {
-    match self {
-      :undated(report) => {
-        months: LogLine = if dating_of(report) is :no_month {
-          "no month"
-        } else {
-          "two different months"
-        }
-
-        "{report}: it's undated, since its path has {months}, so it's left out"
-      }
+pub fn Doubt.log(self) {
+  match self {
+    :undated(report) => {
+      months: LogLine = if dating_of(report) is :no_month { "no month" } else { "different months" }
+      Log.line("keeper: {report}: it's undated, since its path has {months}, so it's left out")
+    }
+    :problem(path, reason) => Log.line("keeper: {path}: {system.unquoted_line(reason)}")
+    :unfinished_sync => {
+      Log.line("keeper: the last sync didn't finish, so reports may be missing: run it again")
     }
   }
 }
@@ -32,13 +31,14 @@ pub fn figures(books: Books, period: Period, at: Size?) -> Answer {
   // The archive is only added to, so a keeper can go on while the contributions are counted.
   turn = books.pause_changes()
   ledger = books.read_ledger()
+  problems = if at is none { problems_in(period, LastSync.read(books, ledger)) } else { [] }
   _ = take turn
 
   revisions = up_to(ledger, at else ledger.revisions.size)
   counted = Tally.after(revisions, period, books.archive())
   Answer {
     sheet: publication.figures_sheet(counted.totals.all_figures(), revisions.size),
-    doubts: undated_reports(revisions, period),
+    doubts: undated_reports(revisions, period) + problems,
   }
 }
 
@@ -58,4 +58,14 @@ fn undated_reports(revisions: [Revision], period: Period) -> List<Doubt> {
     .sorted()
     .filter(report => not period.includes(report) and not period.rules_out(report))
     .map(report => Doubt.undated(report))
+}
+
+fn problems_in(period: Period, last: LastSync) -> List<Doubt> {
+  var doubts = List<Doubt>()
+  for path, reason in last.problems {
+    if not period.rules_out(path) { doubts.push(:problem(path, reason)) }
+  }
+
+  if not last.is_finished { doubts.push(:unfinished_sync) }
+  doubts
 }

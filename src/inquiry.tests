@@ -1,8 +1,9 @@
 // These tests run `figures` and `why` through the real main, on a simulated machine.
+import file_details
 import server/scenarios { CommandResult, main_host, remove_file, run_command, write_file }
 import ./main as program
 import ./old_books
-import ./scenes { contents_of, files_in, report_of, run_audit, run_sync, send }
+import ./scenes { contents_of, files_in, problems, report_of, run_audit, run_sync, send, sheet }
 
 fn with_keeper(scene: fn()) {
   scenarios.run(program.main, autostart: false, files: [("in/.keep", "")], scene)
@@ -73,7 +74,7 @@ test "an undated report is named if it's in force, and counts if there's no peri
         "district,north,,35,2,9",
         "district and activity,north,food,35,2,9",
       ]),
-      stderr: "keeper: \"south/2027-01 to 2027-02.csv\": it's undated, since its path has two "
+      stderr: "keeper: \"south/2027-01 to 2027-02.csv\": it's undated, since its path has "
         + "different months, so it's left out\n",
     }
 
@@ -138,5 +139,95 @@ test "figures need just the contributions that they count, and change nothing" w
 
     for name in files_in("books/contributions/") { write_file(name, "") }
     expect refusal("figures {quarter}").contains("missing or damaged")
+  })
+}
+
+const cut_short = "it has no END row, so it may have been cut short"
+
+test "a problem is named, unless it's outside the period or a revision is given" with scenarios {
+  with_keeper(() => {
+    report_and_correct()
+    stdout = figures_of([
+      "overall,,,90,1,7",
+      "activity,,food,90,1,7",
+      "district,north,,90,1,7",
+      "district and activity,north,food,90,1,7",
+    ])
+
+    stderr = "keeper: south/2027-05.csv: {cut_short}\n"
+    expect ask("figures --from 2027-04") == CommandResult { exit_code: 1, stdout, stderr }
+    expect ask("figures --from 2027-04 --at 7") == CommandResult { stdout }
+    expect ask("figures").stderr == stderr and ask("figures {quarter}").exit_code == 0
+
+    remove_file("in/south/2027-05.csv")
+    _ = run_sync()
+    expect ask("figures --from 2027-04") == CommandResult { stdout }
+  })
+}
+
+test "so is each problem that only the inbox shows" with scenarios {
+  with_keeper(() => {
+    send("=2027-01.csv", report_of(["north,food,h1,1"]))
+    _ = run_sync()
+    remove_file("in/=2027-01.csv")
+    for name in ["2027-02 (1).csv", "2027-03/a.csv", "2027-04/a.csv"] { send(name, report_of([])) }
+    send("2027-05+2027-06.csv", "WITHDRAWN")
+    main_host().edit_disk(disk => disk.denied = ["in/2027-03", "in/2027-04"])
+    main_host().run_function(() => file_details.make_symlink("../office", "in/south"))
+    expect run_sync().exit_code == 1 and problems().size == 6
+
+    result = ask("figures {quarter}")
+    expect result.exit_code == 1 and result.stderr.lines().size == 5
+    for name, problem in problems() {
+      expect result.stderr.contains(name.trim_prefix("'")) == (name != "2027-04")
+      expect result.stderr.contains(problem)
+    }
+  })
+}
+
+test "without reports.csv as it was published, only a given revision is answered" with scenarios {
+  is_lost = each(true, false)
+  with_keeper(() => {
+    report_and_correct()
+    path = "books/published/reports.csv"
+    if is_lost {
+      remove_file(path)
+    } else {
+      write_file(path, sheet("reports").replace(cut_short, ""))
+    }
+
+    expect refusal("figures").contains("reports.csv") and ask("figures --at 7").exit_code == 0
+    _ = run_sync()
+    expect ask("figures").stderr.contains(cut_short)
+  })
+}
+
+const unfinished = "keeper: the last sync didn't finish, so reports may be missing: run it again\n"
+
+test "a sync that didn't publish is named, along with the files that it refused" with scenarios {
+  (name, has_revised) = each(("2027-01.csv", false), ("2027-01.csv", true), ("2027-03.csv", true))
+  with_keeper(() => {
+    send("2027-01.csv", report_of(["north,food,h1,1"]))
+    _ = run_sync()
+    send(name, "")
+    if has_revised { send("2027-02.csv", report_of(["north,food,h1,2"])) }
+    main_host().edit_disk(disk => disk.denied.push("books/published/figures.csv"))
+    expect run_sync().exit_code == 2
+
+    result = ask("figures {quarter}")
+    expect result.exit_code == 1 and result.stderr == "keeper: {name}: {cut_short}\n{unfinished}"
+    expect result.stdout.lines()[1]
+      == if has_revised { "overall,,,3,1,2" } else { "overall,,,1,1,1" }
+  })
+}
+
+test "so is a first sync that didn't, but books from before last-revision are whole"
+    with scenarios {
+  with_keeper(() => {
+    old_books.accept("2027-01.csv", ["north,food,h1,1"])
+    expect ask("figures").stderr == unfinished
+    _ = run_sync()
+    remove_file("books/last-revision")
+    expect ask("figures").exit_code == 0
   })
 }

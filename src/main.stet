@@ -102,7 +102,7 @@ fn period_of(from: YearMonth?, to: YearMonth?) -> Period {
 
 fn give(answer: Answer) -> u8 {
   io.with_stdout(add => add(answer.sheet))
-  for doubt in answer.doubts { Log.line("keeper: {doubt}") }
+  for doubt in answer.doubts { doubt.log() }
   if answer.doubts.is_empty() { all_is_well } else { needs_attention }
 }
 
