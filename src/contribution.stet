@@ -21,6 +21,13 @@ pub fn Scope.has_odd_spaces(self) -> Bool {
   report.has_odd_spaces(@district else "") or report.has_odd_spaces(@activity else "")
 }
 
+pub fn Scope.single_spaced(self) -> Scope {
+  Scope {
+    district: @district.map(name => report.single_spaced(name)),
+    activity: @activity.map(name => report.single_spaced(name)),
+  }
+}
+
 pub fn Contribution.has_odd_spaces(self) -> Bool {
   @shares.any((scope, share) => {
     scope.has_odd_spaces() or share.households.any(code => report.has_odd_spaces(code))

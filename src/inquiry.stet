@@ -1,7 +1,9 @@
 // Answers questions about a period from the books, which it only reads.
 import error
 import system
+import unicode
 import ./books { Books }
+import ./contribution { Scope }
 import ./last_sync { LastSync }
 import ./ledger { Ledger, Revision, in_force_after }
 import ./period { Period, dating_of }
@@ -34,21 +36,60 @@ pub fn figures(books: Books, period: Period, at: Size?) -> Answer {
   problems = if at is none { problems_in(period, LastSync.read(books, ledger)) } else { [] }
   _ = take turn
 
-  revisions = up_to(ledger, at else ledger.revisions.size)
+  shown = at else ledger.revisions.size
+  check_reached(ledger, shown)
+  revisions = ledger.revisions[..shown]
   counted = Tally.after(revisions, period, books.archive())
   Answer {
-    sheet: publication.figures_sheet(counted.totals.all_figures(), revisions.size),
+    sheet: publication.figures_sheet(counted.totals.all_figures(), shown),
     doubts: undated_reports(revisions, period) + problems,
   }
 }
 
-fn up_to(ledger: Ledger, revision: Size) -> [Revision] {
+// How one of the period's totals has moved since a revision. `typed` has its names as they were
+// given.
+pub fn why(books: Books, period: Period, since: Size, typed: Scope) -> Answer {
+  turn = books.pause_changes()
+  ledger = books.read_ledger()
+  problems = problems_in(period, LastSync.read(books, ledger))
+  _ = take turn
+
+  check_reached(ledger, since)
+  scope = find_total(typed, ledger.totals.all_figures().keys())
+  moved = tally.movements(ledger.revisions, since, period, scope, books.archive())
+  Answer {
+    sheet: publication.movements_sheet(moved, ledger.revisions),
+    doubts: undated_reports(ledger.revisions, period) + problems,
+  }
+}
+
+// `known` has every total that an accepted report has ever added to.
+fn find_total(typed: Scope, known: [Scope]) -> Scope {
+  asked = Scope {
+    district: typed.district.map(name => unicode.name_key(name)),
+    activity: typed.activity.map(name => unicode.name_key(name)),
+  }
+
+  plain = asked.single_spaced()
+  if plain.district is some(name) and not known.any(had => had.single_spaced().district == name) {
+    fail error.other("no accepted report has ever had the district {name}")
+  }
+
+  if plain.activity is some(name) and not known.any(had => had.single_spaced().activity == name) {
+    fail error.other("no accepted report has ever had the activity {name}")
+  }
+
+  // Old books may only have counted it with odd spaces.
+  if known.has(plain) { return plain }
+  if known.has(asked) { return asked }
+  known.first_where(had => had.single_spaced() == plain) else plain
+}
+
+fn check_reached(ledger: Ledger, revision: Size) {
   latest = ledger.revisions.size
   if revision > latest {
     fail error.other("the books haven't reached revision {revision}: the latest is {latest}")
   }
-
-  ledger.revisions[..revision]
 }
 
 // The reports in force that the period leaves out, though they might belong in it.

@@ -1,4 +1,5 @@
 // These tests run `figures` and `why` through the real main, on a simulated machine.
+import csv
 import file_details
 import server/scenarios { CommandResult, main_host, remove_file, run_command, write_file }
 import ./main as program
@@ -109,6 +110,12 @@ test "a question that makes no sense gets no answer" with scenarios {
     expect refusal("figures --from 2027-01 --to 2026-12").contains("ends before it begins")
     expect refusal("figures --at 8").contains("haven't reached revision 8")
     expect refusal("figures --at -1").contains("--at")
+    expect refusal("why --since 0 --to 2027-1").contains("--to")
+    expect refusal("why --since 0 --from 2027-01 --to 2026-12").contains("ends before it begins")
+    expect refusal("why --since 8").contains("haven't reached revision 8")
+    expect refusal("why --since 0 --district Nroth").contains("ever had the district")
+    expect refusal("why --since 0 --district food").contains("ever had the district")
+    expect refusal("why --since 0 --district north --activity ''").contains("ever had the activity")
   })
 }
 
@@ -118,6 +125,7 @@ test "nor do books that an audit refuses" with scenarios {
     report_and_correct()
     for name in files_in(place) { write_file(name, "8\n") }
     expect refusal("figures --at 0") == run_audit().stderr
+    expect refusal("why --since 0") == run_audit().stderr
   })
 }
 
@@ -196,6 +204,7 @@ test "without reports.csv as it was published, only a given revision is answered
       write_file(path, sheet("reports").replace(cut_short, ""))
     }
 
+    expect refusal("why --since 7").contains("reports.csv")
     expect refusal("figures").contains("reports.csv") and ask("figures --at 7").exit_code == 0
     _ = run_sync()
     expect ask("figures").stderr.contains(cut_short)
@@ -229,5 +238,91 @@ test "so is a first sync that didn't, but books from before last-revision are wh
     _ = run_sync()
     remove_file("books/last-revision")
     expect ask("figures").exit_code == 0
+  })
+}
+
+fn why_of(rows: [Str]) -> Text {
+  "revision,report,action,amount_before,amount_after,households_before,households_after\n"
+    + rows.map(row => "{row}\n").join("")
+}
+
+test "why lists each later revision that changed the period's own total" with scenarios {
+  with_keeper(() => {
+    report_and_correct()
+    expect ask("why --since 4 {quarter} --activity ' FOOD'") == CommandResult {
+      stdout: why_of([
+        "5,2027-03-31/south.csv,withdrawn,75,60,3,2",
+        "6,north/2027-01.csv,corrected,60,35,2,2",
+      ]),
+    }
+
+    // Neither name has to be in a report that's in force, or in the period, or beside the other.
+    for total in ["--activity water {quarter}", "--to 2027-02"] {
+      expect ask("why --since 0 --district south {total}") == CommandResult { stdout: why_of([]) }
+    }
+
+    expect ask("why --since 7") == CommandResult {
+      exit_code: 1,
+      stdout: why_of([]),
+      stderr: "keeper: south/2027-05.csv: {cut_short}\n",
+    }
+  })
+}
+
+test "why names the undated reports that are in force now, and guards a formula" with scenarios {
+  with_keeper(() => {
+    send("=2027-01.csv", report_of(["north,food,h1,1"]))
+    send("jan.csv", report_of(["north,food,h1,2"]))
+    _ = run_sync()
+    send("jan.csv", "WITHDRAWN")
+    send("feb.csv", report_of(["north,food,h1,4"]))
+    _ = run_sync()
+    expect ask("why --since 2 {quarter}") == CommandResult {
+      exit_code: 1,
+      stdout: why_of([]),
+      stderr: "keeper: feb.csv: it's undated, since its path has no month, so it's left out\n",
+    }
+
+    expect csv.rows(ask("why --since 0").stdout, ',')[1][1] == "'=2027-01.csv"
+  })
+}
+
+test "why shows a recount, and finds a name however its spaces are typed" with scenarios {
+  with_keeper(() => {
+    old_books.accept("2027-01.csv", ["north east,food,hh 1,5"])
+    old_books.accept("2027-02.csv", ["north  east,food\u{a0}aid,hh  1,7"])
+    expect ask("why --since 0 --activity 'Food Aid'").stdout
+      == why_of(["2,2027-02.csv,added,0,7,0,1"])
+    _ = run_sync()
+    for name in ["north east", "North  East", "\u{a0}north\u{3000}east "] {
+      expect ask("why --since 2 --district '{name}'")
+        == CommandResult { stdout: why_of(["3,2027-02.csv,corrected,5,12,1,1"]) }
+    }
+  })
+}
+
+test "why needs each version from that revision on, but none outside the period" with scenarios {
+  with_keeper(() => {
+    send("2027-01.csv", report_of(["north,food,h1,1"]))
+    _ = run_sync()
+    for amount in [2, 4] {
+      send("2027-04.csv", report_of(["north,food,h1,{amount}"]))
+      _ = run_sync()
+    }
+
+    unneeded = files_in("books/contributions/")
+    for amount in [8, 16, 32] {
+      send("2027-01.csv", report_of(["north,food,h1,{amount}"]))
+      _ = run_sync()
+    }
+
+    for name in unneeded + files_in("books/copies/") { remove_file(name) }
+    stdout = why_of(["5,2027-01.csv,corrected,8,16,1,1", "6,2027-01.csv,corrected,16,32,1,1"])
+    expect ask("why --since 4 {quarter}") == CommandResult { stdout }
+    for name, contents in contents_of("books/contributions/") {
+      write_file(name, "damaged")
+      expect refusal("why --since 4 {quarter}").contains(name.trim_prefix("books/"))
+      write_file(name, contents)
+    }
   })
 }

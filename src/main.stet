@@ -6,6 +6,7 @@ import system
 import time { YearMonth }
 import ./audit
 import ./books { Books }
+import ./contribution { Scope }
 import ./inquiry { Answer }
 import ./keeper { Keeper }
 import ./period { Period }
@@ -20,6 +21,7 @@ type Command =
   | watch(Keeping)         // sync whenever the inbox changes, until it's stopped
   | audit(Auditing)        // count the accepted reports afresh, and compare
   | figures(Counting)      // print a period's figures
+  | why(Explaining)        // list the revisions that have changed one of a period's totals
   | check(file: cli.File)  // say whether a report is valid, before it's sent
 
 data Keeping {
@@ -39,6 +41,15 @@ data Counting {
   at: Size?,         // as they stood just after this revision, and not the latest
 }
 
+data Explaining {
+  books: cli.File,   // the keeper's folder
+  since: Size,       // list what came after this revision
+  from: YearMonth?,  // the period's first month, such as 2027-01
+  to: YearMonth?,    // its last month
+  district: Text?,   // explain this district's total
+  activity: Text?,   // explain this activity's total
+}
+
 // It has to outlast a tick of the kernel's clock, which file times come from.
 type Pause = Duration where it >= 20ms, "must be at least 20ms"
 
@@ -51,6 +62,15 @@ Counting is cli.Cli {
   from as "--from MONTH"
   to as "--to MONTH"
   at as "--at REVISION"
+}
+
+Explaining is cli.Cli {
+  books as "--books FOLDER"
+  since as "--since REVISION"
+  from as "--from MONTH"
+  to as "--to MONTH"
+  district as "--district NAME"
+  activity as "--activity NAME"
 }
 
 Keeping is cli.Cli {
@@ -94,6 +114,12 @@ fn figures(options: Counting) -> u8 {
   give(inquiry.figures(Books { top: options.books.path() }, months, options.at))
 }
 
+fn why(options: Explaining) -> u8 {
+  months = period_of(options.from, options.to)
+  total = Scope { district: options.district, activity: options.activity }
+  give(inquiry.why(Books { top: options.books.path() }, months, options.since, total))
+}
+
 fn period_of(from: YearMonth?, to: YearMonth?) -> Period {
   months = Period { from, to }
   if months.ends_before_it_begins() { fail error.other("the period ends before it begins") }
@@ -125,6 +151,7 @@ fn run(command: Command) -> u8 {
     :watch(options) => watch(options)
     :audit(options) => recount(options)
     :figures(options) => figures(options)
+    :why(options) => why(options)
     :check(file) => check(file.path())
   }
 }

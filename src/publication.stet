@@ -5,6 +5,7 @@ import io
 import ./archive
 import ./contribution { Scope }
 import ./ledger { Change, Ledger, Revision, Version, in_force_after }
+import ./tally { Movement }
 import ./totals { Figures }
 
 pub data Publication { figures: Text, revisions: Text, reports: Text }
@@ -124,9 +125,27 @@ pub fn revisions_sheet(revisions: [Revision]) -> Text {
 }
 
 fn change_cells(change: Change) -> List<Text> {
-  Change { scope, before, after } = change
-  scope_cells(scope)
-    + ["{before.amount}", "{after.amount}", "{before.households}", "{after.households}"]
+  scope_cells(change.scope) + before_and_after(change.before, change.after)
+}
+
+fn before_and_after(before: Figures, after: Figures) -> List<Text> {
+  ["{before.amount}", "{after.amount}", "{before.households}", "{after.households}"]
+}
+
+// What `why` prints.
+pub fn movements_sheet(movements: [Movement], revisions: [Revision]) -> Text {
+  var sheet = new_sheet([
+    "revision", "report", "action", "amount_before", "amount_after", "households_before",
+    "households_after",
+  ])
+
+  for movement in movements {
+    revision = revisions[movement.revision - 1]
+    cause: List<Text> = ["{movement.revision}", revision.report, revision.action()]
+    sheet.write_row(cause + before_and_after(movement.before, movement.after))
+  }
+
+  sheet.take_text()
 }
 
 fn reports_sheet(revisions: [Revision], problems: Map<Text, Text>) -> Text {

@@ -124,7 +124,7 @@ pub fn has_odd_spaces(name: Str) -> Bool {
   name.contains("  ") or name.chars.any(char => char > '\u{7f}' and is_space_separator(char))
 }
 
-fn single_spaced(name: Str) -> Text {
+pub fn single_spaced(name: Str) -> Text {
   var spaced = ""
   for char in name.chars {
     if not is_space_separator(char) {

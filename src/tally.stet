@@ -1,10 +1,10 @@
 // A period's totals at some revision. The revisions say which versions were in force, and those
 // versions' stored contributions say how they were counted then.
 import ./archive { Archive }
-import ./contribution { Contribution }
+import ./contribution { Contribution, Scope }
 import ./ledger { Revision, Version, in_force_after }
 import ./period { Period }
-import ./totals { Totals }
+import ./totals { Figures, Totals }
 
 pub type Tally { pub readonly totals: Totals, counted: Map<Text, Version> = Map() }
 
@@ -16,6 +16,32 @@ pub fn Tally.after(revisions: [Revision], period: Period, kept: Archive) -> Tall
   }
 
   tally
+}
+
+// What one revision, counted from 1, did to one of a period's totals.
+pub data Movement { revision: Size, before: Figures, after: Figures }
+
+// Each revision after `since` that changed this total, oldest first.
+pub fn movements(
+  revisions: [Revision],
+  since: Size,
+  period: Period,
+  scope: Scope,
+  kept: Archive,
+) -> List<Movement> {
+  require since <= revisions.size
+
+  var tally = Tally.after(revisions[..since], period, kept), found = List<Movement>()
+  for index in since..revisions.size {
+    revision = revisions[index]
+    if not period.includes(revision.report) { continue }
+    before = tally.totals.figures(scope)
+    tally.replace(revision.report, revision.later, kept)
+    after = tally.totals.figures(scope)
+    if after != before { found.push(Movement { revision: index + 1, before, after }) }
+  }
+
+  found
 }
 
 // `later` is none for a withdrawal.
