@@ -3,8 +3,11 @@ import csv
 import file_details
 import server/scenarios { CommandResult, main_host, remove_file, run_command, write_file }
 import ./main as program
+import ./model { Activity, District, Model }
 import ./old_books
-import ./scenes { contents_of, files_in, problems, report_of, run_audit, run_sync, send, sheet }
+import ./scenes {
+  Upload, contents_of, files_in, problems, report_of, run_audit, run_sync, send, sheet, upload,
+}
 
 fn with_keeper(scene: fn()) {
   scenarios.run(program.main, autostart: false, files: [("in/.keep", "")], scene)
@@ -323,6 +326,97 @@ test "why needs each version from that revision on, but none outside the period"
       write_file(name, "damaged")
       expect refusal("why --since 4 {quarter}").contains(name.trim_prefix("books/"))
       write_file(name, contents)
+    }
+  })
+}
+
+// In the order of their paths. `month` counts from January 2027, and is 0 if there's none.
+table File | path: Str               | month: Int {
+  march    | "2027-03-31/south.csv"  | 3
+  undated  | "jan.csv"               | 0
+  january  | "north/2027-01.csv"     | 1
+  february | "north/2027-02.csv"     | 2
+  stray    | "south/2027-01 (1).csv" | 1
+  south    | "south/2027-01.csv"     | 1
+}
+
+type End = Int where 1 <= it <= 3
+
+data Question { from: End?, to: End?, revision: u8, district: District?, activity: Activity? }
+
+fn option(name: Str, value: Str) -> Text {
+  if value == "" { "" } else { " --{name} {value}" }
+}
+
+fn Question.period(self) -> Text {
+  option("from", @from.map(month => "2027-0{month}") else "")
+    + option("to", @to.map(month => "2027-0{month}") else "")
+}
+
+fn Question.includes(self, file: File) -> Bool {
+  (@from is none and @to is none) or (@from else 1) <= file.month <= (@to else 12)
+}
+
+// The files that standard error should name, once for each reason.
+fn Question.doubts(self, expected: Model, revision: Int, with_problems: Bool) -> List<Text> {
+  undated = File.all.filter(file => {
+    file.month == 0 and not @includes(file) and expected.was_in_force(revision, file.path)
+  })
+
+  troubled = File.all.filter(file => {
+    with_problems and expected.troubles.has(file.path) and (file.month == 0 or @includes(file))
+  })
+
+  (undated + troubled).map(file => copy file.path).sorted()
+}
+
+fn expect_answer(command: Str, sheet_text: Str, doubts: [Text]) {
+  result = ask(command)
+  expect result.stdout == sheet_text and result.exit_code == if doubts.is_empty() { 0 } else { 1 }
+  named = result.stderr.lines().map(line => line.split(':').list()[1].trim().replace("\"", ""))
+  expect named.sorted() == doubts
+}
+
+fn Question.check(self, expected: Model) {
+  if (@from else 1) > (@to else 12) {
+    expect refusal("figures {@period()}").contains("ends before it begins")
+    return
+  }
+
+  names = File.all.filter(file => @includes(file)).map(file => copy file.path)
+  latest = expected.history.size
+  at = Int(@revision) % (latest + 1)
+  doubts = @doubts(expected, latest, with_problems: true)
+  expect_answer("figures {@period()}", expected.period_figures(latest, names), doubts)
+  expect_answer(
+    "figures {@period()} --at {at}",
+    expected.period_figures(at, names),
+    @doubts(expected, at, with_problems: false),
+  )
+
+  (district, activity) = (@district?.name else "", @activity?.name else "")
+  why = "why --since {at}{@period()}{option("district", district)}{option("activity", activity)}"
+  if [district, activity].all(name => name == "" or expected.has_ever_had(name)) {
+    rows = expected.why(at, names, district, activity)
+    expect_answer(why, why_of(rows.map(row => row[..])), doubts)
+  } else {
+    expect refusal(why).contains("no accepted report has ever had")
+  }
+}
+
+type Rounds = List<(Map<File, Upload>, Question)> where it.size <= 6
+
+test "both commands match a model that recounts everything" (rounds: Rounds) with scenarios {
+  set_time_limit(120s)
+  with_keeper(() => {
+    var expected = Model.new()
+    for (uploads, question) in rounds {
+      for file in File.all {
+        if uploads.get(file) is some(what) { upload(edit expected, file.path, what) }
+      }
+
+      _ = run_sync()
+      question.check(expected)
     }
   })
 }

@@ -11,8 +11,8 @@ import server/scenarios {
 import ./model { Aid, Model }
 import ./old_books
 import ./scenes {
-  contents_of, files_in, overall, problems, published, report_of, revision_rows, run_audit,
-  run_sync, send, sheet, sync_command,
+  Upload, contents_of, files_in, overall, problems, published, report_of, revision_rows, run_audit,
+  run_sync, send, sheet, sync_command, text_of, upload,
 }
 
 fn with_keeper(scene: fn()) {
@@ -1013,38 +1013,7 @@ table File | path: Str {
   mar      | "mar.csv"
 }
 
-type Rows = List<Aid> where it.size <= 4
-type Upload = whole(Rows) | cut_short(Rows, u8) | withdrawal | deletion
 type Rounds = List<Map<File, Upload>> where it.size <= 8
-
-fn text_of(rows: [Aid]) -> Text {
-  lines = rows.map(aid => aid.line())
-  report_of(lines.map(line => line[..]))
-}
-
-// Changes the inbox, and tells the model what the next sync should accept.
-fn upload(edit expected: Model, file: File, what: Upload) {
-  name = file.path
-  match what {
-    :whole(rows) => {
-      send(name, text_of(rows))
-      expected.accept(name, rows)
-    }
-    :withdrawal => {
-      send(name, "WITHDRAWN\n")
-      expected.accept(name, none)
-    }
-    :deletion => {
-      if read_file("in/{name}") is not none { remove_file("in/{name}") }
-      expected.lose(name)
-    }
-    :cut_short(rows, size) => {
-      text = text_of(rows).trim_end()
-      send(name, text.first_bytes(Int(size) % text.size))
-      expected.refuse(name)
-    }
-  }
-}
 
 fn expect_published(expected: Model) {
   expect sheet("figures") == expected.figures()
@@ -1096,7 +1065,7 @@ test "the sheets match a model that recounts everything" (rounds: Rounds) with s
     var expected = Model.new()
     for round in rounds {
       for file in File.all {
-        if round.get(file) is some(what) { upload(edit expected, file, what) }
+        if round.get(file) is some(what) { upload(edit expected, file.path, what) }
       }
 
       sent = contents_of("in/")
@@ -1116,9 +1085,9 @@ test "whatever fails, each report is old or new, and the next sync finishes the 
   set_time_limit(120s)
   with_keeper(() => {
     var expected = Model.new()
-    upload(edit expected, :feb, :whole([food(:h1, 1), food(:h2, 2)]))
-    upload(edit expected, :jan, :whole([food(:h1, 4)]))
-    upload(edit expected, :mar, :whole([food(:h3, 8)]))
+    upload(edit expected, "feb.csv", :whole([food(:h1, 1), food(:h2, 2)]))
+    upload(edit expected, "jan.csv", :whole([food(:h1, 4)]))
+    upload(edit expected, "mar.csv", :whole([food(:h3, 8)]))
     _ = run_sync()
 
     correction: List<Aid> = [food(:h2, 16)]
@@ -1155,7 +1124,7 @@ test "whatever fails in the first run, the next one finishes the work" with scen
   set_time_limit(120s)
   with_keeper(() => {
     var expected = Model.new()
-    upload(edit expected, :jan, :whole([food(:h1, 4)]))
+    upload(edit expected, "jan.csv", :whole([food(:h1, 4)]))
     _ = simulate(() => run_sync())
     expect run_sync().exit_code == 0
 

@@ -115,3 +115,61 @@ pub fn Model.accept(edit self, name: Str, rows: List<Aid>?) {
     )
   }
 }
+
+// A fresh start from those of these reports that were in force just after a revision.
+fn Model.as_of(self, revision: Int, names: [Text]) -> Model {
+  var then = Model {}
+  for name in names {
+    if @history[..revision].last_where(revised => revised.name == name)?.after is some(rows) {
+      then.accepted[name] = rows
+    }
+  }
+
+  then
+}
+
+pub fn Model.was_in_force(self, revision: Int, name: Str) -> Bool {
+  @as_of(revision, [name]).accepted.has(name)
+}
+
+// What `figures` prints for a period that includes these reports.
+pub fn Model.period_figures(self, revision: Int, names: [Text]) -> Text {
+  lines = @as_of(revision, names).figures().lines()
+  "{lines[0]},revision\n" + lines[1..].map(line => "{line},{revision}\n").join("")
+}
+
+// The rows that `why` prints. A district or an activity that's "" stands for them all.
+pub fn Model.why(self, since: Int, names: [Text], district: Str, activity: Str) -> List<Text> {
+  label = "{kind(district != "", activity != "")},{district},{activity}"
+  var rows = List<Text>()
+  for revision in since + 1..=@history.size {
+    was = @as_of(revision - 1, names).tally(label)
+    now = @as_of(revision, names).tally(label)
+    if now == was { continue }
+    Revised { name, before, after } = @history[revision - 1]
+    action = if after is none {
+      "withdrawn"
+    } else if before is none {
+      "added"
+    } else {
+      "corrected"
+    }
+
+    rows.push(
+      "{revision},{name},{action},{was.amount},{now.amount},{was.households},{now.households}"
+    )
+  }
+
+  rows
+}
+
+fn Model.tally(self, label: Str) -> Tally {
+  @recount().first_where(tally => tally.label == label) else panic("every total is counted")
+}
+
+pub fn Model.has_ever_had(self, name: Str) -> Bool {
+  @history.any(revised => {
+    revised.after is some(rows)
+      and rows.any(aid => aid.district.name == name or aid.activity.name == name)
+  })
+}

@@ -1,6 +1,9 @@
 // Helpers for the tests that run the real main on a simulated machine.
 import csv
-import server/scenarios { CommandResult, main_host, read_file, run_command, write_file }
+import server/scenarios {
+  CommandResult, main_host, read_file, remove_file, run_command, write_file,
+}
+import ./model { Aid, Model }
 
 pub const sync_command = "sync --inbox in --books books"
 
@@ -50,4 +53,35 @@ pub fn revision_rows() -> List<Text> {
 pub fn problems() -> Map<Text, Text> {
   rows = csv.rows(sheet("reports"), ',')[1..].filter(row => row[2] != "")
   Map.of(rows, row => (copy row[0], copy row[2]))
+}
+
+pub type Rows = List<Aid> where it.size <= 4
+pub type Upload = whole(Rows) | cut_short(Rows, u8) | withdrawal | deletion
+
+pub fn text_of(rows: [Aid]) -> Text {
+  lines = rows.map(aid => aid.line())
+  report_of(lines.map(line => line[..]))
+}
+
+// Changes the inbox, and tells the model what the next sync should accept.
+pub fn upload(edit expected: Model, name: Str, what: Upload) {
+  match what {
+    :whole(rows) => {
+      send(name, text_of(rows))
+      expected.accept(name, rows)
+    }
+    :withdrawal => {
+      send(name, "WITHDRAWN\n")
+      expected.accept(name, none)
+    }
+    :deletion => {
+      if read_file("in/{name}") is not none { remove_file("in/{name}") }
+      expected.lose(name)
+    }
+    :cut_short(rows, size) => {
+      text = text_of(rows).trim_end()
+      send(name, text.first_bytes(Int(size) % text.size))
+      expected.refuse(name)
+    }
+  }
 }
