@@ -44,6 +44,14 @@ pub fn Books.read_ledger(self) -> Ledger {
   recovered
 }
 
+// A keeper that was killed may have left a revision that reads back, but that a power cut would
+// undo, and then its number would go to another. This waits for it to reach the disk.
+pub fn Books.read_lasting_ledger(self) -> Ledger {
+  recovered = @read_ledger()
+  if @noted_revisions() != recovered.revisions.size { io.sync_tree(@journal()) }
+  recovered
+}
+
 // Starting afresh would publish over the history, and drop the reports whose files are now bad.
 fn Books.check_journal(self) {
   if io.exists(@published()) and not @has_journal() {

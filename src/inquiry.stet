@@ -32,7 +32,7 @@ pub fn Doubt.log(self) {
 pub fn figures(books: Books, period: Period, at: Size?) -> Answer {
   // The archive is only added to, so a keeper can go on while the contributions are counted.
   turn = books.pause_changes()
-  ledger = books.read_ledger()
+  ledger = books.read_lasting_ledger()
   problems = if at is none { problems_in(period, LastSync.read(books, ledger)) } else { [] }
   _ = take turn
 
@@ -50,7 +50,7 @@ pub fn figures(books: Books, period: Period, at: Size?) -> Answer {
 // given.
 pub fn why(books: Books, period: Period, since: Size, typed: Scope) -> Answer {
   turn = books.pause_changes()
-  ledger = books.read_ledger()
+  ledger = books.read_lasting_ledger()
   problems = problems_in(period, LastSync.read(books, ledger))
   _ = take turn
 

@@ -1,12 +1,18 @@
 // These tests run `figures` and `why` through the real main, on a simulated machine.
 import csv
 import file_details
-import server/scenarios { CommandResult, main_host, remove_file, run_command, write_file }
+import sim
+import server/scenarios {
+  CommandResult, check_concurrent, main_host, power_loss, remove_file, run_command, start_command,
+  wait, write_file,
+}
+import ./archive
 import ./main as program
 import ./model { Activity, District, Model }
 import ./old_books
 import ./scenes {
-  Upload, contents_of, files_in, problems, report_of, run_audit, run_sync, send, sheet, upload,
+  Upload, contents_of, files_in, problems, report_of, run_audit, run_sync, send, sheet,
+  sync_command, upload,
 }
 
 fn with_keeper(scene: fn()) {
@@ -418,5 +424,65 @@ test "both commands match a model that recounts everything" (rounds: Rounds) wit
       _ = run_sync()
       question.check(expected)
     }
+  })
+}
+
+// Whatever `stop_sync` leaves, the figures that are then given have to outlast a power cut and
+// another correction.
+fn expect_figures_to_last(stop_sync: fn()) {
+  send("2027-01.csv", report_of(["north,food,h1,1"]))
+  _ = run_sync()
+  send("2027-01.csv", report_of(["north,food,h2,2"]))
+  stop_sync()
+
+  is_published = sheet("reports").contains(archive.digest_of(report_of(["north,food,h2,2"])))
+  given = ask("figures {quarter}")
+  row = given.stdout.lines()[1]
+  expect row is "overall,,,1,1,1" | "overall,,,2,1,2"
+  if row.ends_with(",2") and not is_published { expect given.exit_code == 1 }
+
+  power_loss()
+  send("2027-01.csv", report_of(["north,food,h3,4"]))
+  expect run_sync().exit_code == 0
+  revision = row.cut_last(',').1 else panic("the row has a revision")
+  expect ask("figures {quarter} --at {revision}") == CommandResult { stdout: given.stdout }
+}
+
+test "figures that are given after a kill at any point never change" with scenarios {
+  set_time_limit(120s)
+  operation = each(1..=260)
+  with_keeper(() => expect_figures_to_last(() => {
+    (_, killed) =
+      sim.pause_at_file_operation(operation, 1m, () => run_sync(), caller => sim.kill(caller))
+    if operation == 260 { expect killed is none }  // So no operation was left out.
+  }))
+}
+
+test "nor do those that are given after any other fault" with scenarios {
+  set_time_limit(120s)
+  with_keeper(() => expect_figures_to_last(() => { _ = simulate(() => run_sync()) }))
+}
+
+test "a question beside a sync is answered from before it or after it" with scenarios {
+  set_time_limit(120s)
+  question = each("figures", "why --since 0") + " {quarter} --books books"
+  (first, second) = each((sync_command, question[..]), (question[..], sync_command))
+  with_keeper(() => {
+    send("2027-01.csv", report_of(["north,food,h1,5"]))
+    _ = run_sync()
+    send("2027-01.csv", report_of(["north,food,h2,7"]))
+    send("2027-02.csv", report_of(["north,food,h2,1"]))
+    send("2027-03.csv", "")
+    check_concurrent(first, second, reads: [question])
+  })
+}
+
+test "a question can be asked beside watch" with scenarios {
+  with_keeper(() => {
+    _ = start_command("watch --inbox in --books books")
+    send("2027-01.csv", report_of(["north,food,h1,5"]))
+    wait(10s)
+    expect ask("figures {quarter}").exit_code == 0
+    expect ask("why --since 0") == CommandResult { stdout: why_of(["1,2027-01.csv,added,0,5,0,1"]) }
   })
 }
