@@ -74,6 +74,9 @@ expect_text err pipe.csv
 expect_text err "link.csv: it's a link"
 expect_text err "west: it's a link"
 has_amount 13
+expect_exit 1 "$PROGRAM" figures --books books --from 2027-01
+expect_text err "y.csv\": it's undated"
+expect_text err "west: it's a link"
 rm in/pipe.csv in/link.csv in/west
 echo WITHDRAWN > "$odd"
 expect_exit 0 sync_books

@@ -17,6 +17,7 @@ ACTIVITIES = ["food", "water", "shelter", "cash", "health", "seeds"]
 SYNC = [os.environ["PROGRAM"], "sync", "--inbox", "in", "--books", "books", "--settle", "20ms"]
 rng = random.Random(1)
 accepted = {}
+QUARTER = ["--from", "2021-01", "--to", "2021-03"]
 
 
 def write(name, text):
@@ -26,7 +27,7 @@ def write(name, text):
 
 
 def send(office, month, what="whole"):
-    name = f"office{office}/month{month}.csv"
+    name = f"office{office}/{2020 + month // 12}-{month % 12 + 1:02}.csv"
     # Neighboring offices share districts and households.
     rows = [
         (
@@ -50,9 +51,11 @@ def send(office, month, what="whole"):
         accepted.pop(name, None)
 
 
-def fresh_count():
+def fresh_count(months=("",)):
     amounts, households = collections.Counter(), collections.defaultdict(set)
-    for rows in accepted.values():
+    for name, rows in accepted.items():
+        if not any(month in name for month in months):
+            continue
         for district, activity, household, amount in rows:
             for total in [("", ""), (district, ""), ("", activity), (district, activity)]:
                 amounts[total] += amount
@@ -65,11 +68,15 @@ def sheet(name):
         return list(csv.DictReader(file))
 
 
-def check_sheets():
-    figures = {
+def figures_in(rows):
+    return {
         (row["district"], row["activity"]): (int(row["amount"]), int(row["households"]))
-        for row in sheet("figures")
+        for row in rows
     }
+
+
+def check_sheets():
+    figures = figures_in(sheet("figures"))
     assert figures == fresh_count(), "the figures differ from a fresh count"
 
     # Each revision starts where the last one left that total, and they end at the figures.
@@ -90,6 +97,25 @@ def run(label, command, exit_code):
     return result.stdout
 
 
+def ask(label, arguments, exit_code):
+    output = run(label, [SYNC[0], *arguments, "--books", "books"], exit_code)
+    return list(csv.DictReader(output.splitlines()))
+
+
+def check_quarter(exit_code):
+    rows = ask("a quarter's figures", ["figures", *QUARTER], exit_code)
+    assert figures_in(rows) == fresh_count(["2021-01", "2021-02", "2021-03"])
+    return rows
+
+
+def check_why(label, arguments, total, end):
+    """The rows have to lead from `total` to `end`."""
+    for row in ask(label, ["why", *arguments], 1):
+        assert total == (int(row["amount_before"]), int(row["households_before"])), row
+        total = (int(row["amount_after"]), int(row["households_after"]))
+    assert total == end
+
+
 def kill_midway():
     """Kills a sync shortly after its first revision."""
     with subprocess.Popen(SYNC, stdout=subprocess.PIPE, stderr=subprocess.DEVNULL) as keeper:
@@ -107,6 +133,7 @@ check_sheets()
 send(*reports[0])
 assert run("one correction", SYNC, 0).count("revision") == 1
 assert run("no change", SYNC, 0) == ""
+given = check_quarter(0)
 
 for report in rng.sample(reports, len(reports) * 3 // 4):
     send(*report, rng.choice(["whole", "whole", "whole", "cut", "withdrawn"]))
@@ -115,3 +142,15 @@ for _ in range(5):
 run("recovering from five kills", SYNC, 1)
 check_sheets()
 run("audit", [SYNC[0], "audit", "--books", "books"], 0)
+
+revision = given[0]["revision"]
+assert ask("the quarter as it was", ["figures", *QUARTER, "--at", revision], 0) == given
+was, now = figures_in(given), figures_in(check_quarter(1))
+since, food = ["--since", revision, *QUARTER], ("district1", "food")
+check_why("why it moved", since, was["", ""], now["", ""])
+part = ["--district", food[0], "--activity", food[1]]
+check_why("why a part of it did", since + part, was[food], now[food])
+
+everything = figures_in(sheet("figures"))
+assert figures_in(ask("all the years' figures", ["figures"], 1)) == everything
+check_why("their whole history", ["--since", "0"], (0, 0), everything["", ""])
