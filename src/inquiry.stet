@@ -56,7 +56,8 @@ pub fn why(books: Books, period: Period, since: Size, typed: Scope) -> Answer {
 
   check_reached(ledger, since)
   scope = find_total(typed, ledger.totals.all_figures().keys())
-  moved = tally.movements(ledger.revisions, since, period, scope, books.archive())
+  var counted = Tally.after(ledger.revisions[..since], period, books.archive())
+  moved = counted.follow(ledger.revisions, since, period, scope, books.archive())
   Answer {
     sheet: publication.movements_sheet(moved, ledger.revisions),
     doubts: undated_reports(ledger.revisions, period) + problems,

@@ -37,10 +37,25 @@ pub fn Revision.action(self) -> Str {
   if @earlier is none { "added" } else if @later is none { "withdrawn" } else { "corrected" }
 }
 
+pub spec fn version_after(revisions: [Revision], report: Text) -> Version? {
+  last = revisions.last() else return none
+  if last.report == report {
+    last.later
+  } else {
+    version_after(revisions[..revisions.size - 1], report)
+  }
+}
+
 // The version of each report that these revisions leave in force.
 pub fn in_force_after(revisions: [Revision]) -> Map<Text, Version> {
+  claim every report: Text { result.get(report) == version_after(revisions, report) }
+
   var in_force = Map<Text, Version>()
-  for revision in revisions {
+  for at, revision in revisions {
+    invariant every report: Text {
+      in_force.get(report) == version_after(revisions[..at], report)
+    }
+
     match revision.later {
       some(version) => in_force[revision.report] = version
       none => in_force.swap_remove(revision.report)
@@ -105,7 +120,13 @@ pub spec fn Ledger.is_balanced(self, known: Contributions) -> Bool {
   @totals.equal_fresh_count(@accepted(known))
 }
 
+// Whether the revisions alone say what's in force, so that the first so many say what was then.
+pub spec fn Ledger.is_traced(self) -> Bool {
+  every report: Text { @in_force(report) == version_after(@revisions, report) }
+}
+
 pub fn Ledger.new() -> Ledger {
+  claim result.is_traced()
   claim every known: Contributions { result.is_balanced(known) }
 
   Ledger { totals: Totals.new() }
@@ -194,6 +215,9 @@ pub fn Ledger.apply(edit self, step: Step) {
       and revision.later == @in_force(step.report)
       and lists_differences(revision.changes, old @totals, @totals)
   }
+
+  // Rule 10.
+  claim if (old self).is_traced() { @is_traced() }
 
   var standing = Standing { stamp: step.stamp, refusal: none, in_force: @in_force(step.report) }
   match step.outcome {

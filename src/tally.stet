@@ -2,16 +2,45 @@
 // versions' stored contributions say how they were counted then.
 import ./archive { Archive }
 import ./contribution { Contribution, Scope }
-import ./ledger { Revision, Version, in_force_after }
+import ./ledger { Contributions, Revision, Version, contribution_of, in_force_after, version_after }
 import ./period { Period }
 import ./totals { Figures, Totals }
 
 pub type Tally { pub readonly totals: Totals, counted: Map<Text, Version> = Map() }
 
+// Whether it counts just the period's reports, in the versions that these revisions leave in force.
+pub spec fn Tally.stands_after(self, revisions: [Revision], period: Period) -> Bool {
+  every report: Text {
+    @counted.get(report)
+      == if period.includes(report) { version_after(revisions, report) } else { none }
+  }
+}
+
+// Whether every total equals a fresh count of those versions.
+pub spec fn Tally.is_balanced(self, known: Contributions) -> Bool {
+  @totals.equal_fresh_count(@counted.values().map(version => contribution_of(known, version)))
+}
+
 // Counts the period's reports that these revisions leave in force, and reads no other version.
 pub fn Tally.after(revisions: [Revision], period: Period, kept: Archive) -> Tally {
+  // Rule 10.
+  claim if succeeds { result.stands_after(revisions, period) }
+  claim every known: Contributions {
+    if succeeds and archive.agrees_with(known) { result.is_balanced(known) }
+  }
+
   var tally = Tally { totals: Totals.new() }
-  for report, version in in_force_after(revisions) {
+  in_force = in_force_after(revisions)
+  for report, version in in_force {
+    invariant every other: Text {
+      tally.counted.get(other)
+        == if period.includes(other) and not _rest.has(other) { in_force.get(other) } else { none }
+    }
+
+    invariant every known: Contributions {
+      if archive.agrees_with(known) { tally.is_balanced(known) }
+    }
+
     if period.includes(report) { tally.replace(report, version, kept) }
   }
 
@@ -21,8 +50,19 @@ pub fn Tally.after(revisions: [Revision], period: Period, kept: Archive) -> Tall
 // What one revision, counted from 1, did to one of a period's totals.
 pub data Movement { revision: Size, before: Figures, after: Figures }
 
-// Each revision after `since` that changed this total, oldest first.
-pub fn movements(
+// Whether each one begins where the one before it ended, and comes later.
+pub spec fn lead(movements: [Movement], from: Figures, to: Figures) -> Bool {
+  (movements.first()?.before else to) == from
+    and (movements.last()?.after else from) == to
+    and every at in 1..movements.size {
+      movements[at - 1].after == movements[at].before
+        and movements[at - 1].revision < movements[at].revision
+    }
+}
+
+// Goes on from the revision `since` to the last, and returns each that changed this total.
+pub fn Tally.follow(
+  edit self,
   revisions: [Revision],
   since: Size,
   period: Period,
@@ -30,14 +70,48 @@ pub fn movements(
   kept: Archive,
 ) -> List<Movement> {
   require since <= revisions.size
+  proved require @stands_after(revisions[..since], period)
 
-  var tally = Tally.after(revisions[..since], period, kept), found = List<Movement>()
+  // Rule 11.
+  claim if succeeds {
+    lead(result, (old @totals).figures(scope), @totals.figures(scope))
+  }
+
+  claim if succeeds { @stands_after(revisions, period) }
+  claim every known: Contributions {
+    if succeeds and (old self).is_balanced(known) and archive.agrees_with(known) {
+      @is_balanced(known)
+    }
+  }
+
+  // No report is blamed unless it's the period's, and was revised since.
+  claim if succeeds {
+    every movement in result {
+      since < movement.revision <= revisions.size
+        and period.includes(revisions[movement.revision - 1].report)
+        and movement.before != movement.after
+    }
+  }
+
+  var found = List<Movement>()
   for index in since..revisions.size {
+    invariant lead(found, (old @totals).figures(scope), @totals.figures(scope))
+    invariant @stands_after(revisions[..index], period)
+    invariant every known: Contributions {
+      if (old self).is_balanced(known) and archive.agrees_with(known) { @is_balanced(known) }
+    }
+
+    invariant every movement in found {
+      since < movement.revision <= index
+        and period.includes(revisions[movement.revision - 1].report)
+        and movement.before != movement.after
+    }
+
     revision = revisions[index]
     if not period.includes(revision.report) { continue }
-    before = tally.totals.figures(scope)
-    tally.replace(revision.report, revision.later, kept)
-    after = tally.totals.figures(scope)
+    before = @totals.figures(scope)
+    @replace(revision.report, revision.later, kept)
+    after = @totals.figures(scope)
     if after != before { found.push(Movement { revision: index + 1, before, after }) }
   }
 
@@ -46,6 +120,18 @@ pub fn movements(
 
 // `later` is none for a withdrawal.
 fn Tally.replace(edit self, report: Text, later: Version?, kept: Archive) {
+  claim if succeeds {
+    every other: Text {
+      @counted.get(other) == if other == report { later } else { (old @counted).get(other) }
+    }
+  }
+
+  claim every known: Contributions {
+    if succeeds and (old self).is_balanced(known) and archive.agrees_with(known) {
+      @is_balanced(known)
+    }
+  }
+
   taken_back = read_contribution(kept, @counted.get(report))
   added = read_contribution(kept, later)
   if not @totals.can_subtract(taken_back) { panic("it was added when it came into force") }
