@@ -1,14 +1,17 @@
 // Answers questions about a period from the books, which it only reads.
 import error
+import io
 import system
 import unicode
+import ./archive { Archive }
 import ./books { Books }
 import ./contribution { Scope }
 import ./last_sync { LastSync }
-import ./ledger { Ledger, Revision, in_force_after }
+import ./ledger { Ledger, Revision, in_force_after, version_after }
 import ./period { Period, dating_of }
 import ./publication
 import ./tally { Tally }
+import ./totals { Figures }
 
 // The sheet may be incomplete if there are any doubts.
 pub data Answer { sheet: Text, doubts: List<Doubt> }
@@ -30,6 +33,42 @@ pub fn Doubt.log(self) {
 
 // The period's figures just after the revision `at`, or else the latest.
 pub fn figures(books: Books, period: Period, at: Size?) -> Answer {
+  // Rule 13.
+  claim never uses files except [files.read, io.lock, io.sync_tree]
+  claim Archive.captured never called
+
+  // Rule 10. The sheet has the totals that were counted from just the revisions that it names.
+  claim if succeeds {
+    any Books.read_lasting_ledger(_) returned ledger {
+      any publication.figures_sheet(all, named) returned sheet {
+        sheet == result.sheet
+          and named is some(shown)
+          and shown == (at else ledger.revisions.size)
+          and shown <= ledger.revisions.size
+          and any Tally.after(_, _, _) returned counted {
+            counted.stands_after(ledger.revisions[..shown], period) and every scope: Scope {
+              (all.get(scope) else Figures {}) == counted.totals.figures(scope)
+            }
+          }
+      }
+    }
+  }
+
+  // Rule 12.
+  claim if succeeds {
+    any Books.read_lasting_ledger(_) returned ledger {
+      accounts_for_reports(
+        result.doubts,
+        ledger.revisions[..(at else ledger.revisions.size)],
+        period,
+      )
+    }
+  }
+
+  claim if succeeds and at is none {
+    any LastSync.read(_, _) returned left { accounts_for_problems(result.doubts, left, period) }
+  }
+
   // The archive is only added to, so a keeper can go on while the contributions are counted.
   turn = books.pause_changes()
   ledger = books.read_lasting_ledger()
@@ -49,6 +88,32 @@ pub fn figures(books: Books, period: Period, at: Size?) -> Answer {
 // How one of the period's totals has moved since a revision. `typed` has its names as they were
 // given.
 pub fn why(books: Books, period: Period, since: Size, typed: Scope) -> Answer {
+  // Rule 13.
+  claim never uses files except [files.read, io.lock, io.sync_tree]
+  claim Archive.captured never called
+
+  // Rule 11. The sheet has the movements of the period's total from that revision to the latest.
+  claim if succeeds {
+    any Books.read_lasting_ledger(_) returned ledger {
+      any Tally.follow(_, revisions, first, months, _, _) returned moved {
+        revisions == ledger.revisions
+          and first == since
+          and months == period
+          and publication.movements_sheet(moved, ledger.revisions) returned result.sheet
+      }
+    }
+  }
+
+  // Rule 12.
+  claim if succeeds {
+    (any Books.read_lasting_ledger(_) returned ledger {
+      accounts_for_reports(result.doubts, ledger.revisions, period)
+    })
+      and any LastSync.read(_, _) returned left {
+        accounts_for_problems(result.doubts, left, period)
+      }
+  }
+
   turn = books.pause_changes()
   ledger = books.read_lasting_ledger()
   problems = problems_in(period, LastSync.read(books, ledger))
@@ -93,8 +158,27 @@ fn check_reached(ledger: Ledger, revision: Size) {
   }
 }
 
+// Whether each report in force is counted, has a month outside the period, or is named.
+spec fn accounts_for_reports(doubts: [Doubt], revisions: [Revision], period: Period) -> Bool {
+  every report: Text {
+    version_after(revisions, report) is none
+      or period.includes(report)
+      or period.rules_out(report)
+      or doubts.has(:undated(report))
+  }
+}
+
+// Whether each problem is named unless it has a month outside the period.
+spec fn accounts_for_problems(doubts: [Doubt], left: LastSync, period: Period) -> Bool {
+  (left.is_finished or doubts.has(:unfinished_sync)) and every path, reason in left.problems {
+    period.rules_out(path) or doubts.has(:problem(path, reason))
+  }
+}
+
 // The reports in force that the period leaves out, though they might belong in it.
 fn undated_reports(revisions: [Revision], period: Period) -> List<Doubt> {
+  claim accounts_for_reports(result, revisions, period)
+
   in_force_after(revisions)
     .keys()
     .sorted()
@@ -103,6 +187,8 @@ fn undated_reports(revisions: [Revision], period: Period) -> List<Doubt> {
 }
 
 fn problems_in(period: Period, last: LastSync) -> List<Doubt> {
+  claim accounts_for_problems(result, last, period)
+
   var doubts = List<Doubt>()
   for path, reason in last.problems {
     if not period.rules_out(path) { doubts.push(:problem(path, reason)) }

@@ -127,6 +127,11 @@ fn period_of(from: YearMonth?, to: YearMonth?) -> Period {
 }
 
 fn give(answer: Answer) -> u8 {
+  // Rule 12.
+  claim if succeeds {
+    result == if answer.doubts.is_empty() { 0 } else { 1 }
+  }
+
   io.with_stdout(add => add(answer.sheet))
   for doubt in answer.doubts { doubt.log() }
   if answer.doubts.is_empty() { all_is_well } else { needs_attention }

@@ -29,6 +29,13 @@ pub fn Tally.after(revisions: [Revision], period: Period, kept: Archive) -> Tall
     if succeeds and archive.agrees_with(known) { result.is_balanced(known) }
   }
 
+  // Rule 13.
+  claim before Archive.contribution(_, version) {
+    any report: Text {
+      period.includes(report) and version_after(revisions, report) == version
+    }
+  }
+
   var tally = Tally { totals: Totals.new() }
   in_force = in_force_after(revisions)
   for report, version in in_force {
