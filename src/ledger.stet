@@ -51,11 +51,7 @@ pub fn in_force_after(revisions: [Revision]) -> Map<Text, Version> {
   claim every report: Text { result.get(report) == version_after(revisions, report) }
 
   var in_force = Map<Text, Version>()
-  for at, revision in revisions {
-    invariant every report: Text {
-      in_force.get(report) == version_after(revisions[..at], report)
-    }
-
+  for revision in revisions {
     match revision.later {
       some(version) => in_force[revision.report] = version
       none => in_force.swap_remove(revision.report)

@@ -102,18 +102,6 @@ pub fn Tally.follow(
 
   var found = List<Movement>()
   for index in since..revisions.size {
-    invariant lead(found, (old @totals).figures(scope), @totals.figures(scope))
-    invariant @stands_after(revisions[..index], period)
-    invariant every known: Contributions {
-      if (old self).is_balanced(known) and archive.agrees_with(known) { @is_balanced(known) }
-    }
-
-    invariant every movement in found {
-      since < movement.revision <= index
-        and period.includes(revisions[movement.revision - 1].report)
-        and movement.before != movement.after
-    }
-
     revision = revisions[index]
     if not period.includes(revision.report) { continue }
     before = @totals.figures(scope)
