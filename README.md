@@ -28,6 +28,8 @@ It runs on Linux.
 | `sync --inbox FOLDER --books FOLDER` | Recovers if need be, takes in what has changed, and publishes |
 | `watch --inbox FOLDER --books FOLDER` | The same at each change and once a minute, until it's killed |
 | `audit --books FOLDER` | Prints a fresh count of the copies in force, and checks the totals, figures.csv and revisions.csv |
+| `figures --books FOLDER [period] [--at REVISION]` | Prints a period's figures, now or just after a revision |
+| `why --books FOLDER --since REVISION [period] [--district NAME] [--activity NAME]` | Lists each later revision that changed one of a period's totals |
 | `check FILE` | Says whether a report is valid, so that an office can ask before it sends one |
 
 The exit code is 0 if all is well, 1 if a report or the audit needs attention, and 2 if the keeper
@@ -36,6 +38,62 @@ can't be written ends with 101, or 141 for a closed pipe.
 
 If the inbox is missing or unreadable, sync exits with 2, and so does watch at its start. A watch
 that's running logs it once, leaves the sheets alone, and carries on within a minute of its return.
+
+## A quarter's figures, and why they've moved
+Start with a new inbox and new books, and two months that share a household.
+
+    mkdir -p field/north
+    cat > field/north/2027-01.csv <<EOF
+    district,activity,household,amount
+    North,food,HH-1,30
+    North,food,HH-2,20
+    North,food,HH-3,5
+    END,,3,55
+    EOF
+    cat > field/north/2027-02.csv <<EOF
+    district,activity,household,amount
+    North,food,HH-1,10
+    END,,1,10
+    EOF
+    keeper sync --inbox field --books aid
+    keeper figures --books aid --from 2027-01 --to 2027-03
+
+The quarter reached three households. Keep the revision along with the figures, since `--at 2` will
+always give these again.
+
+    total,district,activity,amount,households,revision
+    overall,,,65,3,2
+    activity,,food,65,3,2
+    district,north,,65,3,2
+    district and activity,north,food,65,3,2
+
+Then a correction drops two households from January.
+
+    cat > field/north/2027-01.csv <<EOF
+    district,activity,household,amount
+    North,food,HH-2,25
+    END,,1,25
+    EOF
+    keeper sync --inbox field --books aid
+    keeper why --books aid --since 2 --from 2027-01 --to 2027-03
+
+The quarter loses only one, since February still has HH-1.
+
+    revision,report,action,amount_before,amount_after,households_before,households_after
+    3,north/2027-01.csv,corrected,65,35,3,2
+
+- **A report's month** is in its path: four digits, a hyphen and 01 to 12, with no digit directly
+  before or after, as in `2027-01-31/north.csv`. With none, or two different ones, it's undated.
+- **A period** includes both its months, and either may be left out. With neither, every report
+  counts, even an undated one. Revision 0 is before any report.
+- **`why` explains** the overall total, unless a district, an activity or both are given.
+- **Exit 1** means that the answer may be incomplete, and standard error says why. If there's a
+  period, it names each undated report in force. Unless `--at` is given, it names each problem that
+  the last sync left, except one with a month outside the period, and says if that sync didn't
+  finish.
+- **Exit 2** means that nothing was printed. The month or the period is malformed, the books haven't
+  reached the revision, no accepted report has ever had the name, or the journal or a file that's
+  needed is lost or damaged.
 
 ## Reports
 A report is a UTF-8 file at any depth in the inbox, whose name ends in .csv. Its last row is END, an
@@ -87,7 +145,9 @@ delete last-revision. The keeper then goes on from what's left and what's in the
 sheets show which reports have to be sent or withdrawn again.
 
 With 4,800 reports of 1,000 rows, the first sync took 11 s. A later one with a correction took under
-a second and about 500 MB, mostly to load the totals and write the sheets.
+a second and about 500 MB, mostly to load the totals and write the sheets. A quarter's `figures` or
+`why` takes about as long as that sync. Over all the years, `figures` took twice as long and `why`
+five times, with half as much memory again.
 
 ## What's proved
 Each point ends with where its proof stops, if that's short of what you see.
@@ -127,14 +187,32 @@ Each point ends with where its proof stops, if that's short of what you see.
 - **The sheets.** A sync that finishes has handed its final ledger and all its problems to the
   sheets. figures.csv gets a row for every total that isn't zero, made from that total's figures.
   The text of the rows, and saving them, are only tested.
+- **Months.** A path is dated just if it has one month, however often. Two periods that follow one
+  another share no report, and have all those of the whole span. Telling a month from the characters
+  around it is only tested.
+- **A period's figures.** The totals that `figures` hands to its sheet equal a fresh count of the
+  period's reports, in the versions that were in force at the revision that it names. It reads no
+  other version's contribution. This too takes it that a contribution reads back as it was saved.
+  That the same revisions are there after a crash, and the text of the rows, are only tested.
+- **Explanations.** The rows that `why` hands to its sheet lead without a gap from a fresh count at
+  that revision to one at the latest. They're in order, and each is a change, under a later revision
+  of one of the period's reports. The figures between the two ends, that no change is missing, which
+  total the names pick, and the text of the rows are only tested.
+- **No report is left out of a period in silence.** Each one in force is counted, has a month
+  outside the period, or is among the answer's doubts. So is each problem that was found for the
+  last sync, unless it has such a month or `--at` is given. Any doubt gives exit 1. Finding those
+  problems, and the doubts' words, are only tested.
 
-The compiler checks that surveying the inbox and capturing a report can only read files.
+The compiler checks that surveying the inbox and capturing a report can only read files. So can
+`figures` and `why`, apart from taking a lock and flushing the journal to disk.
 
 ## What's checked at run time
 - The keeper writes only in the books, and won't start if they overlap the inbox.
 - The journal has as many revisions as were published, whenever it's opened.
 - A stored contribution or copy matches its SHA-256 whenever it's read.
 - A step takes back the version that's in force, both when it's made and when it's replayed.
+- Before its problems are used, reports.csv has the form that a sync gives it, and the copies that
+  were in force at some revision. NOTES.md says what that can't show.
 
 ## What's only tested
 - That a report which is cut short anywhere before the last digit of its END row is refused.
@@ -147,4 +225,8 @@ The compiler checks that surveying the inbox and capturing a report can only rea
 - That a report which is too large is put off. The memory that reports need was measured by hand.
 - That spaces change no figure, in new books and in old ones.
 - Watching, even where no event comes or the inbox goes away, two commands at once, and the audit.
+- All that `figures` and `why` print, against the plain model, and beside a sync. A quarter is also
+  compared with a separate count of years of reports.
+- That figures which are given after a kill or a disk error outlast a power cut. They may not if the
+  disk failed to save a step, and the keeper then couldn't take it out of the journal.
 - That no household code is published, even in a refusal of any kind.
