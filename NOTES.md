@@ -3,7 +3,8 @@
 ## Open questions about the spec
 - **What problems does a sync leave if it's killed or fails?** It never lists them, and may not have
   reached every file. So that's taken to be a problem in itself: until a sync finishes, `figures`
-  and `why` answer from all that the journal has, with exit 1 unless `--at` is given.
+  and `why` answer from all that the journal has, with exit 1 unless `--at` is given. One that
+  stopped before it made a revision or refused a correction doesn't show, and counts as not run.
 - **May sync keep a private list of its problems?** The ticket leaves sync unchanged, so they're
   read from reports.csv, which is checked against the journal. That can't show that somebody took
   out a problem which only the inbox shows, such as a link, or a new file that's invalid.

@@ -89,8 +89,8 @@ The quarter loses only one, since February still has HH-1.
 - **`why` explains** the overall total, unless a district, an activity or both are given.
 - **Exit 1** means that the answer may be incomplete, and standard error says why. If there's a
   period, it names each undated report in force. Unless `--at` is given, it names each problem that
-  the last sync left, except one with a month outside the period, and says if that sync didn't
-  finish.
+  the last sync left, except one with a month outside the period, and says if the books show that
+  a sync was stopped partway.
 - **Exit 2** means that nothing was printed. The month or the period is malformed, the books haven't
   reached the revision, no accepted report has ever had the name, or the journal or a file that's
   needed is lost or damaged.
