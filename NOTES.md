@@ -1,13 +1,9 @@
 # Notes
 
 ## Open questions about the spec
-- **What problems does a sync leave if it's killed or fails?** It never lists them, and may not have
-  reached every file. So that's taken to be a problem in itself: until a sync finishes, `figures`
-  and `why` answer from all that the journal has, with exit 1 unless `--at` is given. One that
-  stopped before it made a revision or refused a correction doesn't show, and counts as not run.
-- **May sync keep a private list of its problems?** The ticket leaves sync unchanged, so they're
-  read from reports.csv, which is checked against the journal. That can't show that somebody took
-  out a problem which only the inbox shows, such as a link, or a new file that's invalid.
+- **Does a household that's under both spellings count twice in a merged row?** The ticket says that
+  FROM's households are "added" to TO's, but rule 2 says that a household counts once in a total. It
+  counts once, so a merged row can have fewer households than the two rows added up by hand.
 
 ## Rules that must always hold
 1. Every total equals a fresh count of the accepted reports, even after a crash or a power cut.
@@ -29,6 +25,9 @@
 11. The rows of `why` lead without a gap from the total at that revision to the total now.
 12. No report is left out of a period in silence.
 13. `figures` and `why` only read the books, and need nothing kept of a report outside the period.
+14. A merge never changes the overall total, an activity's total, or a district that it doesn't
+    name.
+15. With any merges, the districts' amounts add up to the overall amount.
 
 ## Other rules
 - A report is known by its path in the inbox. A file under a new name is a new report, so the old
@@ -80,10 +79,20 @@
   problem is dated by its path too, and one with two different months is a problem in every period.
 - `figures` and `why` need the stored contribution of each version that they count, and no kept
   copy. Unless `--at` is given, they also need reports.csv as a sync wrote it.
+- A sync that's seen not to have finished is a problem in itself. Until one finishes, `figures` and
+  `why` answer from all that the journal has, with exit 1 unless `--at` is given. One that stopped
+  before it made a revision or refused a correction doesn't show, and counts as not run.
+- sync keeps no private list of its problems, so they're read from reports.csv, which is checked
+  against the journal. That can't show that somebody took out a problem which only the inbox shows,
+  such as a link, or a new file that's invalid.
 - A district or an activity is known to `why` if any accepted report has had it, in any period. Two
   that were never on one row have a total of 0.
 - In books that counted spaces as they were typed, `why` explains the total with plain spaces, so a
   recount is one of its rows. If the name was only ever counted with odd spaces, it explains that.
+- A district can be merged if any accepted report has had it, even outside the period or after the
+  revision that's asked for. The same merge given twice is refused, and so is a name with itself.
+- In books that counted spaces as they were typed, a merge takes in every spacing of its two names,
+  and shows them as TO with plain spaces. Activities and households stay as they were counted.
 - ŞANLIURFA and Şanlıurfa are two names, since Turkish pairs its i's differently. So are two that
   differ by a joiner beside a Persian letter.
 - The sheets name each copy by its SHA-256, from which the codes in a very short report can be
