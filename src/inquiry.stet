@@ -8,6 +8,7 @@ import ./books { Books }
 import ./contribution { Scope }
 import ./last_sync { LastSync }
 import ./ledger { Ledger, Revision, in_force_after, version_after }
+import ./merges { Merges }
 import ./period { Period, dating_of }
 import ./publication
 import ./tally { Tally }
@@ -32,7 +33,7 @@ pub fn Doubt.log(self) {
 }
 
 // The period's figures just after the revision `at`, or else the latest.
-pub fn figures(books: Books, period: Period, at: Size?) -> Answer {
+pub fn figures(books: Books, period: Period, merges: Merges, at: Size?) -> Answer {
   // Rule 13.
   claim never uses files except [files.read, io.lock, io.sync_tree]
   claim Archive.captured never called
@@ -45,7 +46,7 @@ pub fn figures(books: Books, period: Period, at: Size?) -> Answer {
           and named is some(shown)
           and shown == (at else ledger.revisions.size)
           and shown <= ledger.revisions.size
-          and any Tally.after(_, _, _) returned counted {
+          and any Tally.after(_, _, _, _) returned counted {
             counted.stands_after(ledger.revisions[..shown], period) and every scope: Scope {
               (all.get(scope) else Figures {}) == counted.totals.figures(scope)
             }
@@ -77,8 +78,9 @@ pub fn figures(books: Books, period: Period, at: Size?) -> Answer {
 
   shown = at else ledger.revisions.size
   check_reached(ledger, shown)
+  check_districts(merges.targets.keys(), ledger.totals.all_figures().keys())
   revisions = ledger.revisions[..shown]
-  counted = Tally.after(revisions, period, books.archive())
+  counted = Tally.after(revisions, period, merges, books.archive())
   Answer {
     sheet: publication.figures_sheet(counted.totals.all_figures(), shown),
     doubts: undated_reports(revisions, period) + problems,
@@ -121,7 +123,7 @@ pub fn why(books: Books, period: Period, since: Size, typed: Scope) -> Answer {
 
   check_reached(ledger, since)
   scope = find_total(typed, ledger.totals.all_figures().keys())
-  var counted = Tally.after(ledger.revisions[..since], period, books.archive())
+  var counted = Tally.after(ledger.revisions[..since], period, Merges.new(), books.archive())
   moved = counted.follow(ledger.revisions, since, period, scope, books.archive())
   Answer {
     sheet: publication.movements_sheet(moved, ledger.revisions),
@@ -137,10 +139,7 @@ fn find_total(typed: Scope, known: [Scope]) -> Scope {
   }
 
   plain = asked.single_spaced()
-  if plain.district is some(name) and not known.any(had => had.single_spaced().district == name) {
-    fail error.other("no accepted report has ever had the district {name}")
-  }
-
+  if plain.district is some(name) { check_districts([name], known) }
   if plain.activity is some(name) and not known.any(had => had.single_spaced().activity == name) {
     fail error.other("no accepted report has ever had the activity {name}")
   }
@@ -149,6 +148,13 @@ fn find_total(typed: Scope, known: [Scope]) -> Scope {
   if known.has(plain) { return plain }
   if known.has(asked) { return asked }
   known.first_where(had => had.single_spaced() == plain) else plain
+}
+
+fn check_districts(names: [Text], known: [Scope]) {
+  districts = Set.of(known.filter_map(had => had.single_spaced().district))
+  if names.first_where(name => not districts.has(name)) is some(name) {
+    fail error.other("no accepted report has ever had the district {name}")
+  }
 }
 
 fn check_reached(ledger: Ledger, revision: Size) {

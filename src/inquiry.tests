@@ -336,6 +336,126 @@ test "why needs each version from that revision on, but none outside the period"
   })
 }
 
+// Revisions 1 to 3 spell one district in three ways.
+fn report_three_spellings() {
+  send("east/2027-01.csv", report_of(["Ségou,food,H1,30", "Ségou,food,H2,20", "Mopti,food,H3,7"]))
+  send("east/2027-02.csv", report_of(["Segou,food,H4,10", "Segou,water,H5,5"]))
+  send("east/2027-04.csv", report_of(["Segu,cash,H6,100"]))
+  expect run_sync().exit_code == 0
+}
+
+fn correct_february(rows: [Str]) {
+  send("east/2027-02.csv", report_of(rows))
+  expect run_sync().exit_code == 0
+}
+
+test "a merge shows a district's spellings as one, and isn't remembered" with scenarios {
+  with_keeper(() => {
+    report_three_spellings()
+    (apart, stored) = (ask("figures {quarter}"), contents_of("books/"))
+    expect ask("figures {quarter} --merge Segou=Ségou") == CommandResult {
+      stdout: figures_of([
+        "overall,,,72,5,3",
+        "activity,,food,67,4,3",
+        "activity,,water,5,1,3",
+        "district,mopti,,7,1,3",
+        "district and activity,mopti,food,7,1,3",
+        "district,ségou,,65,4,3",
+        "district and activity,ségou,food,60,3,3",
+        "district and activity,ségou,water,5,1,3",
+      ]),
+    }
+
+    expect ask("figures {quarter}") == apart and contents_of("books/") == stored
+
+    correct_february(["Segou,food,H4,12"])
+    expect ask("figures --from 2027-02 --at 3 --merge ' SEGOU = ségou' --merge Segu=Ségou")
+      == CommandResult {
+        stdout: figures_of([
+          "overall,,,115,3,3",
+          "activity,,cash,100,1,3",
+          "activity,,food,10,1,3",
+          "activity,,water,5,1,3",
+          "district,ségou,,115,3,3",
+          "district and activity,ségou,cash,100,1,3",
+          "district and activity,ségou,food,10,1,3",
+          "district and activity,ségou,water,5,1,3",
+        ]),
+      }
+  })
+}
+
+test "a household under both spellings counts once, in one report or in two" with scenarios {
+  with_keeper(() => {
+    send("2027-01.csv", report_of(["Ségou,food,H1,1", "Segou,food,H1,2", "Segou,segou,H2,4"]))
+    send("2027-02.csv", report_of(["Ségou,food,H2,8"]))
+    _ = run_sync()
+    expect ask("figures --merge Segou=Ségou").stdout == figures_of([
+      "overall,,,15,2,2",
+      "activity,,food,11,2,2",
+      "activity,,segou,4,1,2",
+      "district,ségou,,15,2,2",
+      "district and activity,ségou,food,11,2,2",
+      "district and activity,ségou,segou,4,1,2",
+    ])
+  })
+}
+
+test "a merged name may be from a later revision, or a report that's withdrawn" with scenarios {
+  with_keeper(() => {
+    report_three_spellings()
+    send("east/2027-04.csv", "WITHDRAWN")
+    _ = run_sync()
+    expect ask("figures --merge Segu=Ségou") == ask("figures")
+    expect ask("figures --at 1 --merge Ségou=Segu").stdout
+      == ask("figures --at 1").stdout.replace("ségou", "segu")
+  })
+}
+
+test "a merge takes in each spacing that old books counted, and its answer lasts" with scenarios {
+  with_keeper(() => {
+    old_books.accept("2027-01.csv", ["n\u{a0}e,food,h1,1", "n e,food,h2,2", "far  west,food,h1,4"])
+    old_books.accept("2027-02.csv", ["north  east,food,h1,8"])
+    question = "figures --at 2 --merge 'N E=North East'"
+    stdout = figures_of([
+      "overall,,,15,2,2",
+      "activity,,food,15,2,2",
+      "district,far  west,,4,1,2",
+      "district and activity,far  west,food,4,1,2",
+      "district,north east,,11,2,2",
+      "district and activity,north east,food,11,2,2",
+    ])
+
+    expect ask(question) == CommandResult { stdout }
+    _ = run_sync()
+    expect ask(question) == CommandResult { stdout }
+  })
+}
+
+test "a merge that makes no sense gets no answer" with scenarios {
+  question = "figures"
+  with_keeper(() => {
+    report_three_spellings()
+    send("2027-05.csv", "district,activity,household,amount\nGao,food,H7,4\n")
+    _ = run_sync()
+    for (values, reason) in [
+      ("Segou", "exactly one ="),
+      ("''", "exactly one ="),
+      ("'Segou= '", "exactly one ="),
+      ("Segu=Segou=Ségou", "exactly one ="),
+      ("Sgeou=Ségou", "ever had the district sgeou"),
+      ("Segou=Sgeou", "ever had the district sgeou"),
+      ("Segou=Ségou --merge food=Mopti", "ever had the district food"),
+      ("Gao=Mopti", "ever had the district gao"),
+      ("Segu=Segou --merge SEGU=Ségou", "segu as a FROM twice"),
+      ("Segu=Segou --merge Segou=Ségou", "segou as both a FROM and a TO"),
+      ("Segou=segou", "segou as both a FROM and a TO"),
+    ] {
+      expect refusal("{question} --merge {values}").contains(reason)
+    }
+  })
+}
+
 // In the order of their paths. `month` counts from January 2027, and is 0 if there's none.
 table File | path: Str               | month: Int {
   march    | "2027-03-31/south.csv"  | 3

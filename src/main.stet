@@ -9,6 +9,7 @@ import ./books { Books }
 import ./contribution { Scope }
 import ./inquiry { Answer }
 import ./keeper { Keeper }
+import ./merges { Merges }
 import ./period { Period }
 import ./report
 import ./watching
@@ -35,10 +36,11 @@ data Auditing {
 }
 
 data Counting {
-  books: cli.File,   // the keeper's folder
-  from: YearMonth?,  // the period's first month, such as 2027-01
-  to: YearMonth?,    // its last month
-  at: Size?,         // as they stood just after this revision, and not the latest
+  books: cli.File,    // the keeper's folder
+  from: YearMonth?,   // the period's first month, such as 2027-01
+  to: YearMonth?,     // its last month
+  at: Size?,          // as they stood just after this revision, and not the latest
+  merge: List<Text>,  // show the district FROM as part of TO; may be repeated
 }
 
 data Explaining {
@@ -62,6 +64,7 @@ Counting is cli.Cli {
   from as "--from MONTH"
   to as "--to MONTH"
   at as "--at REVISION"
+  merge as "--merge FROM=TO"
 }
 
 Explaining is cli.Cli {
@@ -111,7 +114,8 @@ fn recount(options: Auditing) -> u8 {
 
 fn figures(options: Counting) -> u8 {
   months = period_of(options.from, options.to)
-  give(inquiry.figures(Books { top: options.books.path() }, months, options.at))
+  merged = Merges.parse(options.merge)
+  give(inquiry.figures(Books { top: options.books.path() }, months, merged, options.at))
 }
 
 fn why(options: Explaining) -> u8 {

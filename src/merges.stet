@@ -1,5 +1,6 @@
 // Which districts an answer shows as one.
 import unicode
+import ./contribution { Contribution, Scope, Share }
 import ./report
 
 // The TO of each name that was given. A TO has itself.
@@ -16,6 +17,8 @@ Mistake is Shown {
     }
   }
 }
+
+pub fn Merges.new() -> Merges { Merges {} }
 
 // Each value is FROM=TO, as it was typed.
 pub fn Merges.parse(values: [Text]) -> Merges fails Mistake {
@@ -41,4 +44,24 @@ fn parse_pair(value: Str) -> (Text, Text)? {
 fn parse_name(typed: Str) -> Text? {
   name = report.single_spaced(unicode.name_key(typed))
   if name.is_empty() { none } else { name }
+}
+
+// The total that this one is shown in. Old books may have counted a district with odd spaces.
+pub fn Merges.shown_in(self, scope: Scope) -> Scope {
+  district = scope.district else return scope
+  target = @targets.get(report.single_spaced(district)) else return scope
+  Scope { ..scope, district: target }
+}
+
+// What the report would have added, had it spelled each FROM as its TO.
+pub fn Merges.apply(self, take contribution: Contribution) -> Contribution {
+  if @targets.is_empty() { return contribution }
+  var merged = Contribution {}
+  for scope, share in contribution.shares {
+    edit joint = merged.shares.get_or_insert(@shown_in(scope), Share {})
+    joint.amount += share.amount
+    joint.households.add_all(share.households)
+  }
+
+  merged
 }

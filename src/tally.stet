@@ -3,10 +3,15 @@
 import ./archive { Archive }
 import ./contribution { Contribution, Scope }
 import ./ledger { Contributions, Revision, Version, contribution_of, in_force_after, version_after }
+import ./merges { Merges }
 import ./period { Period }
 import ./totals { Figures, Totals }
 
-pub type Tally { pub readonly totals: Totals, counted: Map<Text, Version> = Map() }
+pub type Tally {
+  pub readonly totals: Totals,
+  pub readonly merges: Merges,
+  counted: Map<Text, Version> = Map(),
+}
 
 // Whether it counts just the period's reports, in the versions that these revisions leave in force.
 pub spec fn Tally.stands_after(self, revisions: [Revision], period: Period) -> Bool {
@@ -22,7 +27,7 @@ pub spec fn Tally.is_balanced(self, known: Contributions) -> Bool {
 }
 
 // Counts the period's reports that these revisions leave in force, and reads no other version.
-pub fn Tally.after(revisions: [Revision], period: Period, kept: Archive) -> Tally {
+pub fn Tally.after(revisions: [Revision], period: Period, merges: Merges, kept: Archive) -> Tally {
   // Rule 10.
   claim if succeeds { result.stands_after(revisions, period) }
   claim every known: Contributions {
@@ -36,7 +41,7 @@ pub fn Tally.after(revisions: [Revision], period: Period, kept: Archive) -> Tall
     }
   }
 
-  var tally = Tally { totals: Totals.new() }
+  var tally = Tally { totals: Totals.new(), merges }
   in_force = in_force_after(revisions)
   for report, version in in_force {
     invariant every other: Text {
@@ -127,8 +132,8 @@ fn Tally.replace(edit self, report: Text, later: Version?, kept: Archive) {
     }
   }
 
-  taken_back = read_contribution(kept, @counted.get(report))
-  added = read_contribution(kept, later)
+  taken_back = @merges.apply(read_contribution(kept, @counted.get(report)))
+  added = @merges.apply(read_contribution(kept, later))
   if not @totals.can_subtract(taken_back) { panic("it was added when it came into force") }
   @totals.replace(taken_back, added)
   if later is some(version) { @counted[report] = version } else { @counted.swap_remove(report) }
