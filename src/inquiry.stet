@@ -89,7 +89,7 @@ pub fn figures(books: Books, period: Period, merges: Merges, at: Size?) -> Answe
 
 // How one of the period's totals has moved since a revision. `typed` has its names as they were
 // given.
-pub fn why(books: Books, period: Period, since: Size, typed: Scope) -> Answer {
+pub fn why(books: Books, period: Period, merges: Merges, since: Size, typed: Scope) -> Answer {
   // Rule 13.
   claim never uses files except [files.read, io.lock, io.sync_tree]
   claim Archive.captured never called
@@ -122,8 +122,10 @@ pub fn why(books: Books, period: Period, since: Size, typed: Scope) -> Answer {
   _ = take turn
 
   check_reached(ledger, since)
-  scope = find_total(typed, ledger.totals.all_figures().keys())
-  var counted = Tally.after(ledger.revisions[..since], period, Merges.new(), books.archive())
+  known = ledger.totals.all_figures().keys()
+  check_districts(merges.targets.keys(), known)
+  scope = find_total(typed, merges, known.map(had => merges.shown_in(had)))
+  var counted = Tally.after(ledger.revisions[..since], period, merges, books.archive())
   moved = counted.follow(ledger.revisions, since, period, scope, books.archive())
   Answer {
     sheet: publication.movements_sheet(moved, ledger.revisions),
@@ -131,12 +133,12 @@ pub fn why(books: Books, period: Period, since: Size, typed: Scope) -> Answer {
   }
 }
 
-// `known` has every total that an accepted report has ever added to.
-fn find_total(typed: Scope, known: [Scope]) -> Scope {
-  asked = Scope {
+// `known` has every total that an accepted report has ever added to, after the merges.
+fn find_total(typed: Scope, merges: Merges, known: [Scope]) -> Scope {
+  asked = merges.shown_in(Scope {
     district: typed.district.map(name => unicode.name_key(name)),
     activity: typed.activity.map(name => unicode.name_key(name)),
-  }
+  })
 
   plain = asked.single_spaced()
   if plain.district is some(name) { check_districts([name], known) }

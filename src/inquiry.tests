@@ -344,6 +344,8 @@ fn report_three_spellings() {
   expect run_sync().exit_code == 0
 }
 
+const both_merges = "--merge Segou=Ségou --merge Segu=Ségou"
+
 fn correct_february(rows: [Str]) {
   send("east/2027-02.csv", report_of(rows))
   expect run_sync().exit_code == 0
@@ -432,8 +434,56 @@ test "a merge takes in each spacing that old books counted, and its answer lasts
   })
 }
 
+test "why explains the merged total under either name" with scenarios {
+  with_keeper(() => {
+    report_three_spellings()
+    correct_february(["Segou,food,H4,12"])
+    for name in ["Segou", "SÉGOU"] {
+      expect ask("why --since 0 --district {name} --merge Segou=Ségou") == CommandResult {
+        stdout: why_of([
+          "1,east/2027-01.csv,added,0,50,0,2",
+          "2,east/2027-02.csv,added,50,65,2,4",
+          "4,east/2027-02.csv,corrected,65,62,4,3",
+        ]),
+      }
+    }
+
+    // Neither of these names has had the activity, but a third that's merged with them has.
+    expect ask("why --since 0 --district Segou --activity cash --merge Segou=Ségou").stdout
+      == why_of([])
+    expect ask("why --since 0 --district Segou --activity cash {both_merges}").stdout
+      == why_of(["3,east/2027-04.csv,added,0,100,0,1"])
+
+    for total in ["", "--activity food", "--district Mopti"] {
+      expect ask("why --since 0 {total} {both_merges}") == ask("why --since 0 {total}")
+    }
+  })
+}
+
+test "a correction that only mends the spelling doesn't move the merged total" with scenarios {
+  with_keeper(() => {
+    report_three_spellings()
+    correct_february(["Ségou,food,H4,10", "Ségou,water,H5,5"])
+    correct_february(["Ségou,food,H4,10", "Segou,water,H1,5"])
+    expect ask("why --since 3 --district Segou --merge Segou=Ségou").stdout
+      == why_of(["5,east/2027-02.csv,corrected,65,65,4,3"])
+  })
+}
+
+test "why finds a merged total that old books only counted with odd spaces" with scenarios {
+  with_keeper(() => {
+    old_books.accept("2027-01.csv", ["n  e,food  aid,h1,1", "north  east,water,h1,2"])
+    for name in ["n e", "north east"] {
+      question = "why --since 0 --district '{name}' --merge 'n e=north east'"
+      expect ask(question).stdout == why_of(["1,2027-01.csv,added,0,3,0,1"])
+      expect ask("{question} --activity 'food aid'").stdout
+        == why_of(["1,2027-01.csv,added,0,1,0,1"])
+    }
+  })
+}
+
 test "a merge that makes no sense gets no answer" with scenarios {
-  question = "figures"
+  question = each("figures", "why --since 0")
   with_keeper(() => {
     report_three_spellings()
     send("2027-05.csv", "district,activity,household,amount\nGao,food,H7,4\n")

@@ -40,16 +40,17 @@ data Counting {
   from: YearMonth?,   // the period's first month, such as 2027-01
   to: YearMonth?,     // its last month
   at: Size?,          // as they stood just after this revision, and not the latest
-  merge: List<Text>,  // show the district FROM as part of TO; may be repeated
+  merge: List<Text>,  // count the district FROM as part of TO; may be repeated
 }
 
 data Explaining {
-  books: cli.File,   // the keeper's folder
-  since: Size,       // list what came after this revision
-  from: YearMonth?,  // the period's first month, such as 2027-01
-  to: YearMonth?,    // its last month
-  district: Text?,   // explain this district's total
-  activity: Text?,   // explain this activity's total
+  books: cli.File,    // the keeper's folder
+  since: Size,        // list what came after this revision
+  from: YearMonth?,   // the period's first month, such as 2027-01
+  to: YearMonth?,     // its last month
+  district: Text?,    // explain this district's total
+  activity: Text?,    // explain this activity's total
+  merge: List<Text>,  // count the district FROM as part of TO; may be repeated
 }
 
 // It has to outlast a tick of the kernel's clock, which file times come from.
@@ -74,6 +75,7 @@ Explaining is cli.Cli {
   to as "--to MONTH"
   district as "--district NAME"
   activity as "--activity NAME"
+  merge as "--merge FROM=TO"
 }
 
 Keeping is cli.Cli {
@@ -121,7 +123,8 @@ fn figures(options: Counting) -> u8 {
 fn why(options: Explaining) -> u8 {
   months = period_of(options.from, options.to)
   total = Scope { district: options.district, activity: options.activity }
-  give(inquiry.why(Books { top: options.books.path() }, months, options.since, total))
+  merged = Merges.parse(options.merge)
+  give(inquiry.why(Books { top: options.books.path() }, months, merged, options.since, total))
 }
 
 fn period_of(from: YearMonth?, to: YearMonth?) -> Period {

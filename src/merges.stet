@@ -18,8 +18,6 @@ Mistake is Shown {
   }
 }
 
-pub fn Merges.new() -> Merges { Merges {} }
-
 // Each value is FROM=TO, as it was typed.
 pub fn Merges.parse(values: [Text]) -> Merges fails Mistake {
   var targets = Map<Text, Text>()
