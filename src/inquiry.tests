@@ -518,7 +518,16 @@ table File | path: Str               | month: Int {
 
 type End = Int where 1 <= it <= 3
 
-data Question { from: End?, to: End?, revision: u8, district: District?, activity: Activity? }
+data Question {
+  from: End?,
+  to: End?,
+  revision: u8,
+  district: District?,
+  activity: Activity?,
+  // It's asked again with the other districts merged into `target`, except one that's `kept_apart`.
+  target: District,
+  kept_apart: District?,
+}
 
 fn option(name: Str, value: Str) -> Text {
   if value == "" { "" } else { " --{name} {value}" }
@@ -527,6 +536,10 @@ fn option(name: Str, value: Str) -> Text {
 fn Question.period(self) -> Text {
   option("from", @from.map(month => "2027-0{month}") else "")
     + option("to", @to.map(month => "2027-0{month}") else "")
+}
+
+fn Question.merges(self, merged: [District]) -> Text {
+  merged.map(from => option("merge", "{from.name}={@target.name}")).join("")
 }
 
 fn Question.includes(self, file: File) -> Bool {
@@ -553,31 +566,61 @@ fn expect_answer(command: Str, sheet_text: Str, doubts: [Text]) {
   expect named.sorted() == doubts
 }
 
-fn Question.check(self, expected: Model) {
+// It's asked with each of the districts `merged` as a FROM.
+fn Question.check(self, expected: Model, merged: [District]) {
+  options = @period() + @merges(merged)
   if (@from else 1) > (@to else 12) {
-    expect refusal("figures {@period()}").contains("ends before it begins")
+    expect refusal("figures {options}").contains("ends before it begins")
     return
   }
 
+  if merged.any(
+    from => not expected.has_ever_had(from.name) or not expected.has_ever_had(@target.name)
+  ) {
+    for command in ["figures", "why --since 0"] {
+      expect refusal("{command}{options}").contains("no accepted report has ever had")
+    }
+
+    return
+  }
+
+  shown = expected.respelled(merged, @target)
   names = File.all.filter(file => @includes(file)).map(file => copy file.path)
   latest = expected.history.size
   at = Int(@revision) % (latest + 1)
   doubts = @doubts(expected, latest, with_problems: true)
-  expect_answer("figures {@period()}", expected.period_figures(latest, names), doubts)
+  expect_answer("figures {options}", shown.period_figures(latest, names), doubts)
   expect_answer(
-    "figures {@period()} --at {at}",
-    expected.period_figures(at, names),
+    "figures {options} --at {at}",
+    shown.period_figures(at, names),
     @doubts(expected, at, with_problems: false),
   )
 
   (district, activity) = (@district?.name else "", @activity?.name else "")
-  why = "why --since {at}{@period()}{option("district", district)}{option("activity", activity)}"
+  why = "why --since {at}{options}{option("district", district)}{option("activity", activity)}"
   if [district, activity].all(name => name == "" or expected.has_ever_had(name)) {
-    rows = expected.why(at, names, district, activity)
+    explained = if merged.any(from => from.name == district) { @target.name } else { district }
+    rows = shown.why(at, names, explained, activity)
     expect_answer(why, why_of(rows.map(row => row[..])), doubts)
   } else {
     expect refusal(why).contains("no accepted report has ever had")
   }
+}
+
+// Rules 14 and 15, from the two sheets alone.
+fn Question.check_merge_is_harmless(self, merged: [District]) {
+  (apart, together) = (ask("figures {@period()}"), ask("figures {@period()}{@merges(merged)}"))
+  if together.exit_code == 2 { return }  // `check` says when that's right.
+  named = merged.map(from => copy from.name) + [copy @target.name]
+  rows = csv.rows(together.stdout, ',')
+  expect rows.filter(row => not named.has(row[1]))
+    == csv.rows(apart.stdout, ',').filter(row => not named.has(row[1]))
+  expect amount_of(rows, "district") == amount_of(rows, "overall")
+  expect together.stderr == apart.stderr
+}
+
+fn amount_of(rows: [List<Text>], kind: Str) -> Int {
+  rows.filter(row => row[0] == kind).sum(row => row[3].to_int() else panic("it's an amount"))
 }
 
 type Rounds = List<(Map<File, Upload>, Question)> where it.size <= 6
@@ -592,7 +635,10 @@ test "both commands match a model that recounts everything" (rounds: Rounds) wit
       }
 
       _ = run_sync()
-      question.check(expected)
+      question.check(expected, merged: [])
+      merged = District.all.filter(from => from != question.target and from != question.kept_apart)
+      question.check(expected, merged)
+      question.check_merge_is_harmless(merged)
     }
   })
 }

@@ -1,7 +1,7 @@
 // A slow, plain keeper, written from the spec's words. It recounts everything after each change,
 // and uses none of the program's code.
 
-pub type District = north | south
+pub type District = east | north | south
 pub type Activity = food | water
 pub type Household = h1 | h2 | h3
 pub data Aid { district: District, activity: Activity, household: Household, amount: u8 }
@@ -30,7 +30,7 @@ data Tally { label: Text, amount: Int, households: Int }
 fn Model.recount(self) -> List<Tally> {
   everything = @accepted.values().flat_map(rows => copy rows)
   var tallies = List<Tally>()
-  for district in ["", "north", "south"] {
+  for district in ["", "east", "north", "south"] {
     for activity in ["", "food", "water"] {
       rows = everything.filter(aid => {
         (district == "" or district == aid.district.name)
@@ -126,6 +126,21 @@ fn Model.as_of(self, revision: Int, names: [Text]) -> Model {
   }
 
   then
+}
+
+// The same history, had every office written `to` for each of the districts `from`.
+pub fn Model.respelled(self, from: [District], to: District) -> Model {
+  Model {
+    history: @history.map(revised => Revised {
+      name: revised.name,
+      before: revised.before.map(rows => respell(rows, from, to)),
+      after: revised.after.map(rows => respell(rows, from, to)),
+    }),
+  }
+}
+
+fn respell(rows: [Aid], from: [District], to: District) -> List<Aid> {
+  rows.map(aid => Aid { ..aid, district: if from.has(aid.district) { to } else { aid.district } })
 }
 
 pub fn Model.was_in_force(self, revision: Int, name: Str) -> Bool {
