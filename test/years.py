@@ -51,12 +51,13 @@ def send(office, month, what="whole"):
         accepted.pop(name, None)
 
 
-def fresh_count(months=("",)):
+def fresh_count(months=("",), merges={}):
     amounts, households = collections.Counter(), collections.defaultdict(set)
     for name, rows in accepted.items():
         if not any(month in name for month in months):
             continue
         for district, activity, household, amount in rows:
+            district = merges.get(district, district)
             for total in [("", ""), (district, ""), ("", activity), (district, activity)]:
                 amounts[total] += amount
                 households[total].add(household)
@@ -154,3 +155,10 @@ check_why("why a part of it did", since + part, was[food], now[food])
 everything = figures_in(sheet("figures"))
 assert figures_in(ask("all the years' figures", ["figures"], 1)) == everything
 check_why("their whole history", ["--since", "0"], (0, 0), everything["", ""])
+
+merges = {"district1": "district2", "district3": "district2", "district5": "district4"}
+options = [f"--merge={name}={target}" for name, target in merges.items()]
+merged = figures_in(ask("with districts merged", ["figures", *options], 1))
+assert merged == fresh_count(merges=merges)
+history = ["--since", "0", "--district", "district3", *options]
+check_why("a merged district's history", history, (0, 0), merged["district2", ""])
