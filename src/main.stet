@@ -40,7 +40,7 @@ data Counting {
   from: YearMonth?,   // the period's first month, such as 2027-01
   to: YearMonth?,     // its last month
   at: Size?,          // as they stood just after this revision, and not the latest
-  merge: List<Text>,  // count the district FROM as part of TO; may be repeated
+  merge: List<Text>,  // count the district FROM as part of TO
 }
 
 data Explaining {
@@ -50,7 +50,7 @@ data Explaining {
   to: YearMonth?,     // its last month
   district: Text?,    // explain this district's total
   activity: Text?,    // explain this activity's total
-  merge: List<Text>,  // count the district FROM as part of TO; may be repeated
+  merge: List<Text>,  // count the district FROM as part of TO
 }
 
 // It has to outlast a tick of the kernel's clock, which file times come from.

@@ -9,7 +9,7 @@ pub type Merges { pub readonly targets: Map<Text, Text> = Map() }
 pub type Mistake = malformed(value: Text) | from_twice(name: Text) | from_and_to(name: Text)
 
 Mistake is Shown {
-  fn text(self) -> Text {
+  fn text(self) -> LogLine {
     match self {
       :malformed(value) => "--merge needs exactly one =, with a name on each side, but got {value}"
       :from_twice(name) => "--merge has {name} as a FROM twice"
