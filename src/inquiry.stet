@@ -47,9 +47,11 @@ pub fn figures(books: Books, period: Period, merges: Merges, at: Size?) -> Answe
           and shown == (at else ledger.revisions.size)
           and shown <= ledger.revisions.size
           and any Tally.after(_, _, _, _) returned counted {
-            counted.stands_after(ledger.revisions[..shown], period) and every scope: Scope {
-              (all.get(scope) else Figures {}) == counted.totals.figures(scope)
-            }
+            counted.stands_after(ledger.revisions[..shown], period)
+              and identical(counted.merges, merges)
+              and every scope: Scope {
+                (all.get(scope) else Figures {}) == counted.totals.figures(scope)
+              }
           }
       }
     }
@@ -101,6 +103,7 @@ pub fn why(books: Books, period: Period, merges: Merges, since: Size, typed: Sco
         revisions == ledger.revisions
           and first == since
           and months == period
+          and Tally.after(_, _, merges, _) returned _
           and publication.movements_sheet(moved, ledger.revisions) returned result.sheet
       }
     }

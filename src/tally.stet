@@ -3,7 +3,7 @@
 import ./archive { Archive }
 import ./contribution { Contribution, Scope }
 import ./ledger { Contributions, Revision, Version, contribution_of, in_force_after, version_after }
-import ./merges { Merges }
+import ./merges { Merges, other_totals_are_unchanged }
 import ./period { Period }
 import ./totals { Figures, Totals }
 
@@ -21,15 +21,51 @@ pub spec fn Tally.stands_after(self, revisions: [Revision], period: Period) -> B
   }
 }
 
-// Whether every total equals a fresh count of those versions.
+// Whether every total equals a fresh count of those versions, with the districts merged.
 pub spec fn Tally.is_balanced(self, known: Contributions) -> Bool {
-  @totals.equal_fresh_count(@counted.values().map(version => contribution_of(known, version)))
+  reports = @counted.values().map(version => contribution_of(known, version))
+  (every scope: Scope {
+    @totals.amount(scope) == reports.sum(report => @merges.amount(report, scope))
+  })
+    and every scope: Scope, household: Text {
+      @totals.mentions(scope, household)
+        == reports.count(report => @merges.includes(report, scope, household))
+    }
+}
+
+// Rule 14. A total that no merge names is a plain count of those versions, as they all are if there
+// are no merges.
+pub proof fn unnamed_totals_are_a_plain_count(tally: Tally, known: Contributions, scope: Scope) {
+  require tally.is_balanced(known), not tally.merges.names(scope)
+
+  spec reports = tally.counted.values().map(version => contribution_of(known, version))
+  claim tally.totals.amount(scope) == reports.sum(report => report.amount(scope)) by {
+    prove every report in reports {
+      tally.merges.amount(report, scope) == report.amount(scope)
+    } by {
+      other_totals_are_unchanged(tally.merges, report, scope)
+    }
+  }
+
+  claim every household: Text {
+    tally.totals.mentions(scope, household)
+      == reports.count(report => report.includes(scope, household))
+  } by {
+    prove every report in reports {
+      tally.merges.includes(report, scope, household) == report.includes(scope, household)
+    } by {
+      other_totals_are_unchanged(tally.merges, report, scope)
+    }
+  }
 }
 
 // Counts the period's reports that these revisions leave in force, and reads no other version.
 pub fn Tally.after(revisions: [Revision], period: Period, merges: Merges, kept: Archive) -> Tally {
   // Rule 10.
-  claim if succeeds { result.stands_after(revisions, period) }
+  claim if succeeds {
+    result.stands_after(revisions, period) and identical(result.merges, merges)
+  }
+
   claim every known: Contributions {
     if succeeds and archive.agrees_with(known) { result.is_balanced(known) }
   }
@@ -89,7 +125,10 @@ pub fn Tally.follow(
     lead(result, (old @totals).figures(scope), @totals.figures(scope))
   }
 
-  claim if succeeds { @stands_after(revisions, period) }
+  claim if succeeds {
+    @stands_after(revisions, period) and identical(@merges, old @merges)
+  }
+
   claim every known: Contributions {
     if succeeds and (old self).is_balanced(known) and archive.agrees_with(known) {
       @is_balanced(known)
