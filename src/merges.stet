@@ -169,10 +169,8 @@ pub proof fn other_totals_are_unchanged(merges: Merges, contribution: Contributi
     merges.includes(contribution, scope, household) == contribution.includes(scope, household)
   }
 
-  prove merges.puts(scope, scope)
-  prove every part in contribution.shares.keys() { (merges.puts(part, scope)) == (part == scope) }
+  prove every part in contribution.shares.keys() { merges.puts(part, scope) == (part == scope) }
 
-  prove every part: Scope { (merges.puts(part, scope)) == (part == scope) }
   prove contribution.shares.keys()
       .sum(part => if part == scope { contribution.amount(part) } else { 0 })
     == contribution.amount(scope)
