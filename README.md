@@ -28,8 +28,8 @@ It runs on Linux.
 | `sync --inbox FOLDER --books FOLDER` | Recovers if need be, takes in what has changed, and publishes |
 | `watch --inbox FOLDER --books FOLDER` | The same at each change and once a minute, until it's killed |
 | `audit --books FOLDER` | Prints a fresh count of the copies in force, and checks the totals, figures.csv and revisions.csv |
-| `figures --books FOLDER [period] [--at REVISION]` | Prints a period's figures, now or just after a revision |
-| `why --books FOLDER --since REVISION [period] [--district NAME] [--activity NAME]` | Lists each later revision that changed one of a period's totals |
+| `figures --books FOLDER [period] [--at REVISION] [--merge FROM=TO]...` | Prints a period's figures, now or just after a revision |
+| `why --books FOLDER --since REVISION [period] [--district NAME] [--activity NAME] [--merge FROM=TO]...` | Lists each later revision that changed one of a period's totals |
 | `check FILE` | Says whether a report is valid, so that an office can ask before it sends one |
 
 The exit code is 0 if all is well, 1 if a report or the audit needs attention, and 2 if the keeper
@@ -92,8 +92,39 @@ The quarter loses only one, since February still has HH-1.
   the last sync left, except one with a month outside the period, and says if the books show that
   a sync was stopped partway.
 - **Exit 2** means that nothing was printed. The month or the period is malformed, the books haven't
-  reached the revision, no accepted report has ever had the name, or the journal or a file that's
-  needed is lost or damaged.
+  reached the revision, no accepted report has ever had the name, a merge is refused, or the journal
+  or a file that's needed is lost or damaged.
+
+## One district under several spellings
+Going on from there, March's report calls the district Nord.
+
+    cat > field/north/2027-03.csv <<EOF
+    district,activity,household,amount
+    Nord,food,HH-2,10
+    Nord,water,HH-4,5
+    END,,2,15
+    EOF
+    keeper sync --inbox field --books aid
+    keeper figures --books aid --from 2027-01 --to 2027-03 --merge Nord=North
+
+Nord's rows are left out, and count in North's. HH-2 is under both names, and counts once, so a
+merged row can have fewer households than the two rows added up by hand.
+
+    total,district,activity,amount,households,revision
+    overall,,,50,3,4
+    activity,,food,45,2,4
+    activity,,water,5,1,4
+    district,north,,50,3,4
+    district and activity,north,food,45,2,4
+    district and activity,north,water,5,1,4
+
+- **`--merge FROM=TO` may be repeated,** and several names may go to the same one. Names match as
+  they do in reports. It works with any period, and with `--at`.
+- **`why` takes it too.** Its `--district` may then give either name, and explains the merged total.
+- **Nothing is remembered,** so give the option each time. The published sheets are never merged.
+- **A merge is refused** unless it has exactly one `=`, with a name on each side, so a name with `=`
+  in it can't be merged. It's also refused if no accepted report has ever had one of the names as a
+  district, or if a name is a FROM twice, or is both a FROM and a TO.
 
 ## Reports
 A report is a UTF-8 file at any depth in the inbox, whose name ends in .csv. Its last row is END, an
@@ -147,7 +178,7 @@ sheets show which reports have to be sent or withdrawn again.
 With 4,800 reports of 1,000 rows, the first sync took 11 s. A later one with a correction took under
 a second and about 500 MB, mostly to load the totals and write the sheets. A quarter's `figures` or
 `why` takes about as long as that sync. Over all the years, `figures` took twice as long and `why`
-five times, with half as much memory again.
+five times, with half as much memory again. Merging districts makes little difference.
 
 ## What's proved
 Each point ends with where its proof stops, if that's short of what you see.
@@ -191,13 +222,19 @@ Each point ends with where its proof stops, if that's short of what you see.
   another share no report, and have all those of the whole span. Telling a month from the characters
   around it is only tested.
 - **A period's figures.** The totals that `figures` hands to its sheet equal a fresh count of the
-  period's reports, in the versions that were in force at the revision that it names. It reads no
-  other version's contribution. This too takes it that a contribution reads back as it was saved.
-  That the same revisions are there after a crash, and the text of the rows, are only tested.
+  period's reports, in the versions that were in force at the revision that it names, and with any
+  merges made. It reads no other version's contribution. This too takes it that a contribution reads
+  back as it was saved. That the same revisions are there after a crash, and the text of the rows,
+  are only tested.
 - **Explanations.** The rows that `why` hands to its sheet lead without a gap from a fresh count at
   that revision to one at the latest. They're in order, and each is a change, under a later revision
   of one of the period's reports. The figures between the two ends, that no change is missing, which
   total the names pick, and the text of the rows are only tested.
+- **Merges.** A merged total has the amounts of all its names, and each household that any of them
+  has, once. The overall total, each activity's, and those of a district that isn't named are
+  counted as they are with no merge. A merge doesn't change what a report's districts add up to.
+  Reading and matching the names, which merges are refused, and that the printed districts add up to
+  the overall amount are only tested.
 - **No report is left out of a period in silence.** Each one in force is counted, has a month
   outside the period, or is among the answer's doubts. So is each problem that was found for the
   last sync, unless it has such a month or `--at` is given. Any doubt gives exit 1. Finding those
@@ -225,8 +262,9 @@ The compiler checks that surveying the inbox and capturing a report can only rea
 - That a report which is too large is put off. The memory that reports need was measured by hand.
 - That spaces change no figure, in new books and in old ones.
 - Watching, even where no event comes or the inbox goes away, two commands at once, and the audit.
-- All that `figures` and `why` print, against the plain model, and beside a sync. A quarter is also
-  compared with a separate count of years of reports.
+- All that `figures` and `why` print, against the plain model, with and without merges, and beside a
+  sync. A quarter and some merged districts are also compared with a separate count of years of
+  reports.
 - That figures which are given after a kill or a disk error outlast a power cut. They may not if the
   disk failed to save a step, and the keeper then couldn't take it out of the journal.
 - That no household code is published, even in a refusal of any kind.
