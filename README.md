@@ -181,66 +181,68 @@ a second and about 500 MB, mostly to load the totals and write the sheets. A qua
 five times, with half as much memory again. Merging districts makes little difference.
 
 ## What's proved
-Each point ends with where its proof stops, if that's short of what you see.
+These limits apply to all the points below, and each point ends with any of its own.
+- **The proofs cover one run.** That the books read back as they were saved, after a restart or a
+  crash, is only tested. So the totals are proved right only if they were right when the run began.
+- **A stored contribution is assumed to read back as it was saved.** That's checked at run time.
+- **Reading and writing text is only tested.** That covers the command line, a report's CSV, names
+  and numbers, the text of every row and message, and printing or saving them.
 
-- **What a file adds.** A replacement takes back the version in force. It adds, to each total,
-  exactly the amounts and the households of the rows that the parser found in the captured file, or
-  nothing for a withdrawal. Rows are accepted only if the END row's two numbers match them, and only
-  the word WITHDRAWN withdraws. Reading the CSV, the names, the numbers and that word is only
-  tested.
-- **The totals.** New books equal a fresh count of the reports in force. If they do before a sync,
-  they do when it publishes, and when it ends or fails. A household then counts once in a total if
-  any of those reports includes it there, and otherwise not at all. This takes it that a stored
-  contribution reads back as it was saved, which is checked at run time.
-- **Counting again.** A recount takes back the version in force, and adds the rows of that same
-  copy. It changes no file's refusal, and no report's copy in force. Which reports need one is only
-  tested.
-- **Refusals.** A file is refused only if the parser fails on it, or it's a numbered copy that isn't
-  in force. That changes no total, and leaves the same version in force.
-- **Copies and withdrawals of nothing.** A numbered copy never comes into force. A file that isn't
-  among a sync's problems is either in force and not a numbered copy, or has a name that once was in
-  force. Telling a copy by its name, and the problems' words, are only tested.
+### Keeping the totals
+- **What a file adds.** A correction takes back the version in force. It adds to each total exactly
+  the amounts and the households of the rows that were read from the new file. A withdrawal adds
+  nothing. Rows are accepted only if the END row's two numbers match them, and only the word
+  WITHDRAWN withdraws. Recognizing that word is only tested.
+- **The totals.** New books equal a fresh count of the reports in force, and a sync keeps them so,
+  even if it fails. A household counts once in a total if any of those reports includes it there,
+  and otherwise not at all.
+- **Counting spaces again.** This takes back the version in force, and adds the rows of that same
+  copy. The same copies stay in force, and a refused file stays refused. Which reports need it is
+  only tested.
+- **Refusals.** A file is refused only if it can't be read as a report or a withdrawal, or is a
+  numbered copy that isn't in force. That changes no total, and leaves the same version in force.
+  That a valid report is accepted, and isn't put off, is only tested.
+- **Copies and withdrawals of nothing.** A numbered copy never comes into force. One that's already
+  in force is among a sync's problems, and so is WITHDRAWN under a name that never was. Telling a
+  copy by its name is only tested.
 - **No report that's found is left out in silence.** When a sync finishes, each one has been
-  accepted as it was then, or is among the problems. So is each folder or file that the survey
-  couldn't read, and each report in force whose file is gone. Finding the reports and the links,
-  and not putting off a valid report, are only tested. Hidden names, and files with other endings,
-  are ignored.
-- **A stable copy.** A file is used only if its inode, size and times after the read are those that
-  were noted before the pause, and no writer was seen. The length of the pause, and that a write
+  accepted as it was then, or is among the problems. The problems also have each folder or file that
+  it found and couldn't read, and each report in force whose file is gone. Finding the reports and
+  the links, and that a problem makes sync exit with 1, are only tested.
+- **A stable copy.** A file is used only if no writer was seen, and its inode, size and times after
+  the read are those from before the `--settle` pause. The length of the pause, and that a write
   always shows in those, are only tested.
-- **Revisions.** No figure in the ledger changes without a new revision, and the list is only added
-  to. A revision names its report and both versions, and has the old and new figures of every total
-  that changed, and of no other. The same replacement can't be applied twice in a row. That the list
-  survives a restart is only tested.
-- **The journal.** A step is written as one record, and is counted only after the journal has
-  confirmed it. Replaying a step keeps the totals equal to a fresh count, if it reads back as it was
-  written. That it does, and checkpoints, are only tested, so the proof doesn't span a restart.
-- **The sheets.** A sync that finishes has handed its final ledger and all its problems to the
-  sheets. figures.csv gets a row for every total that isn't zero, made from that total's figures.
-  The text of the rows, and saving them, are only tested.
-- **Months.** A path is dated just if it has one month, however often. Two periods that follow one
-  another share no report, and have all those of the whole span. Telling a month from the characters
-  around it is only tested.
-- **A period's figures.** The totals that `figures` hands to its sheet equal a fresh count of the
-  period's reports, in the versions that were in force at the revision that it names, and with any
-  merges made. It reads no other version's contribution. This too takes it that a contribution reads
-  back as it was saved. That the same revisions are there after a crash, and the text of the rows,
-  are only tested.
-- **Explanations.** The rows that `why` hands to its sheet lead without a gap from a fresh count at
-  that revision to one at the latest. They're in order, and each is a change, under a later revision
-  of one of the period's reports. The figures between the two ends, that no change is missing, which
-  total the names pick, and the text of the rows are only tested.
-- **Merges.** A merged total has the amounts of all its names, and each household that any of them
-  has, once. The overall total, each activity's, and those of a district that isn't named are
-  counted as they are with no merge. A merge doesn't change what a report's districts add up to.
-  Reading and matching the names, which merges are refused, and that the printed districts add up to
-  the overall amount are only tested.
-- **No report is left out of a period in silence.** Each one in force is counted, has a month
-  outside the period, or is among the answer's doubts. So is each problem that was found for the
-  last sync, unless it has such a month or `--at` is given. Any doubt gives exit 1. Finding those
-  problems, and the doubts' words, are only tested.
+- **Revisions.** No total changes without a new revision, and the list is only added to. A revision
+  names its report and both versions, and has the old and new figures of every total that changed,
+  and of no other. The same correction can't be applied twice in a row.
+- **The journal.** A correction is written as one record, and counts only after the journal has
+  confirmed it. Replaying that record keeps the totals equal to a fresh count. The snapshots that
+  replace old records are only tested.
+- **The sheets.** A sync that finishes makes them from its final totals, revisions and problems.
+  figures.csv gets a row for every total that isn't zero, made from that total's figures. Which rows
+  the other two sheets get is only tested.
 
-The compiler checks that surveying the inbox and capturing a report can only read files. So can
+### Asking about a period
+- **Months.** A path is dated just if it has one month, however often. Splitting a period that has a
+  `--from` in two loses none of its reports, and counts none twice. Spotting a month in a path, and
+  that a period covers just the months from `--from` to `--to`, are only tested.
+- **A period's figures.** The totals that `figures` works out equal a fresh count of the period's
+  reports, in the versions that were in force at the revision that it names, with any merges made.
+  That count reads no other version's contribution.
+- **Explanations.** The rows that `why` works out lead without a gap from a fresh count at `--since`
+  to one at the latest revision. They're in order, and each is a change, under a later revision of
+  one of the period's reports. The figures between the two ends, that no change is missing, and that
+  it explains the total that you named are only tested.
+- **Merges.** A merged total has the amounts of all its names, and counts each of their households
+  once. A merge doesn't change the overall total, an activity's total, a district that it doesn't
+  name, or what a report's districts add up to. Matching the names, which merges are refused, and
+  that the printed districts add up to the overall amount are only tested.
+- **No report is left out of a period in silence.** Each one in force is counted, has a month
+  outside the period, or gets a warning. Unless `--at` is given, each of the last sync's problems
+  gets a warning too, unless it has such a month. Any warning gives exit 1. Finding out what the
+  last sync's problems were is only tested.
+
+The compiler checks that looking through the inbox and reading a report change no file. Nor do
 `figures` and `why`, apart from taking a lock and flushing the journal to disk.
 
 ## What's checked at run time
