@@ -28,6 +28,7 @@
 14. A merge never changes the overall total, an activity's total, or a district that it doesn't
     name.
 15. With any merges, the districts' amounts add up to the overall amount.
+16. A keeper never changes books other than those that it opened.
 
 ## Other rules
 - A report is known by its path in the inbox. A file under a new name is a new report, so the old
@@ -71,6 +72,9 @@
   the books refuses to start.
 - Only one sync or watch can use the books at a time. audit, `figures` and `why` can run beside
   either, and wait while it's making changes.
+- The books count as replaced if their path leads to another folder, or if anything but the keeper
+  has replaced, removed, written to or touched the journal's two files. Losing another of their files
+  doesn't stop a watch, and nor does copying them or changing their permissions.
 - The books have to start as an empty or missing folder, apart from the inbox.
 - watch logs a problem when it appears or changes, and sync logs every problem that's outstanding.
 - The sheets' totals run over all the reports. Amounts are added across activities, so they need one

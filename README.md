@@ -39,6 +39,11 @@ can't be written ends with 101, or 141 for a closed pipe.
 If the inbox is missing or unreadable, sync exits with 2, and so does watch at its start. A watch
 that's running logs it once, leaves the sheets alone, and carries on within a minute of its return.
 
+If the books are deleted, moved or replaced under a sync or a watch, as by restoring a backup, it
+changes nothing at their path, and exits with 2. A watch does so within about a minute, even if it's
+idle. Still, stop the keeper first, since it can't see this in the instant while it opens the books,
+or while it saves into a folder that's being copied over.
+
 ## A quarter's figures, and why they've moved
 Start with a new inbox and new books, and two months that share a household.
 
@@ -243,10 +248,13 @@ These limits apply to all the points below, and each point ends with any of its 
   last sync's problems were is only tested.
 
 The compiler checks that looking through the inbox and reading a report change no file. Nor do
-`figures` and `why`, apart from taking a lock and flushing the journal to disk.
+`figures` and `why`, apart from taking a lock and flushing the journal to disk. It also checks that,
+once the books are open, a sync changes files only through a folder or a journal that it holds open.
 
 ## What's checked at run time
 - The keeper writes only in the books, and won't start if they overlap the inbox.
+- Before each change, the books' path still leads to the folder and the journal that were opened, and
+  nobody else has written to that journal.
 - The journal has as many revisions as were published, whenever it's opened.
 - A stored contribution or copy matches its SHA-256 whenever it's read.
 - A step takes back the version that's in force, both when it's made and when it's replayed.
@@ -263,6 +271,7 @@ The compiler checks that looking through the inbox and reading a report change n
   the revisions are also compared with a separate count of years of reports.
 - That a report which is too large is put off. The memory that reports need was measured by hand.
 - That spaces change no figure, in new books and in old ones.
+- That a keeper stops, and leaves the path alone, if its books are taken away at any point of a round.
 - Watching, even where no event comes or the inbox goes away, two commands at once, and the audit.
 - All that `figures` and `why` print, against the plain model, with and without merges, and beside a
   sync. A quarter and some merged districts are also compared with a separate count of years of

@@ -7,9 +7,12 @@ import io
 import sha256
 import system
 import ./contribution { Contribution }
+import ./hold { Hold }
 import ./ledger { Contributions, Version, contribution_of }
 
 pub data Archive { top: Path }
+
+const private = 0o700
 
 // `read_error` is none if the file is missing, or isn't what was stored.
 pub data Damaged { file: Text, read_error: system.FsError? = none }
@@ -29,9 +32,7 @@ pub fn copy_name(version: Version) -> Text { "copies/{version.copy_digest}.csv" 
 // Whether each contribution that has been stored or read back so far is the one that `known` has
 // for its version. A version names its contribution by SHA-256, which is checked at each read.
 pub spec fn agrees_with(known: Contributions) -> Bool {
-  (every Archive.keep(_, _, stored) returned version {
-    identical(stored, contribution_of(known, version))
-  })
+  (every keep(_, _, stored) returned version { identical(stored, contribution_of(known, version)) })
     and every Archive.contribution(_, version) returned found {
       identical(found, contribution_of(known, version))
     }
@@ -46,7 +47,7 @@ pub fn Archive.prepare(self) {
 }
 
 // Both files are durable when this returns, so a step may then refer to them.
-pub fn Archive.keep(self, captured: [u8], contribution: Contribution) -> Version {
+pub fn keep(held: Hold, captured: [u8], contribution: Contribution) -> Version {
   claim if succeeds {
     result.copy_digest == digest_of(captured)
       and result.contribution_digest == digest_of(bytes.encode(contribution))
@@ -54,8 +55,8 @@ pub fn Archive.keep(self, captured: [u8], contribution: Contribution) -> Version
 
   encoded = bytes.encode(contribution)
   version = Version { copy_digest: digest_of(captured), contribution_digest: digest_of(encoded) }
-  io.save("{@copies()}/{version.copy_digest}.csv", captured)
-  io.save("{@contributions()}/{version.contribution_digest}", encoded)
+  held.folder("copies", private).save("{version.copy_digest}.csv", captured)
+  held.folder("contributions", private).save(version.contribution_digest, encoded)
   version
 }
 

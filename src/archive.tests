@@ -1,4 +1,5 @@
 import system { FakeDisk }
+import ./books { Books }
 import ./report { Row }
 
 with Fs, Disk, FileInfo, FileControl = FakeDisk.new()
@@ -7,15 +8,12 @@ fn sample() -> Contribution {
   Contribution.of([Row { district: "north", activity: "food", household: "h1", amount: 5 }])
 }
 
-fn new_archive() -> Archive {
-  archive = Archive { top: "books" }
-  archive.prepare()
-  archive
-}
+fn new_books() -> Hold { Books { top: "books" }.take_over() }
 
 test "what was kept survives a power cut" {
-  archive = new_archive()
-  version = archive.keep("the report", sample())
+  held = new_books()
+  archive = held.books.archive()
+  version = keep(held, "the report", sample())
   Disk.restart(each(0..10))
   expect archive.captured(version) == "the report".bytes
   expect archive.contribution(version) == sample()
@@ -23,19 +21,21 @@ test "what was kept survives a power cut" {
 }
 
 test "a save that a crash cut short is cleared away, even if no other save follows" {
-  archive = new_archive()
+  held = new_books()
+  archive = held.books.archive()
   cut_after = each(0..=30)
   Disk.power_loss_after = cut_after
-  version = archive.keep("the report", sample()) catch _ { none }
+  version = keep(held, "the report", sample()) catch _ { none }
   if cut_after == 30 { expect version is not none }  // So no write was left out.
   Disk.restart(each(0..4))
   archive.prepare()
-  expect not Fs.files.keys().any(name => name.contains("/."))
+  expect not Fs.files.keys().any(name => name.contains("/.") and name.count("/") > 1)
 }
 
 test "a file that was altered or removed is never used" {
-  archive = new_archive()
-  version = archive.keep("the report", sample())
+  held = new_books()
+  archive = held.books.archive()
+  version = keep(held, "the report", sample())
   io.save("books/copies/{version.copy_digest}.csv", "the resort")
   io.save("books/contributions/{version.contribution_digest}", bytes.encode(Contribution {}))
   expect archive.captured(version) fails Damaged { .. }

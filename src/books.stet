@@ -1,39 +1,36 @@
-// The keeper's own folder, and the locks on it. The kernel releases a lock however its process
-// ends, so none is ever left stale.
+// The keeper's own folder. The kernel releases a lock on it however its process ends, so none is
+// ever left stale.
 import error
 import file_changes
 import io
 import ./archive { Archive }
+import ./hold { Hold }
 import ./journal
 import ./ledger { Ledger }
 
 const marker = "field report totals"
+pub const published_name = "published"
+pub const last_revision_name = "last-revision"
 
 pub data Books { top: Path }
 
 pub fn Books.archive(self) -> Archive { Archive { top: @top } }
 pub fn Books.journal(self) -> Path { "{@top}/journal" }
-pub fn Books.published(self) -> Path { "{@top}/published" }
+pub fn Books.published(self) -> Path { "{@top}/{published_name}" }
 
 // Creates the folder if need be, and keeps other keepers out until the result is dropped.
-pub fn Books.take_over(self) -> io.Lock {
+pub fn Books.take_over(self) -> Hold {
   file_changes.claim_folder(@top, ".keeper", marker) catch io.Error { reason: :not_empty, .. } {
     fail error.other("{@top.display()} has other files in it, so it can't hold the books")
   }
 
-  lock = io.lock("{@top}/.lock", 0s) catch io.Error { reason: :busy, .. } {
-    fail error.other("another keeper is using {@top.display()}")
-  }
-
+  held = Hold.new(self)
   @check_journal()
   @archive().prepare()
-  lock
+  held
 }
 
-// A keeper holds this from its first change until it has published, and other commands hold
-// `pause_changes` while they read. So they see the journal and the sheets at one moment.
-pub fn Books.begin_changes(self) -> io.Lock { io.lock("{@top}/") }
-
+// Keeps out `Hold.begin_changes` until the result is dropped.
 pub fn Books.pause_changes(self) -> io.Lock { io.lock("{@top}/", shared: true) }
 
 // Call it during `pause_changes`. It fails if the journal is lost, damaged or out of date.
@@ -59,13 +56,7 @@ fn Books.check_journal(self) {
   }
 }
 
-fn Books.last_revision(self) -> Path { "{@top}/last-revision" }
-
-// A journal that has lost its end looks like one whose last write a crash cut short. So the number
-// of revisions is also kept outside it, before they're published.
-pub fn Books.note_revisions(self, count: Int) {
-  io.update(@last_revision(), _ => copy "{count}\n".bytes)
-}
+fn Books.last_revision(self) -> Path { "{@top}/{last_revision_name}" }
 
 pub fn Books.noted_revisions(self) -> Int? {
   note = io.read(@last_revision()) catch io.Error { reason: :missing, .. } { return none }

@@ -2,6 +2,7 @@
 // contribution to subtract and the one to add, so after a crash it has either happened or not.
 import bytes
 import error
+import io
 import server/wal
 import ./ledger { Contributions, Ledger, Step }
 
@@ -36,6 +37,11 @@ pub fn read(folder: Path) -> Ledger {
   var recovered = Ledger.new()
   wal.read(folder, log_name, record => replay(edit recovered, record))
   recovered
+}
+
+// The log is always these two files.
+pub fn stat_files(folder: Path) -> List<io.Stat?> {
+  [io.stat("{folder}/{log_name}.0"), io.stat("{folder}/{log_name}.1")]
 }
 
 pub fn Journal.commit(edit self, step: Step) {

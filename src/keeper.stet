@@ -3,9 +3,10 @@ import error
 import io
 import system
 import tasks
-import ./archive { Archive }
-import ./books { Books }
+import ./archive
+import ./books { Books, published_name }
 import ./contribution { Contribution }
+import ./hold { Hold }
 import ./inbox { Inbox, Stamp, Survey, is_numbered_copy }
 import ./journal { Journal }
 import ./ledger {
@@ -17,11 +18,13 @@ import ./report
 
 pub type Keeper {
   pub readonly inbox_path: Path,
-  books: Books,
+  pub readonly held: Hold,
   settle: Duration,
   journal: Journal,
-  _lock: io.Lock,
 }
+
+// The longest that a pause goes without a look at the books.
+const check_interval = 1m
 
 // What's wrong with a report or a folder, by its path in the inbox.
 pub type Problems = Map<Text, Text>
@@ -38,11 +41,12 @@ pub fn Keeper.open(inbox_path: Path, books: Books, settle: Duration) -> Keeper {
     fail error.other("the inbox and the books can't be inside one another")
   }
 
-  lock = books.take_over()
-  _turn = books.begin_changes()
+  var held = books.take_over()
+  _turn = held.begin_changes()
   journal = Journal.open(books.journal())
+  held.note_journal()
   books.check_revisions(journal.ledger.revisions.size)
-  Keeper { inbox_path, books, settle, journal, _lock: lock }
+  Keeper { inbox_path, held, settle, journal }
 }
 
 // Whether `after` equals a fresh count if `before` did, given that the archive has given back what
@@ -56,6 +60,19 @@ spec fn stays_balanced(before: Ledger, after: Ledger) -> Bool {
 // Takes in each file that has changed since it was last read, publishes, and returns what still
 // needs somebody's attention. A problem with one report doesn't hold up the others.
 pub fn Keeper.sync(edit self) -> Problems {
+  // Rule 16. Nothing is changed by its path, but only in a folder or a journal that's open.
+  claim never uses files except [
+    files.read,
+    io.Folder.open_to_edit,
+    io.Folder.lock,
+    io.Folder.make_folders,
+    io.Folder.save,
+    io.Folder.sync_all,
+    Journal.commit,
+  ]
+
+  claim never uses io.Folder.open_to_edit except [Hold.folder]
+
   // Rule 1. A ledger that was right is right when it's published, and for the next sync.
   claim before Publication.of(published, _) { stays_balanced(old @journal.ledger, published) }
   claim stays_balanced(old @journal.ledger, @journal.ledger)
@@ -107,7 +124,7 @@ pub fn Keeper.sync(edit self) -> Problems {
 
   // Rule 6. The next run can tell if the journal has lost a revision that's published here.
   claim before Publication.of(published, _) {
-    Books.note_revisions(_, published.revisions.size) returned _
+    Hold.note_revisions(_, published.revisions.size) returned _
   }
 
   // Rule 4. A file is only read after a pause since it was stamped.
@@ -119,9 +136,9 @@ pub fn Keeper.sync(edit self) -> Problems {
   survey = inbox.survey()
   changed =
     survey.files.filter((name, stamp) => @journal.ledger.reports.get(name)?.stamp != stamp).keys()
-  if not changed.is_empty() { pause(@settle) }
+  if not changed.is_empty() { pause(@settle, @held) }
 
-  _turn = @books.begin_changes()
+  _turn = @held.begin_changes()
   var miscounted = @recount_odd_spaces(), delays = Problems()
   in_order = changed.sorted()
   for at, name in in_order {
@@ -141,12 +158,23 @@ pub fn Keeper.sync(edit self) -> Problems {
     if not problems.has(name) { problems[name] = reason }
   }
 
-  @books.note_revisions(@journal.ledger.revisions.size)
-  Publication.of(@journal.ledger, problems).save(@books.published())
+  @held.note_revisions(@journal.ledger.revisions.size)
+  Publication.of(@journal.ledger, problems).save(@held.folder(published_name))
   problems
 }
 
-fn pause(time: Duration) {
+fn pause(time: Duration, held: Hold) {
+  var left = time
+  while left > check_interval {
+    sleep(check_interval)
+    left -= check_interval
+    held.check()
+  }
+
+  sleep(left)
+}
+
+fn sleep(time: Duration) {
   if tasks.sleep(time) is not :woke { fail NoAnswer {} }
 }
 
@@ -180,7 +208,7 @@ fn Keeper.take_in(edit self, inbox: Inbox, name: Str, stamp: Stamp) -> Text? {
   stable = inbox.capture(name, stamp) catch e { return cannot_read(e.reason) }
   captured = stable else return "it's still being written"
   in_force = @journal.ledger.in_force(name)
-  outcome = judge(name, captured, in_force, @books.archive()) catch e {
+  outcome = judge(name, captured, in_force, @held) catch e {
     match e {
       archive.Damaged(_) | memory.TooLarge(_) => return "{e}"
       else => fail e
@@ -214,7 +242,7 @@ fn Keeper.recount_report(edit self, name: Str) -> Text? {
   claim has_same_files(old @journal.ledger, @journal.ledger)
 
   version = @journal.ledger.in_force(name) else return none
-  needed = recount(version, @books.archive()) catch e {
+  needed = recount(version, @held) catch e {
     match e {
       archive.Damaged(_) | memory.TooLarge(_) => return "{e}"
       report.Problem(_) => return "its kept copy is invalid: {e}"
@@ -238,8 +266,11 @@ spec fn has_same_files(before: Ledger, after: Ledger) -> Bool {
 }
 
 fn Keeper.commit(edit self, step: Step) {
+  @held.check()
+
   // allow(slow-guard): it loops over the earlier report's households, as subtracting them does.
   @journal.commit(step)
+  @held.note_journal()
   if step.outcome is :replaced(_) { announce_latest(@journal.ledger.revisions) }
 }
 
@@ -260,7 +291,7 @@ spec fn stands_for(side: Side, captured: [u8], submission: report.Submission) ->
 }
 
 // Decides what a captured file does to its report, and stores what that step will refer to.
-fn judge(name: Str, captured: [u8], in_force: Version?, kept: Archive) -> Outcome {
+fn judge(name: Str, captured: [u8], in_force: Version?, held: Hold) -> Outcome {
   // Rule 3. Only a valid report or a withdrawal takes the place of what's in force.
   claim if succeeds and result is :replaced(_) { report.parse returned _ }
 
@@ -296,21 +327,21 @@ fn judge(name: Str, captured: [u8], in_force: Version?, kept: Archive) -> Outcom
   }
 
   earlier = if in_force is some(version) {
-    Side { version, contribution: kept.contribution(version) }
+    Side { version, contribution: held.books.archive().contribution(version) }
   } else {
     Side {}
   }
 
   later = match submission {
     :withdrawal => Side {}
-    :report(rows) => store(captured, rows, kept)
+    :report(rows) => store(captured, rows, held)
   }
 
   :replaced(Replacement { at: Clock.now(), earlier, later })
 }
 
 // Replaces a version with a fresh count of its own copy, or returns none if it has no odd spaces.
-fn recount(version: Version, kept: Archive) -> Replacement? {
+fn recount(version: Version, held: Hold) -> Replacement? {
   // Rule 1. What's taken back is this version, and what's added is the very copy that it names.
   claim if succeeds and result is some(Replacement { earlier, later, .. }) {
     earlier.version == version
@@ -324,19 +355,20 @@ fn recount(version: Version, kept: Archive) -> Replacement? {
     }
   }
 
+  kept = held.books.archive()
   earlier = Side { version, contribution: kept.contribution(version) }
   if not earlier.contribution.has_odd_spaces() { return none }
   captured = kept.captured(version)
   memory.check_file(captured.size)
   :report(rows) = report.parse(captured) else panic("a withdrawal is never in force")
-  later = store(captured, rows, kept)
+  later = store(captured, rows, held)
   Replacement { at: Clock.now(), earlier, later }
 }
 
-fn store(captured: [u8], rows: [report.Row], kept: Archive) -> Side {
+fn store(captured: [u8], rows: [report.Row], held: Hold) -> Side {
   memory.check_rows(captured.size, rows)
   contribution = Contribution.of(rows)
-  Side { version: kept.keep(captured, contribution), contribution }
+  Side { version: archive.keep(held, captured, contribution), contribution }
 }
 
 const looks_like_a_copy = "it looks like a copy: overwrite the original with it, or rename it"

@@ -96,14 +96,14 @@ fn Keeping.open(self) -> Keeper {
 
 fn sync(options: Keeping) -> u8 {
   var running = options.open()
-  problems = running.sync()
+  problems = running.sync() catch e { running.held.fail_with(e) }
   for name, problem in problems { running.log_problem(name, problem) }
   if problems.is_empty() { all_is_well } else { needs_attention }
 }
 
 fn watch(options: Keeping) -> u8 {
   var running = options.open()
-  watching.run(edit running, rescan_interval)
+  watching.run(edit running, rescan_interval) catch e { running.held.fail_with(e) }
   all_is_well
 }
 

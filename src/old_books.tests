@@ -1,6 +1,7 @@
 // Makes books as earlier releases left them. Those counted spaces as they were typed, and took in
 // a file under any name.
 import server/scenarios { main_host }
+import ./archive
 import ./books { Books }
 import ./contribution { Contribution }
 import ./inbox { Inbox }
@@ -14,9 +15,7 @@ pub fn accept(name: Str, lines: [Str]) {
   text = report_of(lines)
   contribution = Contribution.of(lines.map(line => row_as_typed(line)))
   version = main_host().run_function(() => {
-    books = Books { top: "books" }
-    _lock = books.take_over()
-    books.archive().keep(text, contribution)
+    archive.keep(Books { top: "books" }.take_over(), text, contribution)
   })
 
   later = Side { version, contribution }

@@ -4,6 +4,7 @@ import csv
 import io
 import ./archive
 import ./contribution { Scope }
+import ./hold { save_if_different }
 import ./ledger { Change, Ledger, Revision, Version, in_force_after }
 import ./tally { Movement }
 import ./totals { Figures }
@@ -26,20 +27,20 @@ pub fn Publication.of(ledger: Ledger, problems: Map<Text, Text>) -> Publication 
   }
 }
 
-pub fn figures_path(folder: Path) -> Path { "{folder}/figures.csv" }
-pub fn revisions_path(folder: Path) -> Path { "{folder}/revisions.csv" }
-pub fn reports_path(folder: Path) -> Path { "{folder}/reports.csv" }
+const figures_name = "figures.csv"
+const revisions_name = "revisions.csv"
+const reports_name = "reports.csv"
+
+pub fn figures_path(folder: Path) -> Path { "{folder}/{figures_name}" }
+pub fn revisions_path(folder: Path) -> Path { "{folder}/{revisions_name}" }
+pub fn reports_path(folder: Path) -> Path { "{folder}/{reports_name}" }
 
 // The revisions go first, so that even after a crash no figure is out without its explanation.
-pub fn Publication.save(self, folder: Path) {
-  io.make_folders(folder)
-  save_if_different(revisions_path(folder), @revisions)
-  save_if_different(figures_path(folder), @figures)
-  save_if_different(reports_path(folder), @reports)
+pub fn Publication.save(self, folder: io.Folder) {
+  save_if_different(folder, revisions_name, @revisions)
+  save_if_different(folder, figures_name, @figures)
+  save_if_different(folder, reports_name, @reports)
 }
-
-// `io.update` leaves a file that's already right alone, so its time says when it last changed.
-fn save_if_different(path: Path, sheet: Str) { io.update(path, _ => copy sheet.bytes) }
 
 // Returns none if it's missing.
 pub fn read_sheet(path: Path) -> List<u8>? {

@@ -136,5 +136,21 @@ report 5 > in/jan.csv
 expect_exit 0 sync_books
 has_amount 25
 
+# A watch stops at its next round if its books are replaced, even by a copy over their own files.
+cp -a books backup
+cp in/jan.csv jan.csv
+for replace in 'cp -a backup/. books' 'rm -r books/*; cp -r backup/* books' \
+    'rm -r books; cp -a backup books'; do
+  timeout 20 "$PROGRAM" watch --inbox in --books books --settle 50ms > watch.log 2>&1 &
+  watcher=$!
+  report 9 > in/jan.csv
+  await_amount 29
+  flock books sh -c "$replace; rm -rf left; cp -a books left"
+  cp jan.csv in/jan.csv
+  expect_exit 2 wait $watcher
+  expect_text watch.log 'deleted, moved or replaced'
+  diff -r left books
+done
+
 if grep -qi hh-1 books/published/*; then echo "a household's code was published"; exit 1; fi
 [ "$(stat -c %a books/copies books/contributions books/journal | sort -u)" = 700 ]
