@@ -1006,11 +1006,13 @@ test "a file that keeps changing isn't read, and doesn't hold up the others" wit
 }
 
 // In the order of their paths.
-table File | path: Str {
-  feb      | "feb.csv"
-  jan_copy | "jan (1).csv"
-  jan      | "jan.csv"
-  mar      | "mar.csv"
+table File    | path: Str {
+  first_twin  | "Jan.csv"
+  feb         | "feb.csv"
+  jan_copy    | "jan (1).csv"
+  second_twin | "jan.CSV"
+  jan         | "jan.csv"
+  mar         | "mar.csv"
 }
 
 type Rounds = List<Map<File, Upload>> where it.size <= 8
@@ -1032,6 +1034,12 @@ fn expect_reports_listed(expected: Model) {
     [name, in_force, problem, copy_name] = row else panic("a row has four cells")
     expect in_force == if expected.accepted.has(name) { "yes" } else { "no" }
     expect_copy(copy_name, expected.accepted.get(name))
+    is_passed_over = expected.waiting.has(name) or expected.troubles.get(name) == :refused
+    if is_passed_over and expected.twin_in_force(name) is some(twin) {
+      expect problem.starts_with("its twin {twin} is in force")
+      continue
+    }
+
     match expected.troubles.get(name) {
       none => expect problem == ""
       some(:missing) => expect problem.starts_with("it's missing")
@@ -1066,6 +1074,7 @@ test "the sheets match a model that recounts everything" (rounds: Rounds) with s
     for round in rounds {
       for file in File.all {
         if round.get(file) is some(what) { upload(edit expected, file.path, what) }
+        expected.reach(file.path)
       }
 
       sent = contents_of("in/")

@@ -18,6 +18,8 @@ pub data Revised { name: Text, before: List<Aid>?, after: List<Aid>? }
 pub type Model {
   pub readonly accepted: Map<Text, List<Aid>> = Map(),
   pub readonly troubles: Map<Text, Trouble> = Map(),
+  // The valid files that arrived while a twin was in force.
+  pub readonly waiting: Map<Text, List<Aid>> = Map(),
   pub readonly history: List<Revised> = [],
   // The rows of revisions.csv, without their times and copies.
   pub readonly revisions: List<Text> = [],
@@ -66,25 +68,40 @@ pub fn Model.figures(self) -> Text {
   text
 }
 
-pub fn Model.needs_attention(self) -> Bool { not @troubles.is_empty() }
+pub fn Model.needs_attention(self) -> Bool { not @troubles.is_empty() or not @waiting.is_empty() }
 
 // Each report that has ever been counted, or has a problem now.
 pub fn Model.listed(self) -> List<Text> {
-  Set.of(@history.map(revised => copy revised.name) + @troubles.keys()).keys().sorted()
+  counted = @history.map(revised => copy revised.name)
+  Set.of(counted + @troubles.keys() + @waiting.keys()).keys().sorted()
 }
 
 fn is_copy(name: Str) -> Bool { name.ends_with(" (1).csv") }
 
+pub fn Model.twin_in_force(self, name: Str) -> Text? {
+  @accepted.keys().first_where(other => other != name and other.equals_no_case_ascii(name))
+}
+
+// A sync has come as far as this path, so any report up to there that needn't wait comes in.
+pub fn Model.reach(edit self, path: Str) {
+  for name in @waiting.keys().sorted() {
+    if name <= path { @accept(name, @waiting[name]) }
+  }
+}
+
 pub fn Model.refuse(edit self, name: Str) {
+  @waiting.swap_remove(name)
   @troubles[name] = if is_copy(name) { :stray_copy } else { :refused }
 }
 
 pub fn Model.lose(edit self, name: Str) {
+  @waiting.swap_remove(name)
   if @accepted.has(name) { @troubles[name] = :missing } else { @troubles.swap_remove(name) }
 }
 
 // `rows` is none for a withdrawal.
 pub fn Model.accept(edit self, name: Str, rows: List<Aid>?) {
+  @waiting.swap_remove(name)
   if is_copy(name) and rows is not none { return @refuse(name) }
   if rows is none and not @history.any(revised => revised.name == name) {
     @troubles[name] = :nothing_to_withdraw
@@ -93,6 +110,11 @@ pub fn Model.accept(edit self, name: Str, rows: List<Aid>?) {
 
   @troubles.swap_remove(name)
   if @accepted.get(name) == rows { return }
+  if rows is some(report) and @twin_in_force(name) is not none {
+    @waiting[name] = report
+    return
+  }
+
   action = if rows is none {
     "withdrawn"
   } else if @accepted.has(name) {
