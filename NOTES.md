@@ -29,10 +29,15 @@
     name.
 15. With any merges, the districts' amounts add up to the overall amount.
 16. A keeper never changes books other than those that it opened.
+17. A twin never comes into force beside its twin, and is never passed over in silence.
 
 ## Other rules
 - A report is known by its path in the inbox. A file under a new name is a new report, so the old
   name has to be withdrawn.
+- Twins are judged by their whole paths, in which spaces always count. An invalid file whose twin is
+  in force is called a twin, and a numbered copy is still called a copy. A twin that's renamed or
+  deleted stays in force like any report, so the other goes on waiting.
+- Of twins that arrive together, one that can't be read yet doesn't hold up a later one.
 - A household code is the same in every district, so a household that moves counts once overall.
   Offices that number their households separately need a prefix.
 - A name that begins with a dot is ignored, along with all that's below it. So is a file whose name
@@ -59,8 +64,9 @@
 - A report with no rows is valid, and is in force.
 - Sending the same bytes again makes no revision. A correction that changes no figure gets one row
   in revisions.csv, with no total.
-- Files that changed together are taken in by the order of their paths. A version that's overwritten
-  before the keeper has read it is never counted.
+- Files that changed together are taken in by the order of their paths, except that a report comes
+  after the twin that it waits for. A version that's overwritten before the keeper has read it is
+  never counted.
 - A total that no report adds to any more is left out of figures.csv, except the overall one.
 - A report that could use up the machine's memory isn't taken in, and is reported as a problem. It's
   reckoned to need 50 times its size, 1 KB for each row and 2.5 KB for each total that it adds to,

@@ -149,6 +149,15 @@ its cause is gone, and holds up no other report.
   `jan (1).csv`, isn't taken in. One that's already in force stays so, and can be corrected, but is
   a problem until it's withdrawn. Copies under other names, such as `jan - Copy.csv`, aren't
   noticed, and count as reports of their own.
+- **A twin** of a report that's in force isn't taken in. Two paths are twins if they differ only in
+  case or in how accents are encoded, as districts are compared. So `North/jan.csv` and
+  `north/jan.CSV` are, and so is Ségou with its é as one character or two. Other similar paths, such
+  as Segou and Ségou, or two that differ in spaces, count separately.
+  - If it's a correction, move it over its twin. Or else withdraw the twin, under that exact path,
+    and the same sync takes in the report that was waiting.
+  - Of twins that arrive together, the first valid one by path is taken in.
+  - Twins that are already in force stay so, and can be corrected, but each is a problem until only
+    one is in force.
 - **WITHDRAWN under a name that has never been in force,** which is probably mistyped. Under a name
   that once was, it's no problem, however often it's sent.
 - **A link** in the inbox that isn't hidden, whatever it points at. None is followed. If one has
@@ -204,12 +213,15 @@ These limits apply to all the points below, and each point ends with any of its 
 - **Counting spaces again.** This takes back the version in force, and adds the rows of that same
   copy. The same copies stay in force, and a refused file stays refused. Which reports need it is
   only tested.
-- **Refusals.** A file is refused only if it can't be read as a report or a withdrawal, or is a
-  numbered copy that isn't in force. That changes no total, and leaves the same version in force.
-  That a valid report is accepted, and isn't put off, is only tested.
+- **Refusals.** A file is refused only if it can't be read as a report or a withdrawal, or isn't
+  in force and is a numbered copy or has a twin in force. That changes no total, and leaves the same
+  version in force. That a valid report is accepted, and isn't put off, is only tested.
 - **Copies and withdrawals of nothing.** A numbered copy never comes into force. One that's already
   in force is among a sync's problems, and so is WITHDRAWN under a name that never was. Telling a
   copy by its name is only tested.
+- **Twins.** No sync brings a report into force beside its twin. Twins that are both in force are
+  both among its problems. Telling twins by their paths, which of them goes first, and that a
+  withdrawal lets in the one that waited are only tested.
 - **No report that's found is left out in silence.** When a sync finishes, each one has been
   accepted as it was then, or is among the problems. The problems also have each folder or file that
   it found and couldn't read, and each report in force whose file is gone. Finding the reports and

@@ -15,6 +15,7 @@ import ./ledger {
 import ./memory
 import ./publication { Publication }
 import ./report
+import ./twins { Twins, adds_no_twins, has_twin_in_force }
 
 pub type Keeper {
   pub readonly inbox_path: Path,
@@ -103,6 +104,16 @@ pub fn Keeper.sync(edit self) -> Problems {
     }
   }
 
+  // Rule 17. No twin comes into force beside its twin, and any that are there already are reported.
+  claim adds_no_twins(old @journal.ledger, @journal.ledger)
+  claim if succeeds {
+    every name: Text {
+      if @journal.ledger.in_force(name) is not none and has_twin_in_force(@journal.ledger, name) {
+        result.has(name)
+      }
+    }
+  }
+
   // Each report in force whose file has gone is reported.
   claim if succeeds {
     any Inbox.survey(_) returned found {
@@ -134,26 +145,26 @@ pub fn Keeper.sync(edit self) -> Problems {
 
   inbox = Inbox.open(@inbox_path)
   survey = inbox.survey()
-  changed =
-    survey.files.filter((name, stamp) => @journal.ledger.reports.get(name)?.stamp != stamp).keys()
-  if not changed.is_empty() { pause(@settle, @held) }
+  twins = Twins.among(@journal.ledger.reports.keys() + survey.files.keys())
+  in_order = files_to_read(@journal.ledger, survey, twins)
+  if not in_order.is_empty() { pause(@settle, @held) }
 
   _turn = @held.begin_changes()
   var miscounted = @recount_odd_spaces(), delays = Problems()
-  in_order = changed.sorted()
   for at, name in in_order {
     invariant stays_balanced(old @journal.ledger, @journal.ledger)
+    invariant adds_no_twins(old @journal.ledger, @journal.ledger) and twins.covers(@journal.ledger)
     invariant every file, stamp in survey.files {
       @journal.ledger.has_read(file, stamp) or delays.has(file) or in_order[at..].has(file)
     }
 
-    if @take_in(inbox, name, survey.files[name]) is some(reason) { delays[name] = reason }
+    if @take_in(inbox, name, survey.files[name], twins) is some(reason) { delays[name] = reason }
   }
 
   // A report that couldn't be counted again may have been replaced since.
   if not miscounted.is_empty() { miscounted = @recount_odd_spaces() }
 
-  var problems = find_problems(@journal.ledger, survey, delays)
+  var problems = find_problems(@journal.ledger, survey, delays, twins)
   for name, reason in miscounted {
     if not problems.has(name) { problems[name] = reason }
   }
@@ -161,6 +172,28 @@ pub fn Keeper.sync(edit self) -> Problems {
   @held.note_revisions(@journal.ledger.revisions.size)
   Publication.of(@journal.ledger, problems).save(@held.folder(published_name))
   problems
+}
+
+// The files that have changed, and those whose wait for a twin may be over. They're in the order of
+// their paths, except that one which has to wait for a twin's withdrawal comes after that twin.
+fn files_to_read(ledger: Ledger, survey: Survey, twins: Twins) -> List<Text> {
+  claim every name, stamp in survey.files { ledger.has_read(name, stamp) or result.has(name) }
+  claim every name in result { survey.files.has(name) }
+
+  changed = survey.files.filter((name, stamp) => ledger.reports.get(name)?.stamp != stamp)
+  due = survey.files.keys().filter(name => {
+    changed.has(name)
+      or (ledger.reports[name].is_waiting
+        and twins.in_force(ledger, name).all(twin => changed.has(twin)))
+  })
+
+  due.map(name => place_in_order(ledger, twins, name)).sorted().map(place => copy place.2)
+}
+
+fn place_in_order(ledger: Ledger, twins: Twins, name: Text) -> (Text, Bool, Text) {
+  is_new = ledger.in_force(name) is none
+  last_twin = if is_new { twins.in_force(ledger, name).max() } else { none }
+  (max(name, last_twin else name), is_new, name)
 }
 
 fn pause(time: Duration, held: Hold) {
@@ -179,8 +212,9 @@ fn sleep(time: Duration) {
 }
 
 // Commits one file's step, or else returns why the file has to be tried again later.
-fn Keeper.take_in(edit self, inbox: Inbox, name: Str, stamp: Stamp) -> Text? {
+fn Keeper.take_in(edit self, inbox: Inbox, name: Str, stamp: Stamp, twins: Twins) -> Text? {
   claim stays_balanced(old @journal.ledger, @journal.ledger)
+  claim if twins.covers(old @journal.ledger) { adds_no_twins(old @journal.ledger, @journal.ledger) }
 
   claim if succeeds and result is none { @journal.ledger.has_read(name, stamp) }
   claim every other: Text {
@@ -189,11 +223,11 @@ fn Keeper.take_in(edit self, inbox: Inbox, name: Str, stamp: Stamp) -> Text? {
 
   // Rules 4 and 5. The one step is about this report, and is decided from its stable copy.
   claim Journal.commit.calls.size <= 1
-  claim before judge(_, judged, _, _) {
+  claim before judge(_, judged, _, _, _) {
     last Inbox.capture(inbox, name, stamp) returned some(captured) and captured == judged
   }
 
-  claim before judge(named, _, version, _) {
+  claim before judge(named, _, version, _, _) {
     named == name and version == (old @journal.ledger).in_force(name)
   }
 
@@ -208,7 +242,8 @@ fn Keeper.take_in(edit self, inbox: Inbox, name: Str, stamp: Stamp) -> Text? {
   stable = inbox.capture(name, stamp) catch e { return cannot_read(e.reason) }
   captured = stable else return "it's still being written"
   in_force = @journal.ledger.in_force(name)
-  outcome = judge(name, captured, in_force, @held) catch e {
+  twin = twins.in_force(@journal.ledger, name).min()
+  outcome = judge(name, captured, in_force, twin, @held) catch e {
     match e {
       archive.Damaged(_) | memory.TooLarge(_) => return "{e}"
       else => fail e
@@ -291,7 +326,8 @@ spec fn stands_for(side: Side, captured: [u8], submission: report.Submission) ->
 }
 
 // Decides what a captured file does to its report, and stores what that step will refer to.
-fn judge(name: Str, captured: [u8], in_force: Version?, held: Hold) -> Outcome {
+// `twin` is in force, if the report has such a twin.
+fn judge(name: Str, captured: [u8], in_force: Version?, twin: Text?, held: Hold) -> Outcome {
   // Rule 3. Only a valid report or a withdrawal takes the place of what's in force.
   claim if succeeds and result is :replaced(_) { report.parse returned _ }
 
@@ -309,6 +345,10 @@ fn judge(name: Str, captured: [u8], in_force: Version?, held: Hold) -> Outcome {
   // Rule 8. A numbered copy never comes into force.
   claim if succeeds and in_force is none and is_numbered_copy(name) { result is not :replaced(_) }
 
+  // Rule 17. Nor does a report beside its twin, and no other has to wait.
+  claim if succeeds and in_force is none and twin is not none { result is not :replaced(_) }
+  claim if succeeds and result is :waiting(_) { in_force is none and twin is not none }
+
   // Any other valid file is only passed over if what it says is already so.
   claim if succeeds and result is :refused(_) {
     report.parse(captured) failed _ or (in_force is none and is_numbered_copy(name))
@@ -324,6 +364,7 @@ fn judge(name: Str, captured: [u8], in_force: Version?, held: Hold) -> Outcome {
   if in_force is none {
     if submission is :withdrawal { return :unchanged }
     if is_numbered_copy(name) { return :refused(looks_like_a_copy) }
+    if twin is some(path) { return :waiting(waits_for_twin(path)) }
   }
 
   earlier = if in_force is some(version) {
@@ -374,6 +415,16 @@ fn store(captured: [u8], rows: [report.Row], held: Hold) -> Side {
 const looks_like_a_copy = "it looks like a copy: overwrite the original with it, or rename it"
 const nothing_to_withdraw = "there's nothing to withdraw: check the name, and delete this file"
 
+fn waits_for_twin(twin: Str) -> Text {
+  "its twin {twin} is in force, under a path that differs only in case or in how accents are "
+    + "encoded: move this file over that one, or overwrite that one with the word WITHDRAWN"
+}
+
+fn counts_beside_twin(twin: Str) -> Text {
+  "its twin {twin} is counted too, under a path that differs only in case or in how accents are "
+    + "encoded: overwrite one of them with the word WITHDRAWN"
+}
+
 fn cannot_read(reason: system.FsError) -> Text {
   if reason is :link { return "it's a link, and links aren't followed" }
   "it can't be read: {reason}"
@@ -395,22 +446,27 @@ fn why_not_found(survey: Survey, name: Str) -> Text {
 
 // What's wrong with a file that has been read. It goes by the ledger, so it also holds for a file
 // that an earlier release read.
-fn fault_of(name: Str, standing: Standing, was_in_force: Bool) -> Text? {
+fn fault_of(name: Str, standing: Standing, was_in_force: Bool, twin: Text?) -> Text? {
   is_copy = is_numbered_copy(name)
   match (standing.in_force, standing.refusal) {
     (some(_), some(reason)) => reason
-    (some(_), none) => if is_copy { looks_like_a_copy } else { none }
+    (some(_), none) => if is_copy {
+      looks_like_a_copy
+    } else {
+      twin.map(path => counts_beside_twin(path))
+    }
 
-    // Mending an invalid copy wouldn't help.
-    (none, some(reason)) => if is_copy { looks_like_a_copy } else { reason }
+    // Mending an invalid copy or twin wouldn't help.
+    (none, some(_)) if is_copy => looks_like_a_copy
+    (none, some(reason)) => if twin is some(path) { waits_for_twin(path) } else { reason }
 
     // Only a withdrawal is neither refused nor counted.
     (none, none) => if was_in_force { none } else { nothing_to_withdraw }
   }
 }
 
-// Whether a report's file was refused, is a numbered copy that's counted, withdraws nothing, or has
-// gone while the report is in force.
+// Whether a report's file was refused, is counted as a numbered copy or beside a twin, withdraws
+// nothing, or has gone while the report is in force.
 spec fn is_out_of_step(ledger: Ledger, survey: Survey, name: Text) -> Bool {
   standing = ledger.reports.get(name) else return false
   if not survey.files.has(name) { return standing.in_force is not none }
@@ -418,12 +474,14 @@ spec fn is_out_of_step(ledger: Ledger, survey: Survey, name: Text) -> Bool {
     or (if standing.in_force is none {
       not ledger.has_revised(name)
     } else {
-      is_numbered_copy(name)
+      is_numbered_copy(name) or has_twin_in_force(ledger, name)
     })
 }
 
 // `delays` has the files that couldn't be taken in just now.
-fn find_problems(ledger: Ledger, survey: Survey, delays: Problems) -> Problems {
+fn find_problems(ledger: Ledger, survey: Survey, delays: Problems, twins: Twins) -> Problems {
+  proved require twins.covers(ledger)
+
   // Whatever the totals leave out, or count from a file that's no longer there, is reported.
   claim every name: Text {
     result.has(name)
@@ -434,7 +492,8 @@ fn find_problems(ledger: Ledger, survey: Survey, delays: Problems) -> Problems {
   var problems = Problems()
   for name, standing in ledger.reports {
     if survey.files.has(name) {
-      if fault_of(name, standing, ever_in_force.has(name)) is some(reason) {
+      twin = twins.in_force(ledger, name).min()
+      if fault_of(name, standing, ever_in_force.has(name), twin) is some(reason) {
         problems[name] = reason
       }
     } else if standing.in_force is not none {

@@ -10,7 +10,13 @@ pub data Version { copy_digest: Text, contribution_digest: Text }
 
 // The outcome of reading one file, which had this stamp.
 pub data Step { report: Text, stamp: Stamp, outcome: Outcome }
-pub type Outcome = unchanged | refused(reason: Text) | replaced(Replacement)
+
+pub type Outcome =
+  | unchanged
+  | refused(reason: Text)
+  | replaced(Replacement)
+  | waiting(reason: Text)  // It's valid, but is refused for as long as a twin is in force.
+
 pub data Replacement { at: Moment, earlier: Side, later: Side }
 
 // Whether it counts the copy in force again. No file is read for that.
@@ -21,8 +27,8 @@ pub fn Replacement.is_recount(self) -> Bool {
 // One side of a replacement. It's empty before a new report, and after a withdrawal.
 pub data Side { version: Version? = none, contribution: Contribution = Contribution {} }
 
-// What's known of one report. `stamp` and `refusal` are about the file that was read last.
-pub data Standing { stamp: Stamp, refusal: Text?, in_force: Version? }
+// What's known of one report. All but `in_force` is about the file that was read last.
+pub data Standing { stamp: Stamp, refusal: Text?, in_force: Version?, is_waiting: Bool = false }
 
 // The effect of one replacement.
 pub data Revision {
@@ -182,7 +188,7 @@ pub fn Ledger.apply(edit self, step: Step) {
   // The file is noted as read, along with why it was refused. A recount doesn't lift a refusal.
   claim @has_read(step.report, step.stamp)
   claim @reports.get(step.report)?.refusal == match step.outcome {
-    :refused(reason) => some(reason)
+    :refused(reason) | :waiting(reason) => some(reason)
     :replaced(replacement) if replacement.is_recount() => (old @reports).get(step.report)?.refusal
     else => none
   }
@@ -219,6 +225,10 @@ pub fn Ledger.apply(edit self, step: Step) {
   match step.outcome {
     :unchanged => {}
     :refused(reason) => standing.refusal = reason
+    :waiting(reason) => {
+      standing.refusal = reason
+      standing.is_waiting = true
+    }
     :replaced(replacement) => {
       Replacement { at, earlier, later } = replacement
       if replacement.is_recount() { standing.refusal = @reports.get(step.report)?.refusal }

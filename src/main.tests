@@ -306,18 +306,17 @@ test "a numbered copy isn't counted, and is reported at every sync" with scenari
 
 test "just a space and one or two digits in brackets, before .csv, mark a copy" with scenarios {
   stem = each("jan", "", "south (1)/jan (2027)")
+  ending = each(".csv", ".Csv")
   with_keeper(() => {
     var copies = Set<Text>(), others = List<Text>()
     for space in [" ", "", "_"] {
       for mark in [
         "(0)", "(7)", "(07)", "(99)", "()", "(100)", "(a)", "(+1)", "[1]", "(1) x", "1)",
       ] {
-        for ending in [".csv", ".Csv"] {
-          name = "{stem}{space}{mark}{ending}"
-          send(name, report_of(["north,food,h1,1"]))
-          is_copy = space == " " and mark is "(0)" | "(7)" | "(07)" | "(99)"
-          if is_copy { copies.add(name) } else { others.push(name) }
-        }
+        name = "{stem}{space}{mark}{ending}"
+        send(name, report_of(["north,food,h1,1"]))
+        is_copy = space == " " and mark is "(0)" | "(7)" | "(07)" | "(99)"
+        if is_copy { copies.add(name) } else { others.push(name) }
       }
     }
 
