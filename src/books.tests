@@ -2,6 +2,7 @@
 import file_details
 import io
 import sim
+import tasks
 import server/scenarios { HostProcess, main_host, remove_file, run_command, start_command, wait }
 import ./main as program
 import ./scenes { contents_of, overall, report_of, run_sync, send, sync_command }
@@ -155,5 +156,31 @@ test "a watch keeps its books through a backup, and mends what's lost from them"
 
     wait(5m)
     expect watcher.exit_code() is none and overall() == "50,1"
+  })
+}
+
+// Takes a question's turn at the books, and keeps it for a while.
+fn read_slowly(time: Duration) {
+  main_host().run_function(() => {
+    _turn = Books { top: "books" }.pause_changes()
+    wait(time)
+  })
+}
+
+test "questions that keep overlapping don't shut a sync out" with scenarios {
+  with_keeper(() => {
+    send("a.csv", report_of(["north,food,h1,50"]))
+    _ = run_sync()
+    send("a.csv", report_of(["north,food,h1,60"]))
+    _ = tasks.map([0s, 500ms, 1s], 3, delay => {
+      wait(delay)
+      if delay == 1s {
+        expect start_command(sync_command).wait_for_exit(10s) == 0
+      } else {
+        for _ in 0..20 { read_slowly(1s) }
+      }
+    })
+
+    expect overall() == "60,1"
   })
 }
