@@ -184,3 +184,71 @@ test "questions that keep overlapping don't shut a sync out" with scenarios {
     expect overall() == "60,1"
   })
 }
+
+const questions: List<Text> = ["audit", "figures", "why --since 0"]
+
+fn start_questions() -> List<HostProcess> {
+  questions.map(question => start_command("{question} --books books"))
+}
+
+// When the keeper comes to need the books: to recover them, to take in a file, or in a later round.
+type Need = at_its_start | after_settling | in_a_watch
+type Victim = nobody | keeper | later_question
+
+test "a keeper waits just for the questions that were running, and later ones wait for it"
+    with scenarios {
+  set_time_limit(120s)
+  (need, victim) = (each(Need.all), each(Victim.all))
+  with_keeper(() => {
+    send("a.csv", report_of(["north,food,h1,50"]))
+    _ = run_sync()
+    send("a.csv", report_of(["north,food,h1,60"]))
+    var running: HostProcess? = none
+    if need is not :at_its_start {
+      running = start_command(if need is :in_a_watch { watch_command } else { sync_command })
+      wait(500ms)
+      expect start_questions().all(question => question.wait_for_exit(300ms) == 0)
+    }
+
+    (keeper, later) = main_host().run_function(() => {
+      _turn = Books { top: "books" }.pause_changes()
+      waiting = running else start_command(sync_command)
+      wait(3s)
+      asked = start_questions()
+      wait(3s)
+      expect asked.all(question => question.exit_code() is none) and overall() == "50,1"
+      if victim is :later_question { asked[0].signal(:kill) }
+      if victim is :keeper {
+        waiting.signal(:kill)
+        expect asked.all(question => question.wait_for_exit(1s) == 0)
+      }
+
+      (waiting, asked)
+    })
+
+    survivors = if victim is :later_question { later[1..] } else { later[..] }
+    expect survivors.all(question => question.wait_for_exit(1s) == 0)
+    if victim is :keeper { expect run_sync().exit_code == 0 }
+    wait(3s)
+    expect overall() == "60,1"
+    if victim is not :keeper and need is not :at_its_start {
+      expect survivors.all(question => question.stdout().contains(",60,"))
+      expect keeper.exit_code() == if need is :in_a_watch { none } else { 0 }
+    }
+  })
+}
+
+test "questions change nothing, even in books that have no hidden files" with scenarios {
+  has_them = each(true, false)
+  with_keeper(() => {
+    send("a.csv", report_of(["north,food,h1,50"]))
+    _ = run_sync()
+    if not has_them {
+      for name, _ in contents_of("books/.") { remove_file(name) }
+    }
+
+    before = at_the_path()
+    expect start_questions().all(question => question.wait_for_exit(1s) == 0)
+    expect at_the_path() == before
+  })
+}
