@@ -77,7 +77,9 @@
 - If the journal is lost or damaged, or lacks a revision that was published, every command that uses
   the books refuses to start.
 - Only one sync or watch can use the books at a time. audit, `figures` and `why` can run beside
-  either, and wait while it's making changes.
+  either. They wait while it's making changes or is waiting to, but not during its `--settle` pause.
+  Recovering the journal at its start is a turn of its own, so a question may be answered between
+  that and the sync's other changes.
 - The books count as replaced if their path leads to another folder, or if anything but the keeper
   has replaced, removed, written to or touched the journal's two files. Losing another of their files
   doesn't stop a watch, and nor does copying them or changing their permissions.

@@ -39,6 +39,9 @@ can't be written ends with 101, or 141 for a closed pipe.
 If the inbox is missing or unreadable, sync exits with 2, and so does watch at its start. A watch
 that's running logs it once, leaves the sheets alone, and carries on within a minute of its return.
 
+`audit`, `figures` and `why` can run at any time. A sync or a watch that's ready to make changes waits
+only for those already running, and later ones wait for it. Killing any of them leaves nobody stuck.
+
 If the books are deleted, moved or replaced under a sync or a watch, as by restoring a backup, it
 changes nothing at their path, and exits with 2. A watch does so within about a minute, even if it's
 idle. Still, stop the keeper first, since it can't see this in the instant while it opens the books,
@@ -260,7 +263,7 @@ These limits apply to all the points below, and each point ends with any of its 
   last sync's problems were is only tested.
 
 The compiler checks that looking through the inbox and reading a report change no file. Nor do
-`figures` and `why`, apart from taking a lock and flushing the journal to disk. It also checks that,
+`figures` and `why`, apart from taking locks and flushing the journal to disk. It also checks that,
 once the books are open, a sync changes files only through a folder or a journal that it holds open.
 
 ## What's checked at run time
@@ -284,6 +287,7 @@ once the books are open, a sync changes files only through a folder or a journal
 - That a report which is too large is put off. The memory that reports need was measured by hand.
 - That spaces change no figure, in new books and in old ones.
 - That a keeper stops, and leaves the path alone, if its books are taken away at any point of a round.
+- That questions can't shut out a sync or a watch, and wait for one that's ready.
 - Watching, even where no event comes or the inbox goes away, two commands at once, and the audit.
 - All that `figures` and `why` print, against the plain model, with and without merges, and beside a
   sync. A quarter and some merged districts are also compared with a separate count of years of

@@ -10,6 +10,7 @@ import ./ledger { Ledger }
 
 const marker = "field report totals"
 pub const published_name = "published"
+pub const gate_name = ".gate"
 pub const last_revision_name = "last-revision"
 
 pub data Books { top: Path }
@@ -30,8 +31,18 @@ pub fn Books.take_over(self) -> Hold {
   held
 }
 
-// Keeps out `Hold.begin_changes` until the result is dropped.
-pub fn Books.pause_changes(self) -> io.Lock { io.lock("{@top}/", shared: true) }
+// Keeps out `Hold.begin_changes` until the result is dropped, but goes after one that's waiting.
+pub fn Books.pause_changes(self) -> io.Lock {
+  @pass_gate()
+  io.lock("{@top}/", shared: true)
+}
+
+// It lets go at once, or questions that overlap could keep a keeper from shutting the gate. If
+// there's none, no keeper is waiting.
+fn Books.pass_gate(self) {
+  gate = io.open("{@top}/{gate_name}") catch io.Error { reason: :missing, .. } { return }
+  gate.lock(shared: true)
+}
 
 // Call it during `pause_changes`. It fails if the journal is lost, damaged or out of date.
 pub fn Books.read_ledger(self) -> Ledger {

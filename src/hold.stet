@@ -64,6 +64,11 @@ fn Hold.give_up(self) -> never {
 // A keeper holds this from its first change until it has published, and other commands hold
 // `Books.pause_changes` while they read. So they see the journal and the sheets at one moment.
 pub fn Hold.begin_changes(self) -> io.Lock {
+  @check()
+
+  // The kernel lets new readers in past a writer that's waiting, so this gate holds them back.
+  gate = @top.open_to_write(books.gate_name, durable: false)
+  gate.lock()
   turn = @top.lock()
   @check()
   turn

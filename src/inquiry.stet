@@ -35,7 +35,7 @@ pub fn Doubt.log(self) {
 // The period's figures just after the revision `at`, or else the latest.
 pub fn figures(books: Books, period: Period, merges: Merges, at: Size?) -> Answer {
   // Rule 13.
-  claim never uses files except [files.read, io.lock, io.sync_tree]
+  claim never uses files except [files.read, io.lock, io.File.lock, io.sync_tree]
   claim Archive.captured never called
 
   // Rule 10. The sheet has the totals that were counted from just the revisions that it names.
@@ -93,7 +93,7 @@ pub fn figures(books: Books, period: Period, merges: Merges, at: Size?) -> Answe
 // given.
 pub fn why(books: Books, period: Period, merges: Merges, since: Size, typed: Scope) -> Answer {
   // Rule 13.
-  claim never uses files except [files.read, io.lock, io.sync_tree]
+  claim never uses files except [files.read, io.lock, io.File.lock, io.sync_tree]
   claim Archive.captured never called
 
   // Rule 11. The sheet has the movements of the period's total from that revision to the latest.

@@ -65,6 +65,8 @@ pub fn Keeper.sync(edit self) -> Problems {
   claim never uses files except [
     files.read,
     io.Folder.open_to_edit,
+    io.Folder.open_to_write,
+    io.File.lock,
     io.Folder.lock,
     io.Folder.make_folders,
     io.Folder.save,

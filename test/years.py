@@ -5,11 +5,13 @@ has to match a count that's made here.
 Arguments, for a larger run by hand: OFFICES MONTHS ROWS
 """
 import collections
+import concurrent.futures
 import csv
 import os
 import random
 import subprocess
 import sys
+import threading
 import time
 
 OFFICES, MONTHS, ROWS = map(int, sys.argv[1:] or (12, 60, 300))
@@ -125,6 +127,26 @@ def kill_midway():
         keeper.kill()
 
 
+def sync_beside_questions():
+    """Eight loops keep asking, so that one question or another always has the books."""
+    is_done = threading.Event()
+
+    def keep_asking():
+        while not is_done.is_set():
+            question = [SYNC[0], "why", "--books", "books", "--since", "0", *QUARTER]
+            subprocess.run(question, stdout=subprocess.DEVNULL, check=True)
+
+    with concurrent.futures.ThreadPoolExecutor(8) as pool:
+        loops = [pool.submit(keep_asking) for _ in range(8)]
+        try:
+            time.sleep(1)
+            run("a correction beside eight loops of why", ["timeout", "60", *SYNC], 0)
+        finally:
+            is_done.set()
+        for loop in loops:
+            loop.result()
+
+
 reports = [(office, month) for office in range(OFFICES) for month in range(MONTHS)]
 for report in reports:
     send(*report)
@@ -134,6 +156,8 @@ check_sheets()
 send(*reports[0])
 assert run("one correction", SYNC, 0).count("revision") == 1
 assert run("no change", SYNC, 0) == ""
+send(*reports[0])
+sync_beside_questions()
 given = check_quarter(0)
 
 for report in rng.sample(reports, len(reports) * 3 // 4):
