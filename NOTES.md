@@ -30,6 +30,7 @@
 15. With any merges, the districts' amounts add up to the overall amount.
 16. A keeper never changes books other than those that it opened.
 17. A twin never comes into force beside its twin, and is never passed over in silence.
+18. What's taken back for a report is exactly what was counted for it.
 
 ## Other rules
 - A report is known by its path in the inbox. A file under a new name is a new report, so the old
@@ -72,8 +73,11 @@
   reckoned to need 50 times its size, 1 KB for each row and 2.5 KB for each total that it adds to,
   so each GB allows about 500,000 ordinary rows. The books as a whole have to fit too, and that
   isn't checked.
-- If the stored contribution of a report is damaged or can't be read, corrections to that report
-  wait until it's restored.
+- A stored contribution that's there but can't be read, as when access is denied, isn't taken for
+  lost. Corrections to its report wait, and `figures` and `why` refuse, until it can be. So they do
+  if a lost one's copy is too large for this machine's memory.
+- Sending the version in force again restores its copy too, if that's missing or damaged. Nothing
+  else restores a file, so a lost contribution is counted from its copy each time it's needed.
 - If the journal is lost or damaged, or lacks a revision that was published, every command that uses
   the books refuses to start.
 - Only one sync or watch can use the books at a time. audit, `figures` and `why` can run beside
@@ -89,8 +93,8 @@
   unit.
 - A month's digits are 0 to 9. A path may have the same month twice. A folder or a link that's a
   problem is dated by its path too, and one with two different months is a problem in every period.
-- `figures` and `why` need the stored contribution of each version that they count, and no kept
-  copy. Unless `--at` is given, they also need reports.csv as a sync wrote it.
+- `figures` and `why` need the stored contribution of each version that they count, and its kept
+  copy only if that's lost. Unless `--at` is given, they also need reports.csv as a sync wrote it.
 - A sync that's seen not to have finished is a problem in itself. Until one finishes, `figures` and
   `why` answer from all that the journal has, with exit 1 unless `--at` is given. One that stopped
   before it made a revision or refused a correction doesn't show, and counts as not run.

@@ -185,6 +185,11 @@ old END row in place.
 Each sheet is replaced whole. The folders other than published/ hold household codes, so they're
 private to the keeper's user. Back up the whole folder, while no keeper is running.
 
+If a contribution is missing or damaged, it's counted again from the kept copy, and the report can be
+corrected, withdrawn or asked about as usual. `audit` names the loss while that version is in force.
+Sending the same report again restores the file, with no revision. If the copy is damaged too, or
+would now count differently, corrections wait, and `figures` and `why` exit with 2.
+
 In books from a release that counted spaces as they were typed, the next sync counts each report
 with such a name again. Until then, an audit says that the totals differ.
 
@@ -201,7 +206,8 @@ five times, with half as much memory again. Merging districts makes little diffe
 These limits apply to all the points below, and each point ends with any of its own.
 - **The proofs cover one run.** That the books read back as they were saved, after a restart or a
   crash, is only tested. So the totals are proved right only if they were right when the run began.
-- **A stored contribution is assumed to read back as it was saved.** That's checked at run time.
+- **A contribution is assumed to come back as it was saved,** whether it's read or is counted again
+  from its copy. That's checked at run time.
 - **Reading and writing text is only tested.** That covers the command line, a report's CSV, names
   and numbers, the text of every row and message, and printing or saving them.
 
@@ -248,7 +254,7 @@ These limits apply to all the points below, and each point ends with any of its 
   that a period covers just the months from `--from` to `--to`, are only tested.
 - **A period's figures.** The totals that `figures` works out equal a fresh count of the period's
   reports, in the versions that were in force at the revision that it names, with any merges made.
-  That count reads no other version's contribution.
+  That count reads no other version's contribution, and reads a copy only if it couldn't read that.
 - **Explanations.** The rows that `why` works out lead without a gap from a fresh count at `--since`
   to one at the latest revision. They're in order, and each is a change, under a later revision of
   one of the period's reports. The figures between the two ends, that no change is missing, and that
@@ -271,7 +277,8 @@ once the books are open, a sync changes files only through a folder or a journal
 - Before each change, the books' path still leads to the folder and the journal that were opened, and
   nobody else has written to that journal.
 - The journal has as many revisions as were published, whenever it's opened.
-- A stored contribution or copy matches its SHA-256 whenever it's read.
+- A stored contribution or copy matches its SHA-256 whenever it's read. A contribution that's counted
+  again from its copy is used only if it has the SHA-256 of the one that was lost.
 - A step takes back the version that's in force, both when it's made and when it's replayed.
 - Before its problems are used, reports.csv has the form that a sync gives it, and the copies that
   were in force at some revision. NOTES.md says what that can't show.
@@ -284,6 +291,7 @@ once the books are open, a sync changes files only through a folder or a journal
   revision. It's judged by the number of its revisions, so one from other books might pass.
 - The text of all three sheets and the copies that they name, against a plain model. The figures and
   the revisions are also compared with a separate count of years of reports.
+- That every command works without the contributions, and that sending a report again restores them.
 - That a report which is too large is put off. The memory that reports need was measured by hand.
 - That spaces change no figure, in new books and in old ones.
 - That a keeper stops, and leaves the path alone, if its books are taken away at any point of a round.

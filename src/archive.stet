@@ -9,6 +9,8 @@ import system
 import ./contribution { Contribution }
 import ./hold { Hold }
 import ./ledger { Contributions, Version, contribution_of }
+import ./memory
+import ./report
 
 pub data Archive { top: Path }
 
@@ -17,10 +19,13 @@ const private = 0o700
 // `read_error` is none if the file is missing, or isn't what was stored.
 pub data Damaged { file: Text, read_error: system.FsError? = none }
 
+fn Damaged.is_lost(self) -> Bool { @read_error is none }
+
 Damaged is Shown {
-  fn text(self) -> Text {
-    if @read_error is some(reason) { return "the keeper's file {@file} can't be read: {reason}" }
-    "the keeper's file {@file} is missing or damaged, so restore it"
+  fn text(self) -> LogLine {
+    name = system.unquoted_line(@file)
+    if @read_error is some(reason) { return "the keeper's file {name} can't be read: {reason}" }
+    "the keeper's file {name} is missing or damaged, so restore it"
   }
 }
 
@@ -28,6 +33,8 @@ pub fn digest_of(contents: [u8]) -> Text { codec.hex(sha256.sha256(contents)) }
 
 // Where a version's copy is, from the top of the books.
 pub fn copy_name(version: Version) -> Text { "copies/{version.copy_digest}.csv" }
+
+fn contribution_name(version: Version) -> Text { "contributions/{version.contribution_digest}" }
 
 // Whether each contribution that has been stored or read back so far is the one that `known` has
 // for its version. A version names its contribution by SHA-256, which is checked at each read.
@@ -55,9 +62,38 @@ pub fn keep(held: Hold, captured: [u8], contribution: Contribution) -> Version {
 
   encoded = bytes.encode(contribution)
   version = Version { copy_digest: digest_of(captured), contribution_digest: digest_of(encoded) }
-  held.folder("copies", private).save("{version.copy_digest}.csv", captured)
-  held.folder("contributions", private).save(version.contribution_digest, encoded)
+  save_copy(held, version, captured)
+  save_contribution(held, version, encoded)
   version
+}
+
+// Puts back whichever of a version's files is missing or damaged, given its report again.
+pub fn restore(held: Hold, version: Version, captured: [u8]) {
+  proved require digest_of(captured) == version.copy_digest
+
+  // Rule 18.
+  claim before save_contribution(_, _, encoded) {
+    digest_of(encoded) == version.contribution_digest
+  }
+
+  kept = held.books.archive()
+  _ = kept.captured(version) catch e {
+    if e.is_lost() { save_copy(held, version, captured) }
+  }
+
+  _ = kept.encoded_contribution(version) catch e {
+    if e.is_lost() and rebuild(version, captured) is some(rebuilt) {
+      save_contribution(held, version, bytes.encode(rebuilt))
+    }
+  }
+}
+
+fn save_copy(held: Hold, version: Version, captured: [u8]) {
+  held.folder("copies", private).save("{version.copy_digest}.csv", captured)
+}
+
+fn save_contribution(held: Hold, version: Version, encoded: [u8]) {
+  held.folder("contributions", private).save(version.contribution_digest, encoded)
 }
 
 pub fn Archive.captured(self, version: Version) -> List<u8> fails Damaged {
@@ -66,7 +102,35 @@ pub fn Archive.captured(self, version: Version) -> List<u8> fails Damaged {
   read_intact("{@copies()}/{version.copy_digest}.csv", copy_name(version), version.copy_digest)
 }
 
-pub fn Archive.contribution(self, version: Version) -> Contribution fails Damaged {
+// What was counted for a version. If that file is lost, its copy may still give it.
+pub fn Archive.contribution(self, version: Version) -> Contribution {
+  // Rule 18.
+  claim if succeeds {
+    (any Archive.stored_contribution(_, asked) returned stored {
+      asked == version and identical(stored, result)
+    }) or digest_of(bytes.encode(result)) == version.contribution_digest
+  }
+
+  @stored_contribution(version) catch damage {
+    if not damage.is_lost() { fail damage }
+    captured = @captured(version) catch _ { fail damage }
+    rebuild(version, captured) else fail damage
+  }
+}
+
+// Returns none unless the report gives just what was counted for this version, which it may not if
+// an earlier release counted it.
+fn rebuild(version: Version, captured: [u8]) -> Contribution? {
+  memory.check_file(captured.size) catch memory.TooLarge(_) { return none }
+  submission = report.parse(captured) catch _ { return none }
+  :report(rows) = submission else panic("a withdrawal is never in force")
+  memory.check_rows(captured.size, rows) catch memory.TooLarge(_) { return none }
+  rebuilt = Contribution.of(rows)
+  if digest_of(bytes.encode(rebuilt)) != version.contribution_digest { return none }
+  rebuilt
+}
+
+pub fn Archive.stored_contribution(self, version: Version) -> Contribution fails Damaged {
   claim if succeeds {
     any io.read(_, _) returned encoded {
       digest_of(encoded) == version.contribution_digest
@@ -74,10 +138,13 @@ pub fn Archive.contribution(self, version: Version) -> Contribution fails Damage
     }
   }
 
+  encoded = @encoded_contribution(version)
+  bytes.try_decode<Contribution>(encoded) else fail Damaged { file: contribution_name(version) }
+}
+
+fn Archive.encoded_contribution(self, version: Version) -> List<u8> {
   digest = version.contribution_digest
-  file = "contributions/{digest}"
-  encoded = read_intact("{@contributions()}/{digest}", file, digest)
-  bytes.try_decode<Contribution>(encoded) else fail Damaged { file }
+  read_intact("{@contributions()}/{digest}", contribution_name(version), digest)
 }
 
 fn Archive.copies(self) -> Path { "{@top}/copies" }

@@ -1,8 +1,9 @@
 import system { FakeDisk }
+import unix { FakeMachine }
 import ./books { Books }
 import ./report { Row }
 
-with Fs, Disk, FileInfo, FileControl = FakeDisk.new()
+with Fs, Disk, FileInfo, FileControl = FakeDisk.new(), Machine = FakeMachine.new()
 
 fn sample() -> Contribution {
   Contribution.of([Row { district: "north", activity: "food", household: "h1", amount: 5 }])

@@ -43,8 +43,8 @@ fn Count.add_version(edit self, kept: Archive, version: Version) {
   :report(rows) = report.parse(kept.captured(version)) else panic("a withdrawal is never in force")
   for row in rows { @add_row(row) }
 
-  // It's needed for the next correction, so it's better found missing now.
-  _ = kept.contribution(version)
+  // It's better found missing now, while the copy can still stand in for it.
+  _ = kept.stored_contribution(version)
 }
 
 fn Count.add_row(edit self, row: Row) {

@@ -36,7 +36,7 @@ pub fn Doubt.log(self) {
 pub fn figures(books: Books, period: Period, merges: Merges, at: Size?) -> Answer {
   // Rule 13.
   claim never uses files except [files.read, io.lock, io.File.lock, io.sync_tree]
-  claim Archive.captured never called
+  claim before Archive.captured(_, version) { Archive.stored_contribution(_, version) failed _ }
 
   // Rule 10. The sheet has the totals that were counted from just the revisions that it names.
   claim if succeeds {
@@ -94,7 +94,7 @@ pub fn figures(books: Books, period: Period, merges: Merges, at: Size?) -> Answe
 pub fn why(books: Books, period: Period, merges: Merges, since: Size, typed: Scope) -> Answer {
   // Rule 13.
   claim never uses files except [files.read, io.lock, io.File.lock, io.sync_tree]
-  claim Archive.captured never called
+  claim before Archive.captured(_, version) { Archive.stored_contribution(_, version) failed _ }
 
   // Rule 11. The sheet has the movements of the period's total from that revision to the latest.
   claim if succeeds {

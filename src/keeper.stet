@@ -361,7 +361,11 @@ fn judge(name: Str, captured: [u8], in_force: Version?, twin: Text?, held: Hold)
       or (in_force is none and report.parse(captured) returned :withdrawal)
   }
 
-  if in_force?.copy_digest == archive.digest_of(captured) { return :unchanged }
+  if in_force is some(version) and version.copy_digest == archive.digest_of(captured) {
+    archive.restore(held, version, captured)
+    return :unchanged
+  }
+
   submission = report.parse(captured) catch problem { return :refused("{problem}") }
   if in_force is none {
     if submission is :withdrawal { return :unchanged }

@@ -519,11 +519,15 @@ test "a correction needs no other report, and not even its own earlier copy" wit
   })
 }
 
-test "a damaged contribution holds up its own report alone" with scenarios {
+test "a contribution that's damaged along with its copy holds up its own report alone"
+    with scenarios {
   with_keeper(() => {
     send("feb.csv", report_of(["north,food,h1,5"]))
     _ = run_sync()
-    for name in files_in("books/contributions/") { write_file(name, "") }
+    for name in files_in("books/contributions/") + files_in("books/copies/") {
+      write_file(name, "")
+    }
+
     send("feb.csv", report_of(["north,food,h1,6"]))
     send("mar.csv", report_of(["north,food,h2,1"]))
     expect run_sync().stderr.contains("missing or damaged") and overall() == "6,2"
