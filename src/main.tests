@@ -588,6 +588,39 @@ test "a sheet that's lost or edited is published again" with scenarios {
   })
 }
 
+test "an option that's given twice is refused by every command" with scenarios {
+  set_time_limit(120s)
+  (command, options) = each(
+    ("sync", ["--inbox in", "--books books", "--settle 20ms"][..]),
+    ("watch", ["--inbox in", "--books books", "--settle 20ms"][..]),
+    ("audit", ["--books books"][..]),
+    ("figures", ["--books books", "--from 2027-01", "--to 2027-03", "--at 0"][..]),
+    (
+      "why",
+      [
+        "--books books", "--since 0", "--from 2027-01", "--to 2027-03", "--district Bamako",
+        "--activity food",
+      ][..],
+    ),
+  )
+
+  with_keeper(() => {
+    send("2027-01.csv", report_of(["Bamako,food,H1,30", "Segou,food,H1,7"]))
+    _ = run_sync()
+    send("2027-01.csv", "WITHDRAWN")
+    before = contents_of("")
+    for option in options {
+      for again in [option, option.replace(" ", "="), option.replace("Bamako", "Segou")] {
+        running = start_command("{command} {options.join(" ")} {again}")
+        expect running.wait_for_exit(5s) == 2 and running.stdout() == ""
+        expect running.stderr().contains("{option.cut(' ').0} was given twice")
+      }
+    }
+
+    expect contents_of("") == before
+  })
+}
+
 test "the keeper won't start on the wrong folders" with scenarios {
   with_keeper(() => {
     write_file("home/letter", "")
