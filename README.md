@@ -34,7 +34,8 @@ It runs on Linux.
 
 The exit code is 0 if all is well, 1 if a report or the audit needs attention, and 2 if the keeper
 couldn't work, as on a full disk. After that or a crash, just run it again. A sync whose own output
-can't be written ends with 101, or 141 for a closed pipe.
+can't be written ends with 101, or 141 for a closed pipe. Every command refuses an option that's
+given twice, except `--merge`, and exits with 2.
 
 If the inbox is missing or unreadable, sync exits with 2, and so does watch at its start. A watch
 that's running logs it once, leaves the sheets alone, and carries on within a minute of its return.

@@ -169,6 +169,6 @@ fn run(command: Command) -> u8 {
 }
 
 fn main() -> u8 {
-  line = cli.read<CommandLine>("keeper") catch e { return cli.report(e) }
+  line = cli.read<CommandLine>("keeper", reject_repeats: true) catch e { return cli.report(e) }
   run(line.command) catch e { io.report(could_not_work, "keeper: {e}") }
 }
