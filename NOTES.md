@@ -1,13 +1,12 @@
 # Notes
 
 ## Open questions about the spec
-- **Does a household that's under both spellings count twice in a merged row?** The ticket says that
-  FROM's households are "added" to TO's, but rule 2 says that a household counts once in a total. It
-  counts once, so a merged row can have fewer households than the two rows added up by hand.
+None.
 
 ## Rules that must always hold
 1. Every total equals a fresh count of the accepted reports, even after a crash or a power cut.
-2. A household counts once in a total, and stays counted while any accepted report includes it.
+2. A household counts once in a total, even a merged one, and stays counted while any accepted report
+   includes it.
 3. A correction that's cut short or invalid leaves the earlier report in force, provided that the
    upload empties or replaces the file. There's no checksum.
 4. A report is never counted from a mix of two versions, or while it's being written, provided that
