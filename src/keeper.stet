@@ -233,6 +233,10 @@ fn Keeper.take_in(edit self, inbox: Inbox, name: Str, stamp: Stamp, twins: Twins
     named == name and version == (old @journal.ledger).in_force(name)
   }
 
+  claim before judge(_, _, _, twin, _) {
+    twin is none or has_twin_in_force(old @journal.ledger, name)
+  }
+
   claim before Journal.commit(_, step) {
     step.report == name
       and step.stamp == stamp
