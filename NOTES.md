@@ -5,8 +5,8 @@ None.
 
 ## Rules that must always hold
 1. Every total equals a fresh count of the accepted reports, even after a crash or a power cut.
-2. A household counts once in a total, even a merged one, and stays counted while any accepted report
-   includes it.
+2. A household counts once in a total, even a merged one, and stays counted while any accepted
+   report includes it.
 3. A correction that's cut short or invalid leaves the earlier report in force, provided that the
    upload empties or replaces the file. There's no checksum.
 4. A report is never counted from a mix of two versions, or while it's being written, provided that
@@ -84,8 +84,9 @@ None.
   Recovering the journal at its start is a turn of its own, so a question may be answered between
   that and the sync's other changes.
 - The books count as replaced if their path leads to another folder, or if anything but the keeper
-  has replaced, removed, written to or touched the journal's two files. Losing another of their files
-  doesn't stop a watch, and nor does copying them or changing their permissions.
+  has replaced, removed, written to or touched the journal's two files. Losing another file doesn't
+  stop a watch, and nor does copying the books or changing their permissions. A keeper that's
+  waiting for a question to finish only sees that they've gone once it has its turn.
 - The books have to start as an empty or missing folder, apart from the inbox.
 - watch logs a problem when it appears or changes, and sync logs every problem that's outstanding.
 - The sheets' totals run over all the reports. Amounts are added across activities, so they need one

@@ -40,13 +40,13 @@ given twice, except `--merge`, and exits with 2.
 If the inbox is missing or unreadable, sync exits with 2, and so does watch at its start. A watch
 that's running logs it once, leaves the sheets alone, and carries on within a minute of its return.
 
-`audit`, `figures` and `why` can run at any time. A sync or a watch that's ready to make changes waits
-only for those already running, and later ones wait for it. Killing any of them leaves nobody stuck.
+`audit`, `figures` and `why` can run at any time. A sync or a watch that's ready to make changes
+waits only for those already running, and later ones wait for it. Killing one leaves nobody stuck.
 
 If the books are deleted, moved or replaced under a sync or a watch, as by restoring a backup, it
 changes nothing at their path, and exits with 2. A watch does so within about a minute, even if it's
-idle. Still, stop the keeper first, since it can't see this in the instant while it opens the books,
-or while it saves into a folder that's being copied over.
+idle. Still, stop the keeper first. It may write to books that arrive just as it's opening them at
+its start, or that are copied into the same folder just as it's saving.
 
 ## A quarter's figures, and why they've moved
 Start with a new inbox and new books, and two months that share a household.
@@ -275,11 +275,11 @@ once the books are open, a sync changes files only through a folder or a journal
 
 ## What's checked at run time
 - The keeper writes only in the books, and won't start if they overlap the inbox.
-- Before each change, the books' path still leads to the folder and the journal that were opened, and
-  nobody else has written to that journal.
+- Before each step and each publication, the books' path still leads to the folder and the journal
+  that were opened, and the journal's files have the size and the time that the keeper left.
 - The journal has as many revisions as were published, whenever it's opened.
-- A stored contribution or copy matches its SHA-256 whenever it's read. A contribution that's counted
-  again from its copy is used only if it has the SHA-256 of the one that was lost.
+- A stored contribution or copy matches its SHA-256 whenever it's read. A contribution that's
+  counted again from its copy is used only if it has the SHA-256 of the one that was lost.
 - A step takes back the version that's in force, both when it's made and when it's replayed.
 - Before its problems are used, reports.csv has the form that a sync gives it, and the copies that
   were in force at some revision. NOTES.md says what that can't show.
@@ -295,7 +295,7 @@ once the books are open, a sync changes files only through a folder or a journal
 - That every command works without the contributions, and that sending a report again restores them.
 - That a report which is too large is put off. The memory that reports need was measured by hand.
 - That spaces change no figure, in new books and in old ones.
-- That a keeper stops, and leaves the path alone, if its books are taken away at any point of a round.
+- That a keeper stops, and leaves the path alone, if its books go at any point of a round.
 - That questions can't shut out a sync or a watch, and wait for one that's ready.
 - Watching, even where no event comes or the inbox goes away, two commands at once, and the audit.
 - All that `figures` and `why` print, against the plain model, with and without merges, and beside a
