@@ -7,29 +7,27 @@ None.
 1. Every total equals a fresh count of the accepted reports, even after a crash or a power cut.
 2. A household counts once in a total, even a merged one, and stays counted while any accepted
    report includes it.
-3. A correction that's cut short or invalid leaves the earlier report in force, provided that the
+3. Only one whole, valid version of a report is counted. A file that's cut short, invalid, still
+   being written or a mix of two versions leaves the earlier report in force, provided that the
    upload empties or replaces the file. There's no checksum.
-4. A report is never counted from a mix of two versions, or while it's being written, provided that
-   the upload empties or replaces the file.
-5. A correction counts completely or not at all, and never twice.
-6. Every change to a published figure is in the list of revisions, with the report that caused it.
+4. A correction takes back exactly what was counted for its report. It counts completely or not at
+   all, and never twice.
+5. Every change to a published figure is in the list of revisions, with the report that caused it.
    A revision that has been published stays there.
-7. The keeper never changes a field office's files, and never publishes a household's code. A code
+6. The keeper never changes a field office's files, and never publishes a household's code. A code
    that's typed as a district, an activity or a file name is outside this rule.
-8. A link, a numbered copy or a withdrawal of nothing is never passed over in silence.
+7. Nothing is left out in silence. A sync reports each link, numbered copy, twin and withdrawal of
+   nothing, and an answer about a period names each report that it may be missing.
+8. A numbered copy never comes into force, and nor does a report beside its twin.
 9. How spaces were typed never changes a figure, except at a revision before they were counted
    again.
 10. A period's figures at a revision equal a fresh count of its reports then in force. Once given,
     they never change, whatever corrections or crashes follow.
 11. The rows of `why` lead without a gap from the total at that revision to the total now.
-12. No report is left out of a period in silence.
-13. `figures` and `why` only read the books, and need nothing kept of a report outside the period.
-14. A merge never changes the overall total, an activity's total, or a district that it doesn't
-    name.
-15. With any merges, the districts' amounts add up to the overall amount.
-16. A keeper never changes books other than those that it opened.
-17. A twin never comes into force beside its twin, and is never passed over in silence.
-18. What's taken back for a report is exactly what was counted for it.
+12. `figures` and `why` only read the books, and need nothing kept of a report outside the period.
+13. A merge never changes the overall total, an activity's total, or a district that it doesn't
+    name, and the districts' amounts still add up to the overall amount.
+14. A keeper never changes books other than those that it opened.
 
 ## Other rules
 - A report is known by its path in the inbox. A file under a new name is a new report, so the old

@@ -71,7 +71,7 @@ pub fn keep(held: Hold, captured: [u8], contribution: Contribution) -> Version {
 pub fn restore(held: Hold, version: Version, captured: [u8]) {
   proved require digest_of(captured) == version.copy_digest
 
-  // Rule 18.
+  // Rule 4.
   claim before save_contribution(_, _, encoded) {
     digest_of(encoded) == version.contribution_digest
   }
@@ -104,7 +104,7 @@ pub fn Archive.captured(self, version: Version) -> List<u8> fails Damaged {
 
 // What was counted for a version. If that file is lost, its copy may still give it.
 pub fn Archive.contribution(self, version: Version) -> Contribution {
-  // Rule 18.
+  // Rule 4.
   claim if succeeds {
     (any Archive.stored_contribution(_, asked) returned stored {
       asked == version and identical(stored, result)

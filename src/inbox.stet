@@ -52,7 +52,7 @@ pub fn is_numbered_copy(path: Str) -> Bool {
 
 // Stamps every report, and reads none of them.
 pub fn Inbox.survey(self) -> Survey fails Unavailable {
-  // Rule 7.
+  // Rule 6.
   claim never uses files except [files.read]
 
   var survey = Survey {}
@@ -85,10 +85,10 @@ pub fn Inbox.is_link(self, path: Str) -> Bool {
 // changed. Let a tick of the disk's clock pass after the survey, or a write during this call could
 // leave the stamp as it was.
 pub fn Inbox.capture(self, name: Str, stamp: Stamp) -> List<u8>? {
-  // Rule 7.
+  // Rule 6.
   claim never uses files except [files.read]
 
-  // Rule 4. The file still had this stamp after it was read, and no writer was seen.
+  // Rule 3. The file still had this stamp after it was read, and no writer was seen.
   claim if succeeds and result is some(contents) {
     (any io.File.read_all(_, _) returned bytes { bytes == contents })
       and (after io.File.read_all(_, _) returned _ {

@@ -34,7 +34,7 @@ pub fn Doubt.log(self) {
 
 // The period's figures just after the revision `at`, or else the latest.
 pub fn figures(books: Books, period: Period, merges: Merges, at: Size?) -> Answer {
-  // Rule 13.
+  // Rule 12.
   claim never uses files except [files.read, io.lock, io.File.lock, io.sync_tree]
   claim before Archive.captured(_, version) { Archive.stored_contribution(_, version) failed _ }
 
@@ -57,7 +57,7 @@ pub fn figures(books: Books, period: Period, merges: Merges, at: Size?) -> Answe
     }
   }
 
-  // Rule 12.
+  // Rule 7.
   claim if succeeds {
     any Books.read_lasting_ledger(_) returned ledger {
       accounts_for_reports(
@@ -92,7 +92,7 @@ pub fn figures(books: Books, period: Period, merges: Merges, at: Size?) -> Answe
 // How one of the period's totals has moved since a revision. `typed` has its names as they were
 // given.
 pub fn why(books: Books, period: Period, merges: Merges, since: Size, typed: Scope) -> Answer {
-  // Rule 13.
+  // Rule 12.
   claim never uses files except [files.read, io.lock, io.File.lock, io.sync_tree]
   claim before Archive.captured(_, version) { Archive.stored_contribution(_, version) failed _ }
 
@@ -109,7 +109,7 @@ pub fn why(books: Books, period: Period, merges: Merges, since: Size, typed: Sco
     }
   }
 
-  // Rule 12.
+  // Rule 7.
   claim if succeeds {
     (any Books.read_lasting_ledger(_) returned ledger {
       accounts_for_reports(result.doubts, ledger.revisions, period)

@@ -607,7 +607,7 @@ fn Question.check(self, expected: Model, merged: [District]) {
   }
 }
 
-// Rules 14 and 15, from the two sheets alone.
+// Rule 13, from the two sheets alone.
 fn Question.check_merge_is_harmless(self, merged: [District]) {
   (apart, together) = (ask("figures {@period()}"), ask("figures {@period()}{@merges(merged)}"))
   if together.exit_code == 2 { return }  // `check` says when that's right.

@@ -32,7 +32,7 @@ pub type Problems = Map<Text, Text>
 
 // Recovers from wherever the last run stopped.
 pub fn Keeper.open(inbox_path: Path, books: Books, settle: Duration) -> Keeper {
-  // Rule 6. It never goes on from a journal that lacks a published revision.
+  // Rule 5. It never goes on from a journal that lacks a published revision.
   claim if succeeds {
     Books.check_revisions(books, result.journal.ledger.revisions.size) returned _
   }
@@ -61,7 +61,7 @@ spec fn stays_balanced(before: Ledger, after: Ledger) -> Bool {
 // Takes in each file that has changed since it was last read, publishes, and returns what still
 // needs somebody's attention. A problem with one report doesn't hold up the others.
 pub fn Keeper.sync(edit self) -> Problems {
-  // Rule 16. Nothing is changed by its path, but only in a folder or a journal that's open.
+  // Rule 14. Nothing is changed by its path, but only in a folder or a journal that's open.
   claim never uses files except [
     files.read,
     io.Folder.open_to_edit,
@@ -91,7 +91,7 @@ pub fn Keeper.sync(edit self) -> Problems {
     }
   }
 
-  // Rule 8. A file that isn't reported is counted and isn't a numbered copy, or else it stands for
+  // Rule 7. A file that isn't reported is counted and isn't a numbered copy, or else it stands for
   // a report that once was counted.
   claim if succeeds {
     any Inbox.survey(_) returned found {
@@ -106,7 +106,7 @@ pub fn Keeper.sync(edit self) -> Problems {
     }
   }
 
-  // Rule 17. No twin comes into force beside its twin, and any that are there already are reported.
+  // Rules 7 and 8. No twin comes into force beside its twin, and any there already are reported.
   claim adds_no_twins(old @journal.ledger, @journal.ledger)
   claim if succeeds {
     every name: Text {
@@ -135,12 +135,12 @@ pub fn Keeper.sync(edit self) -> Problems {
 
   claim before Publication.save(sheets, _) { last Publication.of returned made and made == sheets }
 
-  // Rule 6. The next run can tell if the journal has lost a revision that's published here.
+  // Rule 5. The next run can tell if the journal has lost a revision that's published here.
   claim before Publication.of(published, _) {
     Hold.note_revisions(_, published.revisions.size) returned _
   }
 
-  // Rule 4. A file is only read after a pause since it was stamped.
+  // Rule 3. A file is only read after a pause since it was stamped.
   claim before Inbox.capture(_, _, _) {
     after Inbox.survey(_) returned _ { pause(old @settle) returned _ }
   }
@@ -223,7 +223,7 @@ fn Keeper.take_in(edit self, inbox: Inbox, name: Str, stamp: Stamp, twins: Twins
     other == name or @journal.ledger.reports.get(other) == (old @journal.ledger).reports.get(other)
   }
 
-  // Rules 4 and 5. The one step is about this report, and is decided from its stable copy.
+  // Rules 3 and 4. The one step is about this report, and is decided from its stable copy.
   claim Journal.commit.calls.size <= 1
   claim before judge(_, judged, _, _, _) {
     last Inbox.capture(inbox, name, stamp) returned some(captured) and captured == judged
@@ -351,7 +351,7 @@ fn judge(name: Str, captured: [u8], in_force: Version?, twin: Text?, held: Hold)
   // Rule 8. A numbered copy never comes into force.
   claim if succeeds and in_force is none and is_numbered_copy(name) { result is not :replaced(_) }
 
-  // Rule 17. Nor does a report beside its twin, and no other has to wait.
+  // Rule 8. Nor does a report beside its twin, and no other has to wait.
   claim if succeeds and in_force is none and twin is not none { result is not :replaced(_) }
   claim if succeeds and result is :waiting(_) { in_force is none and twin is not none }
 

@@ -74,7 +74,7 @@ pub type Ledger {
   pub readonly reports: Map<Text, Standing> = Map(),
   pub readonly revisions: List<Revision> = [],
 }
-  // Rule 6. No method changes a figure without a revision that says so, or rewrites the list.
+  // Rule 5. No method changes a figure without a revision that says so, or rewrites the list.
   claim every method {
     if @revisions == old @revisions {
       every scope: Scope { @totals.figures(scope) == (old @totals).figures(scope) }
@@ -197,7 +197,7 @@ pub fn Ledger.apply(edit self, step: Step) {
     other == step.report or @reports.get(other) == (old @reports).get(other)
   }
 
-  // Rule 5. A replacement is made in full, and can't be made again.
+  // Rule 4. A replacement is made in full, and can't be made again.
   claim if step.outcome is :replaced(replacement) {
     @in_force(step.report) == replacement.later.version
       and @totals.follow_from(
@@ -208,7 +208,7 @@ pub fn Ledger.apply(edit self, step: Step) {
       and not @can_apply(step)
   }
 
-  // Rule 6. It adds one revision, which names the report and has every figure that changed.
+  // Rule 5. It adds one revision, which names the report and has every figure that changed.
   claim if step.outcome is :replaced(_) {
     @revisions.last() is some(revision)
       and @revisions == old @revisions + [revision]

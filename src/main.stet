@@ -134,7 +134,7 @@ fn period_of(from: YearMonth?, to: YearMonth?) -> Period {
 }
 
 fn give(answer: Answer) -> u8 {
-  // Rule 12.
+  // Rule 7.
   claim if succeeds {
     result == if answer.doubts.is_empty() { 0 } else { 1 }
   }

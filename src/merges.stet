@@ -114,7 +114,7 @@ pub fn Merges.apply(self, take contribution: Contribution) -> Contribution {
     result.includes(scope, household) == @includes(old contribution, scope, household)
   }
 
-  // Rule 15.
+  // Rule 13.
   claim amount_in_districts(result) == amount_in_districts(old contribution)
 
   if @targets.is_empty() {
@@ -161,7 +161,7 @@ pub fn Merges.apply(self, take contribution: Contribution) -> Contribution {
   merged
 }
 
-// Rule 14.
+// Rule 13.
 pub proof fn other_totals_are_unchanged(merges: Merges, contribution: Contribution, scope: Scope) {
   require not merges.names(scope)
   claim merges.amount(contribution, scope) == contribution.amount(scope)

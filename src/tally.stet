@@ -33,7 +33,7 @@ pub spec fn Tally.is_balanced(self, known: Contributions) -> Bool {
     }
 }
 
-// Rule 14. A total that no merge names is a plain count of those versions, as they all are if there
+// Rule 13. A total that no merge names is a plain count of those versions, as they all are if there
 // are no merges.
 pub proof fn unnamed_totals_are_a_plain_count(tally: Tally, known: Contributions, scope: Scope) {
   require tally.is_balanced(known), not tally.merges.names(scope)
@@ -70,7 +70,7 @@ pub fn Tally.after(revisions: [Revision], period: Period, merges: Merges, kept: 
     if succeeds and archive.agrees_with(known) { result.is_balanced(known) }
   }
 
-  // Rule 13.
+  // Rule 12.
   claim before Archive.contribution(_, version) {
     any report: Text {
       period.includes(report) and version_after(revisions, report) == version
