@@ -1,17 +1,13 @@
 // These tests run the real main on a simulated machine, and interfere with its books.
 import file_details
 import io
-import sim
 import tasks
 import server/scenarios { HostProcess, main_host, remove_file, run_command, start_command, wait }
-import ./main as program
-import ./scenes { contents_of, overall, report_of, run_sync, send, sync_command }
-
-fn with_keeper(scene: fn()) {
-  scenarios.run(program.main, autostart: false, files: [("in/.keep", "")], scene)
+import ./scenes {
+  contents_of, interrupt_anywhere, overall, report_of, run_sync, send, sync_command, watch_command,
+  with_keeper,
 }
 
-const watch_command = "watch --inbox in --books books"
 const not_its_own = "deleted, moved or replaced"
 
 test "a watch stops, and doesn't publish over books that were started afresh" with scenarios {
@@ -119,14 +115,11 @@ test "whatever a keeper is waiting for, it leaves alone what has replaced its bo
 test "the books can be taken away at any point of a round" with scenarios {
   set_time_limit(120s)
   loss = each(Loss.deleted, Loss.swapped)
-  operation = each(1..=260)
   with_keeper(() => {
     keep_two_sets()
     watcher = start_command(watch_command)
     wait(5s)
-    (_, left) = sim.pause_at_file_operation(
-      operation,
-      1m,
+    left = interrupt_anywhere(
       () => {
         send("a.csv", report_of(["north,food,h1,60"]))
         wait(10s)
@@ -137,7 +130,6 @@ test "the books can be taken away at any point of a round" with scenarios {
       },
     )
 
-    if operation == 260 { expect left is none }  // So no operation was left out.
     if left is some(found) { expect_to_stop(watcher, found) } else { expect overall() == "60,1" }
   })
 }

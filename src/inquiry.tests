@@ -3,29 +3,15 @@ import csv
 import file_details
 import sim
 import server/scenarios {
-  CommandResult, check_concurrent, main_host, power_loss, remove_file, run_command, start_command,
-  wait, write_file,
+  CommandResult, check_concurrent, main_host, power_loss, remove_file, start_command, wait,
+  write_file,
 }
 import ./archive
-import ./main as program
 import ./model { Activity, District, Model }
 import ./old_books
 import ./scenes {
-  Upload, contents_of, files_in, problems, report_of, run_audit, run_sync, send, sheet,
-  sync_command, upload,
-}
-
-fn with_keeper(scene: fn()) {
-  scenarios.run(program.main, autostart: false, files: [("in/.keep", "")], scene)
-}
-
-fn ask(question: Str) -> CommandResult { run_command("{question} --books books") }
-
-// What it says when it gives no answer.
-fn refusal(question: Str) -> Text {
-  result = ask(question)
-  expect result.exit_code == 2 and result.stdout == ""
-  result.stderr
+  Upload, ask, contents_of, files_in, interrupt_anywhere, problems, refusal, report_of, run_audit,
+  run_sync, send, sheet, sync_command, upload, watch_command, with_keeper,
 }
 
 const quarter = "--from 2027-01 --to 2027-03"
@@ -113,18 +99,20 @@ test "a question that makes no sense gets no answer" with scenarios {
   with_keeper(() => {
     report_and_correct()
     for month in ["2027-1", "2027-00", "2027-13", "27-01", "02027-01", "2027-01-31", "''", "Q1"] {
-      for end in ["--from", "--to"] { expect refusal("figures {end} {month}").contains(end) }
+      for end in ["--from", "--to"] { expect refusal(ask("figures {end} {month}")).contains(end) }
     }
 
-    expect refusal("figures --from 2027-01 --to 2026-12").contains("ends before it begins")
-    expect refusal("figures --at 8").contains("haven't reached revision 8")
-    expect refusal("figures --at -1").contains("--at")
-    expect refusal("why --since 0 --to 2027-1").contains("--to")
-    expect refusal("why --since 0 --from 2027-01 --to 2026-12").contains("ends before it begins")
-    expect refusal("why --since 8").contains("haven't reached revision 8")
-    expect refusal("why --since 0 --district Nroth").contains("ever had the district")
-    expect refusal("why --since 0 --district food").contains("ever had the district")
-    expect refusal("why --since 0 --district north --activity ''").contains("ever had the activity")
+    expect refusal(ask("figures --from 2027-01 --to 2026-12")).contains("ends before it begins")
+    expect refusal(ask("figures --at 8")).contains("haven't reached revision 8")
+    expect refusal(ask("figures --at -1")).contains("--at")
+    expect refusal(ask("why --since 0 --to 2027-1")).contains("--to")
+    expect refusal(ask("why --since 0 --from 2027-01 --to 2026-12"))
+      .contains("ends before it begins")
+    expect refusal(ask("why --since 8")).contains("haven't reached revision 8")
+    expect refusal(ask("why --since 0 --district Nroth")).contains("ever had the district")
+    expect refusal(ask("why --since 0 --district food")).contains("ever had the district")
+    expect refusal(ask("why --since 0 --district north --activity ''"))
+      .contains("ever had the activity")
   })
 }
 
@@ -133,8 +121,8 @@ test "nor do books that an audit refuses" with scenarios {
   with_keeper(() => {
     report_and_correct()
     for name in files_in(place) { write_file(name, "8\n") }
-    expect refusal("figures --at 0") == run_audit().stderr
-    expect refusal("why --since 0") == run_audit().stderr
+    expect refusal(ask("figures --at 0")) == run_audit().stderr
+    expect refusal(ask("why --since 0")) == run_audit().stderr
   })
 }
 
@@ -152,10 +140,10 @@ test "figures need just the contributions that they count, and change nothing" w
     changes = main_host().edit_disk(disk => disk.changes_tried)
     expect ask("figures {quarter}") == given and given.exit_code == 0
     expect main_host().edit_disk(disk => disk.changes_tried) == changes
-    expect refusal("figures {quarter} --at 2").contains("missing or damaged")
+    expect refusal(ask("figures {quarter} --at 2")).contains("missing or damaged")
 
     for name in files_in("books/contributions/") { write_file(name, "") }
-    expect refusal("figures {quarter}").contains("missing or damaged")
+    expect refusal(ask("figures {quarter}")).contains("missing or damaged")
   })
 }
 
@@ -213,8 +201,8 @@ test "without reports.csv as it was published, only a given revision is answered
       write_file(path, sheet("reports").replace(cut_short, ""))
     }
 
-    expect refusal("why --since 7").contains("reports.csv")
-    expect refusal("figures").contains("reports.csv") and ask("figures --at 7").exit_code == 0
+    expect refusal(ask("why --since 7")).contains("reports.csv")
+    expect refusal(ask("figures")).contains("reports.csv") and ask("figures --at 7").exit_code == 0
     _ = run_sync()
     expect ask("figures").stderr.contains(cut_short)
   })
@@ -330,7 +318,7 @@ test "why needs each version from that revision on, but none outside the period"
     expect ask("why --since 4 {quarter}") == CommandResult { stdout }
     for name, contents in contents_of("books/contributions/") {
       write_file(name, "damaged")
-      expect refusal("why --since 4 {quarter}").contains(name.trim_prefix("books/"))
+      expect refusal(ask("why --since 4 {quarter}")).contains(name.trim_prefix("books/"))
       write_file(name, contents)
     }
   })
@@ -501,7 +489,7 @@ test "a merge that makes no sense gets no answer" with scenarios {
       ("Segu=Segou --merge Segou=Ségou", "segou as both a FROM and a TO"),
       ("Segou=segou", "segou as both a FROM and a TO"),
     ] {
-      expect refusal("{question} --merge {values}").contains(reason)
+      expect refusal(ask("{question} --merge {values}")).contains(reason)
     }
   })
 }
@@ -570,7 +558,7 @@ fn expect_answer(command: Str, sheet_text: Str, doubts: [Text]) {
 fn Question.check(self, expected: Model, merged: [District]) {
   options = @period() + @merges(merged)
   if (@from else 1) > (@to else 12) {
-    expect refusal("figures {options}").contains("ends before it begins")
+    expect refusal(ask("figures {options}")).contains("ends before it begins")
     return
   }
 
@@ -578,7 +566,7 @@ fn Question.check(self, expected: Model, merged: [District]) {
     from => not expected.has_ever_had(from.name) or not expected.has_ever_had(@target.name)
   ) {
     for command in ["figures", "why --since 0"] {
-      expect refusal("{command}{options}").contains("no accepted report has ever had")
+      expect refusal(ask("{command}{options}")).contains("no accepted report has ever had")
     }
 
     return
@@ -603,7 +591,7 @@ fn Question.check(self, expected: Model, merged: [District]) {
     rows = shown.why(at, names, explained, activity)
     expect_answer(why, why_of(rows.map(row => row[..])), doubts)
   } else {
-    expect refusal(why).contains("no accepted report has ever had")
+    expect refusal(ask(why)).contains("no accepted report has ever had")
   }
 }
 
@@ -666,12 +654,7 @@ fn expect_figures_to_last(stop_sync: fn()) {
 
 test "figures that are given after a kill at any point never change" with scenarios {
   set_time_limit(120s)
-  operation = each(1..=260)
-  with_keeper(() => expect_figures_to_last(() => {
-    (_, killed) =
-      sim.pause_at_file_operation(operation, 1m, () => run_sync(), caller => sim.kill(caller))
-    if operation == 260 { expect killed is none }  // So no operation was left out.
-  }))
+  with_keeper(() => expect_figures_to_last(() => { _ = interrupt_anywhere(run_sync, sim.kill) }))
 }
 
 test "nor do those that are given after any other fault" with scenarios {
@@ -695,7 +678,7 @@ test "a question beside a sync is answered from before it or after it" with scen
 
 test "a question can be asked beside watch" with scenarios {
   with_keeper(() => {
-    _ = start_command("watch --inbox in --books books")
+    _ = start_command(watch_command)
     send("2027-01.csv", report_of(["north,food,h1,5"]))
     wait(10s)
     expect ask("figures {quarter}").exit_code == 0

@@ -1,21 +1,14 @@
 // These tests harm the archive's files, under the real main on a simulated machine.
 import io
 import server/scenarios {
-  CommandResult, main_host, power_loss, remove_file, run_command, start_command, wait, write_file,
+  CommandResult, main_host, power_loss, remove_file, start_command, wait, write_file,
 }
-import ./main as program
 import ./model { Model }
 import ./old_books
 import ./scenes {
-  Upload, contents_of, files_in, overall, report_of, revision_rows, run_audit, run_sync, send,
-  sheet, upload,
+  Upload, ask, contents_of, files_in, overall, report_of, revision_rows, run_audit, run_sync, send,
+  sheet, upload, watch_command, with_keeper,
 }
-
-fn with_keeper(scene: fn()) {
-  scenarios.run(program.main, autostart: false, files: [("in/.keep", "")], scene)
-}
-
-fn ask(question: Str) -> CommandResult { run_command("{question} --books books") }
 
 test "a report whose contribution is lost can be counted and corrected" with scenarios {
   is_deleted = each(true, false)
@@ -107,7 +100,7 @@ test "sending the same report again restores its files, with no revision" with s
     send("a.csv", report)
     _ = run_sync()
     stored = contents_of("books/co")
-    if is_watched { _ = start_command("watch --inbox in --books books") }
+    if is_watched { _ = start_command(watch_command) }
     wait(5s)
     harm.befall("contributions")
     if not has_copy { harm.befall("copies") }

@@ -11,12 +11,9 @@ import server/scenarios {
 import ./model { Aid, Model }
 import ./old_books
 import ./scenes {
-  Upload, contents_of, files_in, overall, problems, published, report_of, revision_rows, run_audit,
-  run_sync, send, sheet, sync_command, text_of, upload,
-}
-
-fn with_keeper(scene: fn()) {
-  scenarios.run(main, autostart: false, files: [("in/.keep", "")], scene)
+  Upload, contents_of, files_in, interrupt_anywhere, overall, problems, published, refusal,
+  report_of, revision_rows, run_audit, run_sync, send, sheet, sync_command, text_of, upload,
+  watch_command, with_keeper,
 }
 
 test "check says what a file is" with scenarios {
@@ -559,7 +556,7 @@ test "a file is read once it has settled, and its revision has that time" with s
     expect run_command("{sync_command} {option}").exit_code == 0
     revised_at = time.parse(csv.rows(sheet("revisions"), ',')[1][1]) else panic("it's a time")
     expect settle <= revised_at - sent_at < settle + 1s
-    expect refusal("{sync_command} --settle 19ms").contains("at least 20ms")
+    expect refusal(run_command("{sync_command} --settle 19ms")).contains("at least 20ms")
   })
 }
 
@@ -624,14 +621,15 @@ test "an option that's given twice is refused by every command" with scenarios {
 test "the keeper won't start on the wrong folders" with scenarios {
   with_keeper(() => {
     write_file("home/letter", "")
-    expect refusal("sync --inbox in --books in/books").contains("inside one another")
-    expect refusal("sync --inbox in --books home").contains("has other files in it")
-    expect refusal("sync --inbox typo --books books").contains("no such file or folder")
+    expect refusal(run_command("sync --inbox in --books in/books")).contains("inside one another")
+    expect refusal(run_command("sync --inbox in --books home")).contains("has other files in it")
+    expect refusal(run_command("sync --inbox typo --books books"))
+      .contains("no such file or folder")
     expect read_file("books/.keeper") is none
 
     _ = run_sync()
     for name in files_in("books/journal/") { remove_file(name) }
-    expect refusal("sync --inbox in --books books").contains("has lost its journal")
+    expect refusal(run_command("sync --inbox in --books books")).contains("has lost its journal")
   })
 }
 
@@ -651,7 +649,8 @@ test "the inbox can't be a part of the books, however it's spelled" with scenari
     write_file("books/published/figures.csv", "an office's file")
     before = contents_of("books/")
     for command in ["sync", "watch"] {
-      expect refusal("{command} --inbox {inbox} --books {books}").contains("inside one another")
+      expect refusal(run_command("{command} --inbox {inbox} --books {books}"))
+        .contains("inside one another")
     }
 
     expect contents_of("books/") == before
@@ -717,9 +716,7 @@ test "a journal that's emptied or damaged is refused, and the sheets are kept" w
     }
 
     expect run_sync().exit_code == 2 and run_audit().exit_code == 2 and published() == before
-    if is_emptied {
-      expect refusal(sync_command).contains("has lost its journal")
-    }
+    if is_emptied { expect refusal(run_sync()).contains("has lost its journal") }
   })
 }
 
@@ -809,9 +806,9 @@ test "without last-revision, the keeper goes on from the journal as it is" with 
     send("jan.csv", report_of(["north,food,h1,5"]))
     _ = run_sync()
     write_file("books/last-revision", "2\n")
-    expect refusal(sync_command).contains("has only 1 of its 2 revisions")
+    expect refusal(run_sync()).contains("has only 1 of its 2 revisions")
     write_file("books/last-revision", "")
-    expect refusal(sync_command).contains("\"books/last-revision\" is damaged")
+    expect refusal(run_sync()).contains("\"books/last-revision\" is damaged")
 
     remove_file("books/last-revision")
     expect run_audit().exit_code == 0 and run_sync() == CommandResult {}
@@ -854,15 +851,13 @@ test "a keeper doesn't recover the journal while an audit may be reading it" wit
   })
 }
 
-const watch_command = "watch --inbox in --books books"
-
 test "watch takes in each change soon, beside audits and to the exclusion of sync" with scenarios {
   with_keeper(() => {
     send("jan.csv", report_of(["north,food,h1,5"]))
     watcher = start_command(watch_command)
     wait(5s)
     expect overall() == "5,1"
-    expect refusal(sync_command).contains("another keeper is using")
+    expect refusal(run_sync()).contains("another keeper is using")
 
     send("south/feb.csv", report_of(["south,food,h2,2"]))
     expect becomes_true(5s, () => overall() == "7,2")
@@ -985,10 +980,7 @@ test "the inbox can go at any point of watch's round" with scenarios {
     send("north/jan.csv", report_of(["north,food,h1,5"]))
     watcher = start_command(watch_command)
     wait(5s)
-    operation = each(1..=200)
-    (_, begun) = sim.pause_at_file_operation(
-      operation,
-      1m,
+    _ = interrupt_anywhere(
       () => {
         send("north/jan.csv", report_of(["north,food,h1,6"]))
         wait(10s)
@@ -996,7 +988,6 @@ test "the inbox can go at any point of watch's round" with scenarios {
       _ => outage.begin(),
     )
 
-    if operation == 200 { expect begun is none }  // So no operation was left out.
     wait(5s)
     expect not sheet("reports").contains("missing")
     outage.end()
@@ -1012,7 +1003,10 @@ test "without the inbox, sync exits with 2, and so does watch at its start" with
     _ = run_sync()
     sheets = published()
     outage.begin()
-    for command in [sync_command, watch_command] { expect refusal(command).contains("\"in") }
+    for command in [sync_command, watch_command] {
+      expect refusal(run_command(command)).contains("\"in")
+    }
+
     expect published() == sheets
   })
 }
@@ -1186,18 +1180,11 @@ test "an overwrite at any point of a sync is neither mixed in nor missed" with s
     send("jan.csv", report_of(["north,food,h1,1"]))
     _ = run_sync()
     send("jan.csv", report_of(["north,food,h1,2"]))
-    operation = each(1..=260)
-    (_, overwrite) = sim.pause_at_file_operation(
-      operation,
-      1m,
-      () => run_sync(),
-      _ => {
-        wait(10ms)
-        send("jan.csv", report_of(["north,food,h2,4"]))
-      },
-    )
+    overwrite = interrupt_anywhere(run_sync, _ => {
+      wait(10ms)
+      send("jan.csv", report_of(["north,food,h2,4"]))
+    })
 
-    if operation == 260 { expect overwrite is none }  // So no operation was left out.
     expect overall() is "1,1" | "2,1" | "4,1"
     expect run_sync().exit_code == 0 and run_audit().exit_code == 0
     expect overall() == if overwrite is none { "2,1" } else { "4,1" }
@@ -1212,8 +1199,7 @@ test "after a kill, nothing is published until the journal is safe on disk again
     send("jan.csv", report_of(lines.map(line => line[..])))
     _ = run_sync()
     send("feb.csv", report_of(["north,food,h1,2"]))
-    operation = each(1..=260)
-    _ = sim.pause_at_file_operation(operation, 1m, () => run_sync(), caller => sim.kill(caller))
+    _ = interrupt_anywhere(run_sync, sim.kill)
 
     // There's room for the sheets, but not for the copy of the journal that follows a crash.
     main_host().edit_disk(disk => disk.free_bytes = 5000)
@@ -1229,10 +1215,4 @@ test "after a kill, nothing is published until the journal is safe on disk again
     expect run_sync().exit_code == 0 and overall() == "1002,1000"
     expect sheet("revisions").starts_with(revisions)
   })
-}
-
-fn refusal(arguments: Str) -> Text {
-  result = run_command(arguments)
-  expect result.exit_code == 2
-  result.stderr
 }

@@ -1,11 +1,19 @@
 // Helpers for the tests that run the real main on a simulated machine.
 import csv
+import sim
 import server/scenarios {
   CommandResult, main_host, read_file, remove_file, run_command, write_file,
 }
+import ./main as program
 import ./model { Aid, Model }
 
 pub const sync_command = "sync --inbox in --books books"
+pub const watch_command = "watch --inbox in --books books"
+
+// Runs a scene on a machine that has the keeper, an empty inbox and no books yet.
+pub fn with_keeper(scene: fn()) {
+  scenarios.run(program.main, autostart: false, files: [("in/.keep", "")], scene)
+}
 
 // Each row is like "north,food,h1,5".
 pub fn report_of(rows: [Str]) -> Text {
@@ -18,7 +26,30 @@ pub fn send(name: Str, contents: Str) { write_file("in/{name}", contents) }
 
 pub fn run_sync() -> CommandResult { run_command(sync_command) }
 
-pub fn run_audit() -> CommandResult { run_command("audit --books books") }
+pub fn ask(question: Str) -> CommandResult { run_command("{question} --books books") }
+
+pub fn run_audit() -> CommandResult { ask("audit") }
+
+// Expects that a command couldn't work and printed nothing, and returns the reason that it gave.
+pub fn refusal(result: CommandResult) -> Text {
+  expect result.exit_code == 2 and result.stdout == ""
+  result.stderr
+}
+
+// More file operations than any sync in these tests makes, which `interrupt_anywhere` checks.
+const operations_bound = 260
+
+// Has the test run once for each file operation of `work`, with `interrupt` called just before it.
+// That's passed the operation's caller. In the runs where `work` ends first, this returns none.
+pub fn interrupt_anywhere<A, B>(
+  work: concurrent fn() -> A,
+  interrupt: concurrent fn(Int) -> B,
+) -> B? {
+  operation = each(1..=operations_bound)
+  (_, interruption) = sim.pause_at_file_operation(operation, 1m, work, interrupt)
+  if operation == operations_bound { expect interruption is none }
+  interruption
+}
 
 pub fn sheet(name: Str) -> Text { read_file("books/published/{name}.csv") else "not published" }
 

@@ -1,11 +1,8 @@
 // These tests send reports under paths that look alike, to the real main on a simulated machine.
-import server/scenarios { CommandResult, power_loss, remove_file, run_command, start_command, wait }
-import ./main as program
+import server/scenarios { CommandResult, power_loss, remove_file, start_command, wait }
 import ./old_books
-import ./scenes { overall, problems, report_of, run_audit, run_sync, send, sheet }
-
-fn with_keeper(scene: fn()) {
-  scenarios.run(program.main, autostart: false, files: [("in/.keep", "")], scene)
+import ./scenes {
+  ask, overall, problems, report_of, run_audit, run_sync, send, sheet, watch_command, with_keeper,
 }
 
 fn send_amount(name: Str, amount: Int) { send(name, report_of(["north,food,h1,{amount}"])) }
@@ -104,9 +101,9 @@ test "a waiting report is named to whoever asks about its period, and isn't read
     _ = run_sync()
     send_amount(decomposed, 60)
     said = run_sync().stderr
-    asked = run_command("figures --books books --from 2027-01")
+    asked = ask("figures --from 2027-01")
     expect asked.exit_code == 1 and asked.stderr.contains("its twin {composed} ")
-    expect run_command("figures --books books --from 2027-02").exit_code == 0
+    expect ask("figures --from 2027-02").exit_code == 0
 
     started = Clock.now()
     expect run_sync().stderr == said and Clock.now() - started < 1s
@@ -117,7 +114,7 @@ test "a watch logs a waiting report once, and takes it in when its twin goes" wi
   with_keeper(() => {
     send_amount("A.csv", 50)
     send_amount("a.csv", 60)
-    watcher = start_command("watch --inbox in --books books")
+    watcher = start_command(watch_command)
     wait(5m)
     send("A.csv", "WITHDRAWN")
     wait(5s)
