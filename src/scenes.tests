@@ -86,6 +86,9 @@ pub fn problems() -> Map<Text, Text> {
   Map.of(rows, row => (copy row[0], copy row[2]))
 }
 
+pub const copy_problem = "it looks like a copy: overwrite the original with it, or rename it"
+pub const withdrawal_problem = "there's nothing to withdraw: check the name, and delete this file"
+
 pub type Rows = List<Aid> where it.size <= 4
 pub type Upload = whole(Rows) | cut_short(Rows, u8) | withdrawal | deletion
 
