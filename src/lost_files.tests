@@ -1,4 +1,5 @@
-// These tests harm the archive's files, under the real main on a simulated machine.
+// These tests harm the archive's files and the sheets, under the real main on a simulated machine.
+import csv
 import io
 import server/scenarios {
   CommandResult, main_host, power_loss, remove_file, start_command, wait, write_file,
@@ -8,6 +9,50 @@ import ./old_books
 import ./scenes {
   Upload, ask, contents_of, files_in, overall, report_of, revision_rows, run_audit, run_sync, send,
   sheet, upload, watch_command, with_keeper,
+}
+
+test "a correction needs no other report, and not even its own earlier copy" with scenarios {
+  with_keeper(() => {
+    send("jan.csv", report_of(["north,food,h1,5"]))
+    send("feb.csv", report_of(["north,food,h1,2"]))
+    _ = run_sync()
+    for name in files_in("books/copies/") { remove_file(name) }
+    main_host().edit_disk(disk => disk.denied.push("in/feb.csv"))
+    send("jan.csv", report_of(["north,food,h2,1"]))
+    expect run_sync().stdout == "revision 3: corrected jan.csv\n" and overall() == "3,2"
+  })
+}
+
+test "a contribution that's damaged along with its copy holds up its own report alone"
+    with scenarios {
+  with_keeper(() => {
+    send("feb.csv", report_of(["north,food,h1,5"]))
+    _ = run_sync()
+    for name in files_in("books/contributions/") + files_in("books/copies/") {
+      write_file(name, "")
+    }
+
+    send("feb.csv", report_of(["north,food,h1,6"]))
+    send("mar.csv", report_of(["north,food,h2,1"]))
+    expect run_sync().stderr.contains("missing or damaged") and overall() == "6,2"
+  })
+}
+
+test "a contribution that can't be read holds up its own report alone" with scenarios {
+  with_keeper(() => {
+    send("feb.csv", report_of(["north,food,h1,5"]))
+    _ = run_sync()
+    stored = files_in("books/contributions/")
+    main_host().edit_disk(disk => disk.denied = stored)
+    send("feb.csv", report_of(["north,food,h1,6"]))
+    send("mar.csv", report_of(["north,food,h2,1"]))
+    expect run_sync().exit_code == 1 and overall() == "6,2"
+    problem = "the keeper's file {stored[0].trim_prefix("books/")} can't be read: access is denied"
+    expect csv.rows(sheet("reports"), ',')[1][..3] == ["feb.csv", "yes", problem]
+
+    main_host().edit_disk(disk => disk.denied.clear())
+    expect run_sync().exit_code == 0 and overall() == "7,2"
+  })
 }
 
 test "a report whose contribution is lost can be counted and corrected" with scenarios {
@@ -148,5 +193,16 @@ test "nothing is taken back or shown that wasn't counted" with scenarios {
     for question in ["figures", "why --since 0"] {
       expect ask(question) == CommandResult { exit_code: 2, stderr: "keeper: {refusal}\n" }
     }
+  })
+}
+
+test "a sheet that's lost or edited is published again" with scenarios {
+  with_keeper(() => {
+    send("jan.csv", report_of(["north,food,h1,5"]))
+    _ = run_sync()
+    revisions = sheet("revisions")
+    remove_file("books/published/revisions.csv")
+    write_file("books/published/figures.csv", "edited")
+    expect run_sync() == CommandResult {} and overall() == "5,1" and sheet("revisions") == revisions
   })
 }

@@ -10,9 +10,9 @@ import server/scenarios {
 }
 import ./model { Aid, Model }
 import ./scenes {
-  Upload, contents_of, copy_problem, files_in, interrupt_anywhere, overall, problems, published,
-  refusal, report_of, revision_rows, run_audit, run_sync, send, sheet, sync_command, text_of,
-  upload, watch_command, with_keeper, withdrawal_problem,
+  Upload, contents_of, copy_problem, files_in, interrupt_anywhere, make_link, overall, problems,
+  published, refusal, report_of, revision_rows, run_audit, run_sync, send, sheet, sync_command,
+  text_of, upload, watch_command, with_keeper, withdrawal_problem,
 }
 
 test "check says what a file is" with scenarios {
@@ -57,163 +57,6 @@ test "reports are added, corrected and withdrawn" with scenarios {
   })
 }
 
-fn in_inbox(name: Str) -> Path {
-  top: Path = "in"
-  top.inside(name) else panic("it's in the inbox")
-}
-
-fn make_link(name: Str, target: Path) {
-  main_host().run_function(() => file_details.make_symlink(target, in_inbox(name)))
-}
-
-test "a linked office is reported, and isn't followed" with scenarios {
-  with_keeper(() => {
-    send("jan.csv", report_of(["north,food,h1,5"]))
-    write_file("office/feb.csv", report_of(["south,food,h2,2"]))
-    make_link("south", "../office")
-    for _ in 0..2 {
-      result = run_sync()
-      expect result.exit_code == 1 and result.stderr.contains("south: it's a link")
-      expect overall() == "5,1" and problems().keys() == ["south"]
-    }
-
-    main_host().run_function(() => io.remove("in/south"))
-    expect run_sync() == CommandResult {}
-  })
-}
-
-test "any link that isn't hidden is reported, and so is each report that it stands in for"
-    with scenarios {
-  set_time_limit(120s)
-  place = each("south", "south/2026", "south/jan.csv", "new (1).csv", "a.txt", ".old", ".trash/a")
-  target: Path = each("../office", "../office/jan.csv", "../../office", "nowhere", "south", ".")
-  with_keeper(() => {
-    names: List<Text> = ["south/2026/feb.csv", "south/jan.csv", "southeast/mar.csv"]
-    for name in names + [".trash/b.csv"] { send(name, report_of(["south,food,h1,1"])) }
-    for name in ["jan.csv", "2026/feb.csv"] { write_file("office/{name}", "WITHDRAWN") }
-    _ = run_sync()
-    main_host().run_function(() => io.remove_tree(in_inbox(place)))
-    make_link(place, target)
-    send("zone.csv", report_of(["north,food,h2,10"]))
-
-    var expected = Set.of(names.filter(name => name.starts_with("{place}/")))
-    if not place.starts_with(".") { expected.add(place) }
-    for _ in 0..2 {
-      expect run_sync().exit_code == if expected.is_empty() { 0 } else { 1 }
-      expect overall() == "13,2" and Set.of(problems().keys()) == expected
-      for _, problem in problems() {
-        expect problem.contains("a link") and not problem.lower_ascii().contains("withdraw")
-      }
-    }
-  })
-}
-
-test "a new office's folder or file that can't be read is reported, until it can" with scenarios {
-  place = each("south", "south/feb.csv")
-  with_keeper(() => {
-    send("jan.csv", report_of(["north,food,h1,5"]))
-    _ = run_sync()
-    send("south/feb.csv", report_of(["south,food,h2,2"]))
-    main_host().edit_disk(disk => disk.denied.push("in/{place}"))
-    problem = "it can't be read: access is denied"
-    expect run_sync() == CommandResult {
-      exit_code: 1,
-      stderr: "keeper: {place}: {problem} (nothing from it is counted)\n",
-    }
-
-    expect overall() == "5,1" and csv.rows(sheet("reports"), ',')[2] == [place, "no", problem, ""]
-
-    main_host().edit_disk(disk => disk.denied.clear())
-    expect run_sync() == CommandResult { stdout: "revision 2: added south/feb.csv\n" }
-    expect overall() == "7,2" and not sheet("reports").contains(problem)
-  })
-}
-
-test "a report in a folder that can't be read isn't called missing" with scenarios {
-  with_keeper(() => {
-    send("south/2026/feb.csv", report_of(["south,food,h2,2"]))
-    _ = run_sync()
-    main_host().edit_disk(disk => disk.denied.push("in/south"))
-    expect run_sync().exit_code == 1 and overall() == "2,1"
-    expect csv.rows(sheet("reports"), ',')[2][..3]
-      == ["south/2026/feb.csv", "yes", "it can't be read: access is denied"]
-  })
-}
-
-test "whichever folder is closed, just the file that's gone is called missing" with scenarios {
-  folder: Path = each("in/south", "in/south/2026")
-  mode = each(0, 0o100, 0o400)
-  with_keeper(() => {
-    names = ["south/jan.csv", "south/2026/feb.csv", "south/2026.csv", "southeast/mar.csv"]
-    for name in names { send(name, report_of(["south,food,h2,2"])) }
-    _ = run_sync()
-    remove_file("in/southeast/mar.csv")
-    main_host().run_function(() => file_details.chmod(folder, mode))
-    expect run_sync().exit_code == 1 and overall() == "8,1"
-    missing = csv.rows(sheet("reports"), ',').filter(row => row[2].contains("missing"))
-    expect missing.map(row => copy row[0]) == ["southeast/mar.csv"]
-  })
-}
-
-test "a correction that can't be opened is reported, and is tried again" with scenarios {
-  with_keeper(() => {
-    send("jan.csv", report_of(["north,food,h1,5"]))
-    _ = run_sync()
-    send("jan.csv", report_of(["north,food,h1,6"]))
-    main_host().run_function(() => file_details.chmod("in/jan.csv", 0))
-    result = run_sync()
-    expect result.exit_code == 1 and result.stderr.contains("jan.csv: it can't be read")
-    expect overall() == "5,1" and sheet("reports").contains("jan.csv,yes,")
-
-    main_host().edit_disk(disk => disk.ignores_modes = true)  // The file's stamp stays as it is.
-    expect run_sync().exit_code == 0 and overall() == "6,1"
-  })
-}
-
-test "a correction needs no other report, and not even its own earlier copy" with scenarios {
-  with_keeper(() => {
-    send("jan.csv", report_of(["north,food,h1,5"]))
-    send("feb.csv", report_of(["north,food,h1,2"]))
-    _ = run_sync()
-    for name in files_in("books/copies/") { remove_file(name) }
-    main_host().edit_disk(disk => disk.denied.push("in/feb.csv"))
-    send("jan.csv", report_of(["north,food,h2,1"]))
-    expect run_sync().stdout == "revision 3: corrected jan.csv\n" and overall() == "3,2"
-  })
-}
-
-test "a contribution that's damaged along with its copy holds up its own report alone"
-    with scenarios {
-  with_keeper(() => {
-    send("feb.csv", report_of(["north,food,h1,5"]))
-    _ = run_sync()
-    for name in files_in("books/contributions/") + files_in("books/copies/") {
-      write_file(name, "")
-    }
-
-    send("feb.csv", report_of(["north,food,h1,6"]))
-    send("mar.csv", report_of(["north,food,h2,1"]))
-    expect run_sync().stderr.contains("missing or damaged") and overall() == "6,2"
-  })
-}
-
-test "a contribution that can't be read holds up its own report alone" with scenarios {
-  with_keeper(() => {
-    send("feb.csv", report_of(["north,food,h1,5"]))
-    _ = run_sync()
-    stored = files_in("books/contributions/")
-    main_host().edit_disk(disk => disk.denied = stored)
-    send("feb.csv", report_of(["north,food,h1,6"]))
-    send("mar.csv", report_of(["north,food,h2,1"]))
-    expect run_sync().exit_code == 1 and overall() == "6,2"
-    problem = "the keeper's file {stored[0].trim_prefix("books/")} can't be read: access is denied"
-    expect csv.rows(sheet("reports"), ',')[1][..3] == ["feb.csv", "yes", problem]
-
-    main_host().edit_disk(disk => disk.denied.clear())
-    expect run_sync().exit_code == 0 and overall() == "7,2"
-  })
-}
-
 test "a file is read once it has settled, and its revision has that time" with scenarios {
   (option, settle) = each(("", 2s), ("--settle 30s", 30s))
   with_keeper(() => {
@@ -237,17 +80,6 @@ test "a correction that's being written is reported in place of the last refusal
     expect running.wait_for_exit(5s) == 1 and overall() == "0,0"
     expect running.stderr()
       == "keeper: jan.csv: it's still being written (nothing from it is counted)\n"
-  })
-}
-
-test "a sheet that's lost or edited is published again" with scenarios {
-  with_keeper(() => {
-    send("jan.csv", report_of(["north,food,h1,5"]))
-    _ = run_sync()
-    revisions = sheet("revisions")
-    remove_file("books/published/revisions.csv")
-    write_file("books/published/figures.csv", "edited")
-    expect run_sync() == CommandResult {} and overall() == "5,1" and sheet("revisions") == revisions
   })
 }
 

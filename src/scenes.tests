@@ -1,5 +1,6 @@
 // Helpers for the tests that run the real main on a simulated machine.
 import csv
+import file_details
 import sim
 import server/scenarios {
   CommandResult, main_host, read_file, remove_file, run_command, write_file,
@@ -23,6 +24,15 @@ pub fn report_of(rows: [Str]) -> Text {
 }
 
 pub fn send(name: Str, contents: Str) { write_file("in/{name}", contents) }
+
+pub fn in_inbox(name: Str) -> Path {
+  top: Path = "in"
+  top.inside(name) else panic("it's in the inbox")
+}
+
+pub fn make_link(name: Str, target: Path) {
+  main_host().run_function(() => file_details.make_symlink(target, in_inbox(name)))
+}
 
 pub fn run_sync() -> CommandResult { run_command(sync_command) }
 
