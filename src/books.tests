@@ -2,7 +2,10 @@
 import file_details
 import io
 import tasks
-import server/scenarios { HostProcess, main_host, remove_file, run_command, start_command, wait }
+import server/scenarios {
+  HostProcess, check_concurrent, main_host, remove_file, run_command, start_command, wait,
+  write_file,
+}
 import ./scenes {
   contents_of, interrupt_anywhere, overall, report_of, run_sync, send, sync_command, watch_command,
   with_keeper,
@@ -242,5 +245,40 @@ test "questions change nothing, even in books that have no hidden files" with sc
     before = at_the_path()
     expect start_questions().all(question => question.wait_for_exit(1s) == 0)
     expect at_the_path() == before
+  })
+}
+
+test "two commands at once act as if one ran after the other" with scenarios {
+  set_time_limit(120s)
+  audit_command = "audit --books books"
+  (first, second) =
+    each((sync_command, sync_command), (sync_command, audit_command), (audit_command, sync_command))
+
+  with_keeper(() => {
+    send("jan.csv", report_of(["north,food,h1,5"]))
+    _ = run_sync()
+    send("jan.csv", report_of(["north,food,h2,7"]))
+    check_concurrent(first, second, reads: [audit_command], busy: ["another keeper"])
+  })
+}
+
+test "a keeper doesn't recover the journal while an audit may be reading it" with scenarios {
+  with_keeper(() => {
+    send("jan.csv", report_of(["north,food,h1,5"]))
+    _ = run_sync()
+    for name, contents in contents_of("books/journal/") {
+      if contents.contains("jan.csv") { write_file(name, concat([contents, "a torn record"])) }
+    }
+
+    before = contents_of("books/journal/")
+    running = main_host().run_function(() => {
+      _turn = Books { top: "books" }.pause_changes()
+      started = start_command(sync_command)
+      wait(5s)
+      expect contents_of("books/journal/") == before
+      started
+    })
+
+    expect running.wait_for_exit(5s) == 0 and contents_of("books/journal/") != before
   })
 }

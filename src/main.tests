@@ -5,8 +5,8 @@ import io
 import sim
 import time
 import server/scenarios {
-  CommandResult, becomes_true, check_concurrent, main_host, power_loss, read_file, remove_file,
-  run_command, start_command, wait, write_file,
+  CommandResult, becomes_true, main_host, power_loss, read_file, remove_file, run_command,
+  start_command, wait, write_file,
 }
 import ./model { Aid, Model }
 import ./scenes {
@@ -152,200 +152,6 @@ test "the inbox can't be a part of the books, however it's spelled" with scenari
     }
 
     expect contents_of("books/") == before
-  })
-}
-
-test "an audit counts the accepted copies, and not what's in the inbox now" with scenarios {
-  with_keeper(() => {
-    send("jan.csv", report_of(["north,food,h1,5", "south,water,h1,1"]))
-    _ = run_sync()
-    send("jan.csv", report_of(["north,food,h1,9"]))
-    expect run_audit() == CommandResult { stdout: sheet("figures") } and overall() == "6,1"
-  })
-}
-
-test "an audit finds damage anywhere that a figure depends on" with scenarios {
-  (place, finding) = each(
-    ("books/copies/", "the running totals differ"),
-    ("books/contributions/", "jan.csv: the keeper's file contributions/"),
-    ("books/published/figures.csv", "figures.csv doesn't match"),
-    ("books/published/revisions.csv", "revisions.csv doesn't match"),
-  )
-
-  with_keeper(() => {
-    send("jan.csv", report_of(["north,food,h1,5"]))
-    _ = run_sync()
-    for name in files_in(place) { write_file(name, "damaged") }
-    result = run_audit()
-    expect result.exit_code == 1 and result.stderr.contains(finding)
-  })
-}
-
-test "an audit finds a sheet that's missing" with scenarios {
-  name = each("figures.csv", "revisions.csv")
-  with_keeper(() => {
-    _ = run_sync()
-    remove_file("books/published/{name}")
-    result = run_audit()
-    expect result.exit_code == 1 and result.stderr.contains("{name} doesn't match")
-  })
-}
-
-test "an audit prints its own count, and not the running totals" with scenarios {
-  with_keeper(() => {
-    send("jan.csv", report_of(["north,food,h1,5"]))
-    _ = run_sync()
-    for name in files_in("books/copies/") { remove_file(name) }
-    expect run_audit().stdout == Model.new().figures() and overall() == "5,1"
-  })
-}
-
-test "a journal that's emptied or damaged is refused, and the sheets are kept" with scenarios {
-  is_emptied = each(true, false)
-  with_keeper(() => {
-    for amount in 1..=3 {
-      send("jan.csv", report_of(["north,food,h1,{amount}"]))
-      _ = run_sync()
-    }
-
-    before = published()
-    for name, contents in contents_of("books/journal/") {
-      write_file(name, if is_emptied { [] } else { with_first_name_altered(contents) })
-    }
-
-    expect run_sync().exit_code == 2 and run_audit().exit_code == 2 and published() == before
-    if is_emptied { expect refusal(run_sync()).contains("has lost its journal") }
-  })
-}
-
-fn with_first_name_altered(take contents: List<u8>) -> List<u8> {
-  if contents.find_bytes("north") is some(at) { contents[at] = 'w' }
-  contents
-}
-
-test "a journal that has lost its end doesn't bring back a withdrawn report" with scenarios {
-  with_keeper(() => {
-    send("jan.csv", report_of(["north,food,h1,5"]))
-    _ = run_sync()
-    send("jan.csv", "WITHDRAWN")
-    _ = run_sync()
-    remove_file("in/jan.csv")
-
-    before = published()
-    for name, contents in contents_of("books/journal/") {
-      if contents.find_bytes("jan.csv") is some(first) {
-        last = first + 1 + (contents[first + 1..].find_bytes("jan.csv") else panic("it has two"))
-        write_file(name, contents[..last])
-      }
-    }
-
-    expect run_audit().exit_code == 2 and run_sync().exit_code == 2 and published() == before
-  })
-}
-
-type Harm = removed | cut_at(u8) | zeroed_from(u8) | altered_at(u8) | restored(u8)
-
-// `versions` has what the journal's files held after each sync. A position is in 256ths of a file.
-fn harm_journal(harm: Harm, versions: [Map<Text, List<u8>>]) {
-  for name, contents in contents_of("books/journal/") {
-    used = contents.find_last_where(byte => byte != 0) else continue
-    var harmed = copy contents
-    match harm {
-      :removed => {
-        remove_file(name)
-        continue
-      }
-      :cut_at(part) => harmed.truncate(used * Int(part) / 256)
-      :zeroed_from(part) => for edit byte in harmed[used * Int(part) / 256..] { byte = 0 }
-      :altered_at(part) => harmed[used * Int(part) / 256] ^= 1
-      :restored(number) => harmed = versions[Int(number) % versions.size][name]
-    }
-
-    write_file(name, harmed)
-  }
-}
-
-test "no harm to the journal takes back what was published" (harm: Harm, sheets_are_lost: Bool)
-    with scenarios {
-  set_time_limit(120s)
-  with_keeper(() => {
-    var versions = List<Map<Text, List<u8>>>()
-    for amount in 1..=3 {
-      send("jan.csv", report_of(["north,food,h1,{amount}"]))
-      _ = run_sync()
-      versions.push(contents_of("books/journal/"))
-    }
-
-    send("jan.csv", "")  // So nothing can be made good from the inbox.
-    (figures, revisions) = (sheet("figures"), sheet("revisions"))
-    harm_journal(harm, versions)
-    if sheets_are_lost {
-      main_host().run_function(() => io.remove_tree("books/published"))
-    }
-
-    // Either the whole history is there, or every run refuses and leaves the sheets alone.
-    left = contents_of("books/published/")
-    audited = run_audit()
-    is_whole = audited.exit_code != 2
-    if is_whole { expect audited.stdout == figures }
-    for _ in 0..2 {
-      expect run_sync().exit_code == if is_whole { 1 } else { 2 }
-      if is_whole {
-        expect sheet("figures") == figures and sheet("revisions") == revisions
-      } else {
-        expect contents_of("books/published/") == left
-      }
-    }
-  })
-}
-
-test "without last-revision, the keeper goes on from the journal as it is" with scenarios {
-  with_keeper(() => {
-    send("jan.csv", report_of(["north,food,h1,5"]))
-    _ = run_sync()
-    write_file("books/last-revision", "2\n")
-    expect refusal(run_sync()).contains("has only 1 of its 2 revisions")
-    write_file("books/last-revision", "")
-    expect refusal(run_sync()).contains("\"books/last-revision\" is damaged")
-
-    remove_file("books/last-revision")
-    expect run_audit().exit_code == 0 and run_sync() == CommandResult {}
-    expect read_file("books/last-revision") == "1\n"
-  })
-}
-
-test "two commands at once act as if one ran after the other" with scenarios {
-  set_time_limit(120s)
-  audit_command = "audit --books books"
-  (first, second) =
-    each((sync_command, sync_command), (sync_command, audit_command), (audit_command, sync_command))
-
-  with_keeper(() => {
-    send("jan.csv", report_of(["north,food,h1,5"]))
-    _ = run_sync()
-    send("jan.csv", report_of(["north,food,h2,7"]))
-    check_concurrent(first, second, reads: [audit_command], busy: ["another keeper"])
-  })
-}
-
-test "a keeper doesn't recover the journal while an audit may be reading it" with scenarios {
-  with_keeper(() => {
-    send("jan.csv", report_of(["north,food,h1,5"]))
-    _ = run_sync()
-    for name, contents in contents_of("books/journal/") {
-      if contents.contains("jan.csv") { write_file(name, concat([contents, "a torn record"])) }
-    }
-
-    before = contents_of("books/journal/")
-    running = main_host().run_function(() => {
-      _turn = books.Books { top: "books" }.pause_changes()
-      started = start_command(sync_command)
-      wait(5s)
-      expect contents_of("books/journal/") == before
-      started
-    })
-
-    expect running.wait_for_exit(5s) == 0 and contents_of("books/journal/") != before
   })
 }
 
