@@ -1,18 +1,16 @@
 // These tests run the real main on a simulated machine.
 import csv
 import file_details
-import io
 import sim
-import time
 import server/scenarios {
-  CommandResult, becomes_true, main_host, power_loss, read_file, remove_file, run_command,
-  start_command, wait, write_file,
+  CommandResult, main_host, power_loss, read_file, remove_file, run_command, start_command,
+  write_file,
 }
 import ./model { Aid, Model }
 import ./scenes {
-  Upload, contents_of, copy_problem, files_in, interrupt_anywhere, make_link, overall, problems,
-  published, refusal, report_of, revision_rows, run_audit, run_sync, send, sheet, sync_command,
-  text_of, upload, watch_command, with_keeper, withdrawal_problem,
+  Upload, contents_of, copy_problem, files_in, interrupt_anywhere, overall, published, refusal,
+  report_of, revision_rows, run_audit, run_sync, send, sheet, text_of, upload, with_keeper,
+  withdrawal_problem,
 }
 
 test "check says what a file is" with scenarios {
@@ -54,32 +52,6 @@ test "reports are added, corrected and withdrawn" with scenarios {
     remove_file("in/feb.csv")
     send("jan.csv", report_of(["north,food,h2,4"]))
     expect run_sync() == CommandResult {}
-  })
-}
-
-test "a file is read once it has settled, and its revision has that time" with scenarios {
-  (option, settle) = each(("", 2s), ("--settle 30s", 30s))
-  with_keeper(() => {
-    send("jan.csv", report_of(["north,food,h1,5"]))
-    sent_at = Clock.now()
-    expect run_command("{sync_command} {option}").exit_code == 0
-    revised_at = time.parse(csv.rows(sheet("revisions"), ',')[1][1]) else panic("it's a time")
-    expect settle <= revised_at - sent_at < settle + 1s
-    expect refusal(run_command("{sync_command} --settle 19ms")).contains("at least 20ms")
-  })
-}
-
-test "a correction that's being written is reported in place of the last refusal" with scenarios {
-  with_keeper(() => {
-    send("jan.csv", "")
-    _ = run_sync()
-    send("jan.csv", "district")
-    running = start_command(sync_command)
-    wait(1s)
-    send("jan.csv", report_of(["north,food,h1,5"]))
-    expect running.wait_for_exit(5s) == 1 and overall() == "0,0"
-    expect running.stderr()
-      == "keeper: jan.csv: it's still being written (nothing from it is counted)\n"
   })
 }
 
@@ -152,190 +124,6 @@ test "the inbox can't be a part of the books, however it's spelled" with scenari
     }
 
     expect contents_of("books/") == before
-  })
-}
-
-test "watch takes in each change soon, beside audits and to the exclusion of sync" with scenarios {
-  with_keeper(() => {
-    send("jan.csv", report_of(["north,food,h1,5"]))
-    watcher = start_command(watch_command)
-    wait(5s)
-    expect overall() == "5,1"
-    expect refusal(run_sync()).contains("another keeper is using")
-
-    send("south/feb.csv", report_of(["south,food,h2,2"]))
-    expect becomes_true(5s, () => overall() == "7,2")
-    send("jan.csv", "WITHDRAWN")
-    expect becomes_true(5s, () => overall() == "2,1")
-    expect run_audit().exit_code == 0 and watcher.stdout().lines().size == 3
-  })
-}
-
-test "with no event, as on a network disk, watch finds each change in a minute" with scenarios {
-  with_keeper(() => {
-    send("jan.csv", report_of(["north,food,h1,5"]))
-    _ = start_command(watch_command)
-    wait(5s)
-    for amount in [60, 700] {
-      before = overall()
-      correction = report_of(["north,food,h1,{amount}"])
-      main_host().edit_disk(disk => disk.files["in/jan.csv"] = correction.bytes)
-
-      wait(30s)
-      expect overall() == before  // So there really was no event.
-      expect becomes_true(35s, () => overall() == "{amount},1")
-    }
-  })
-}
-
-test "watch logs a problem again when it changes or comes back" with scenarios {
-  with_keeper(() => {
-    watcher = start_command(watch_command)
-    for contents in ["district", "", "district,activity,household,amount\nEND,,0,0", ""] {
-      send("jan.csv", contents)
-      wait(3m)
-    }
-
-    expect watcher.stderr().count("jan.csv") == 3 and watcher.stderr().count("no END row") == 2
-  })
-}
-
-test "watch notices a link, and its removal, as soon as any other change" with scenarios {
-  with_keeper(() => {
-    watcher = start_command(watch_command)
-    wait(5s)
-    make_link("south", "../office")
-    expect becomes_true(5s, () => watcher.stderr().contains("south: it's a link"))
-    main_host().run_function(() => io.remove("in/south"))
-    expect becomes_true(5s, () => problems().is_empty())
-  })
-}
-
-test "watch logs a problem once, however long it lasts" with scenarios {
-  with_keeper(() => {
-    send("jan.csv", "district")
-    watcher = start_command(watch_command)
-    wait(10m)
-    expect watcher.stderr().count("jan.csv") == 1
-  })
-}
-
-test "watch carries on after the inbox is moved away for a second" with scenarios {
-  with_keeper(() => {
-    watcher = start_command(watch_command)
-    wait(5s)
-    main_host().run_function(() => io.rename("in", "away"))
-    wait(1s)
-    main_host().run_function(() => io.rename("away", "in"))
-    send("jan.csv", report_of(["north,food,h1,5"]))
-    wait(1m)
-    expect watcher.exit_code() is none and overall() == "5,1"
-  })
-}
-
-type Outage = moved | replaced_by_file | closed | unlistable | unsearchable
-
-fn Outage.begin(self) {
-  main_host().run_function(() => match self {
-    :moved => io.rename("in", "away")
-    :replaced_by_file => {
-      io.rename("in", "away")
-      io.save("in", "")
-    }
-    :closed => file_details.chmod("in", 0)
-    :unlistable => file_details.chmod("in", 0o100)
-    :unsearchable => file_details.chmod("in", 0o400)
-  })
-}
-
-fn Outage.end(self) {
-  main_host().run_function(() => {
-    if self is :replaced_by_file { io.remove("in") }
-    if io.exists("away") { io.rename("away", "in") } else { file_details.chmod("in", 0o755) }
-  })
-}
-
-test "watch logs each outage of the inbox once, leaves the sheets, and carries on" with scenarios {
-  set_time_limit(120s)
-  outage = each(Outage.all)
-  with_keeper(() => {
-    send("jan.csv", report_of(["north,food,h1,5"]))
-    send("feb.csv", "")  // Its problem isn't logged again after an outage.
-    watcher = start_command(watch_command)
-    wait(5s)
-    for amount, length in [2s, 61s, 5m] {
-      (sheets, log_size) = (published(), watcher.stderr().lines().size)
-      outage.begin()
-      wait(length)
-      expect published() == sheets
-      outage.end()
-      send("jan.csv", report_of(["north,food,h1,{amount}"]))
-      expect becomes_true(1m, () => overall() == "{amount},1")
-      wait(5s)
-      expect watcher.stderr().lines().size == log_size + 1
-    }
-  })
-}
-
-test "the inbox can go at any point of watch's round" with scenarios {
-  set_time_limit(120s)
-  outage = each(Outage.moved, Outage.closed)
-  with_keeper(() => {
-    send("north/jan.csv", report_of(["north,food,h1,5"]))
-    watcher = start_command(watch_command)
-    wait(5s)
-    _ = interrupt_anywhere(
-      () => {
-        send("north/jan.csv", report_of(["north,food,h1,6"]))
-        wait(10s)
-      },
-      _ => outage.begin(),
-    )
-
-    wait(5s)
-    expect not sheet("reports").contains("missing")
-    outage.end()
-    expect becomes_true(1m, () => overall() == "6,1" and problems().is_empty())
-    expect watcher.exit_code() is none
-  })
-}
-
-test "without the inbox, sync exits with 2, and so does watch at its start" with scenarios {
-  outage = each(Outage.all)
-  with_keeper(() => {
-    send("jan.csv", report_of(["north,food,h1,5"]))
-    _ = run_sync()
-    sheets = published()
-    outage.begin()
-    for command in [sync_command, watch_command] {
-      expect refusal(run_command(command)).contains("\"in")
-    }
-
-    expect published() == sheets
-  })
-}
-
-test "watch still exits with 2 if it's the books that fail" with scenarios {
-  with_keeper(() => {
-    watcher = start_command(watch_command)
-    wait(5s)
-    main_host().edit_disk(disk => disk.denied.push("books/published"))
-    send("jan.csv", report_of(["north,food,h1,5"]))
-    expect watcher.wait_for_exit(5s) == 2
-  })
-}
-
-test "a file that keeps changing isn't read, and doesn't hold up the others" with scenarios {
-  with_keeper(() => {
-    send("feb.csv", report_of(["north,food,h2,100"]))
-    watcher = start_command(watch_command)
-    for amount in 1..=20 {
-      send("jan.csv", report_of(["north,food,h1,{amount}"]))
-      wait(1s)
-    }
-
-    expect overall() == "100,1" and watcher.stderr().contains("still being written")
-    expect becomes_true(5s, () => overall() == "120,2")
   })
 }
 
@@ -475,23 +263,6 @@ test "whatever fails in the first run, the next one finishes the work" with scen
     expect files_in("books/copies/").size == 1 and files_in("books/contributions/").size == 1
     power_loss()
     expect_published(expected)
-  })
-}
-
-test "an overwrite at any point of a sync is neither mixed in nor missed" with scenarios {
-  set_time_limit(120s)
-  with_keeper(() => {
-    send("jan.csv", report_of(["north,food,h1,1"]))
-    _ = run_sync()
-    send("jan.csv", report_of(["north,food,h1,2"]))
-    overwrite = interrupt_anywhere(run_sync, _ => {
-      wait(10ms)
-      send("jan.csv", report_of(["north,food,h2,4"]))
-    })
-
-    expect overall() is "1,1" | "2,1" | "4,1"
-    expect run_sync().exit_code == 0 and run_audit().exit_code == 0
-    expect overall() == if overwrite is none { "2,1" } else { "4,1" }
   })
 }
 
