@@ -1,17 +1,10 @@
-// These tests run the real main on a simulated machine.
-import csv
+// These tests try the command line, through the real main on a simulated machine. Each other
+// subject has a file of its own, and scenes.tests has the helpers that they share.
 import file_details
-import sim
 import server/scenarios {
-  CommandResult, main_host, power_loss, read_file, remove_file, run_command, start_command,
-  write_file,
+  CommandResult, main_host, read_file, remove_file, run_command, start_command, write_file,
 }
-import ./model { Aid, Model }
-import ./scenes {
-  Upload, contents_of, copy_problem, files_in, interrupt_anywhere, overall, published, refusal,
-  report_of, revision_rows, run_audit, run_sync, send, sheet, text_of, upload, with_keeper,
-  withdrawal_problem,
-}
+import ./scenes { contents_of, files_in, overall, refusal, report_of, run_sync, send, with_keeper }
 
 test "check says what a file is" with scenarios {
   with_keeper(() => {
@@ -124,170 +117,5 @@ test "the inbox can't be a part of the books, however it's spelled" with scenari
     }
 
     expect contents_of("books/") == before
-  })
-}
-
-// In the order of their paths.
-table File    | path: Str {
-  first_twin  | "Jan.csv"
-  feb         | "feb.csv"
-  jan_copy    | "jan (1).csv"
-  second_twin | "jan.CSV"
-  jan         | "jan.csv"
-  mar         | "mar.csv"
-}
-
-type Rounds = List<Map<File, Upload>> where it.size <= 8
-
-fn expect_published(expected: Model) {
-  expect sheet("figures") == expected.figures()
-  expect revision_rows() == expected.revisions
-  expect_reports_listed(expected)
-  expect_copies_traced(expected)
-  expect not model.Household.all.any(household => published().contains(household.name))
-  expect run_audit() == CommandResult { stdout: expected.figures() }
-}
-
-// reports.csv says just which reports are counted, from which copy, and what's wrong.
-fn expect_reports_listed(expected: Model) {
-  rows = csv.rows(sheet("reports"), ',')[1..]
-  expect rows.map(row => copy row[0]) == expected.listed()
-  for row in rows {
-    [name, in_force, problem, copy_name] = row else panic("a row has four cells")
-    expect in_force == if expected.accepted.has(name) { "yes" } else { "no" }
-    expect_copy(copy_name, expected.accepted.get(name))
-    is_passed_over = expected.waiting.has(name) or expected.troubles.get(name) == :refused
-    if is_passed_over and expected.twin_in_force(name) is some(twin) {
-      expect problem.starts_with("its twin {twin} is in force")
-      continue
-    }
-
-    match expected.troubles.get(name) {
-      none => expect problem == ""
-      some(:missing) => expect problem.starts_with("it's missing")
-      some(:stray_copy) => expect problem == copy_problem
-      some(:nothing_to_withdraw) => expect problem == withdrawal_problem
-      some(:refused) => expect run_command("check in/{name}").stderr == "keeper: {problem}\n"
-    }
-  }
-}
-
-// Each row of revisions.csv leads to the very files that were sent.
-fn expect_copies_traced(expected: Model) {
-  for row in csv.rows(sheet("revisions"), ',')[1..] {
-    [number, .., copy_before, copy_after] = row else panic("a row has its copies")
-    revised = expected.history[(number.to_int() else panic("a revision has a number")) - 1]
-    expect_copy(copy_before, revised.before)
-    expect_copy(copy_after, revised.after)
-  }
-}
-
-fn expect_copy(copy_name: Str, sent: List<Aid>?) {
-  match sent {
-    none => expect copy_name == ""
-    some(rows) => expect read_file("books/{copy_name}") == text_of(rows)
-  }
-}
-
-test "the sheets match a model that recounts everything" (rounds: Rounds) with scenarios {
-  set_time_limit(120s)
-  with_keeper(() => {
-    var expected = Model.new()
-    for round in rounds {
-      for file in File.all {
-        if round.get(file) is some(what) { upload(edit expected, file.path, what) }
-        expected.reach(file.path)
-      }
-
-      sent = contents_of("in/")
-      expect run_sync().exit_code == if expected.needs_attention() { 1 } else { 0 }
-      expect_published(expected)
-      expect contents_of("in/") == sent
-    }
-  })
-}
-
-fn food(household: model.Household, amount: u8) -> Aid {
-  Aid { district: :north, activity: :food, household, amount }
-}
-
-test "whatever fails, each report is old or new, and the next sync finishes the work"
-    with scenarios {
-  set_time_limit(120s)
-  with_keeper(() => {
-    var expected = Model.new()
-    upload(edit expected, "feb.csv", :whole([food(:h1, 1), food(:h2, 2)]))
-    upload(edit expected, "jan.csv", :whole([food(:h1, 4)]))
-    upload(edit expected, "mar.csv", :whole([food(:h3, 8)]))
-    _ = run_sync()
-
-    correction: List<Aid> = [food(:h2, 16)]
-    send("feb.csv", text_of(correction))
-    send("jan.csv", "WITHDRAWN")
-    send("mar.csv", text_of([food(:h3, 32)]).first_bytes(51))
-    expected.refuse("mar.csv")
-    _ = simulate(() => run_sync())
-    (figures_left, revisions_left) = (sheet("figures"), revision_rows())
-
-    expect run_sync().exit_code == 1
-    power_loss()
-
-    // If the fault kept feb.csv from being read, jan.csv went first.
-    var steps: List<(Text, List<Aid>?)> = [("feb.csv", correction), ("jan.csv", none)]
-    if revision_rows().any(row => row.starts_with("4,jan.csv")) { steps.reverse() }
-    var stages: List<Model> = [expected]
-    for (name, rows) in steps {
-      expected.accept(name, rows)
-      stages.push(expected)
-    }
-
-    expect_published(expected)
-
-    // What the fault left was a whole number of steps, and the list explained those figures.
-    expect stages.any(stage => stage.revisions == revisions_left)
-    expect stages.any(stage => {
-      stage.figures() == figures_left and stage.revisions.size <= revisions_left.size
-    })
-  })
-}
-
-test "whatever fails in the first run, the next one finishes the work" with scenarios {
-  set_time_limit(120s)
-  with_keeper(() => {
-    var expected = Model.new()
-    upload(edit expected, "jan.csv", :whole([food(:h1, 4)]))
-    _ = simulate(() => run_sync())
-    expect run_sync().exit_code == 0
-
-    // No half-saved file is left in the archive.
-    expect files_in("books/copies/").size == 1 and files_in("books/contributions/").size == 1
-    power_loss()
-    expect_published(expected)
-  })
-}
-
-test "after a kill, nothing is published until the journal is safe on disk again" with scenarios {
-  set_time_limit(120s)
-  with_keeper(() => {
-    // Its many households make the journal far larger than the sheets.
-    lines = List.filled_by(1000, number => "north,food,h{number},1")
-    send("jan.csv", report_of(lines.map(line => line[..])))
-    _ = run_sync()
-    send("feb.csv", report_of(["north,food,h1,2"]))
-    _ = interrupt_anywhere(run_sync, sim.kill)
-
-    // There's room for the sheets, but not for the copy of the journal that follows a crash.
-    main_host().edit_disk(disk => disk.free_bytes = 5000)
-    before = published()
-    result = run_sync()
-    if result.stderr.contains("the log couldn't be copied") {
-      expect result.exit_code == 2 and published() == before
-    }
-
-    revisions = sheet("revisions")
-    power_loss()
-    main_host().edit_disk(disk => disk.free_bytes = 1 << 30)
-    expect run_sync().exit_code == 0 and overall() == "1002,1000"
-    expect sheet("revisions").starts_with(revisions)
   })
 }
