@@ -1,33 +1,19 @@
 import system { FakeDisk, FakeLog }
-import ./contribution { Contribution, Scope }
+import ./contribution { Scope }
 import ./inbox { Stamp }
-import ./ledger { Replacement, Side, Version }
-import ./report { Row }
+import ./ledger { Side }
+import ./steps { replacing, sample_stamp, side }
 
 with Fs, Disk, FileInfo, FileControl = FakeDisk.new(), Log = FakeLog.new()
 
-const time = system.FileTime.from_seconds(0)
-
 // Version n of a report gives the amount n to a household of its own. There's no version 0.
 fn version(number: Int) -> Side {
-  if number == 0 { return Side {} }
-  row = Row { district: "north", activity: "food", household: "h{number}", amount: number }
-  Side {
-    version: Version { copy_digest: "{number}", contribution_digest: "{number}" },
-    contribution: Contribution.of([row]),
-  }
+  if number == 0 { Side {} } else { side("{number}", number, household: "h{number}") }
 }
 
 fn correction(number: Int) -> Step {
-  Step {
-    report: "a.csv",
-    stamp: Stamp { inode: number, size: 1, modified: time, changed: time },
-    outcome: :replaced(Replacement {
-      at: Moment.epoch(),
-      earlier: version(number - 1),
-      later: version(number),
-    }),
-  }
+  stamp = Stamp { ..sample_stamp, inode: number }
+  Step { ..replacing(version(number - 1), version(number)), stamp }
 }
 
 fn ledger_after(count: Int) -> List<u8> {

@@ -1,28 +1,11 @@
-import system
-import ./contribution { Contribution }
-import ./inbox { Stamp }
-import ./ledger { Replacement, Side, Step }
-import ./report { Row }
-
-const time = system.FileTime.from_seconds(0)
-
-fn side(digest: Str, district: Str, amount: Int) -> Side {
-  Side {
-    version: Version { copy_digest: digest, contribution_digest: digest },
-    contribution: Contribution.of([Row { district, activity: "food", household: "h1", amount }]),
-  }
-}
+import ./ledger { Side }
+import ./steps { replacing, side }
 
 // The ledger after each of these has taken the place of the one before.
 fn ledger_of(versions: [Side]) -> Ledger {
   var ledger = Ledger.new(), earlier = Side {}
   for later in versions {
-    ledger.apply(Step {
-      report: "a.csv",
-      stamp: Stamp { inode: 1, size: 1, modified: time, changed: time },
-      outcome: :replaced(Replacement { at: Moment.epoch(), earlier, later }),
-    })
-
+    ledger.apply(replacing(earlier, later))
     earlier = later
   }
 
@@ -35,7 +18,7 @@ test "with no reports, the overall total is zero" {
 }
 
 test "a misspelled district leaves the figures when it's corrected, and the list says why" {
-  sheets = Publication.of(ledger_of([side("v1", "nroth", 5), side("v2", "north", 5)]), Map())
+  sheets = Publication.of(ledger_of([side("v1", 5, district: "nroth"), side("v2", 5)]), Map())
   expect sheets.figures.lines()[1..] == [
     "overall,,,5,1",
     "activity,,food,5,1",
@@ -54,7 +37,7 @@ test "a misspelled district leaves the figures when it's corrected, and the list
 }
 
 test "a correction that changes no figure is still listed" {
-  sheets = Publication.of(ledger_of([side("v1", "north", 5), side("v2", "north", 5)]), Map())
+  sheets = Publication.of(ledger_of([side("v1", 5), side("v2", 5)]), Map())
   expect sheets.revisions.lines().last()
     == "2,1970-01-01T00:00:00.000Z,a.csv,corrected,,,,,,,,copies/v1.csv,copies/v2.csv"
 }
@@ -62,19 +45,19 @@ test "a correction that changes no figure is still listed" {
 test "each report is listed with what's in force and what's wrong" {
   var problems = Map<Text, Text>()
   problems["b.csv"] = "cut short"
-  expect Publication.of(ledger_of([side("v1", "north", 5)]), problems).reports
+  expect Publication.of(ledger_of([side("v1", 5)]), problems).reports
     == "report,in_force,problem,copy\na.csv,yes,,copies/v1.csv\nb.csv,no,cut short,\n"
 }
 
 test "a report that has a problem is still listed as in force" {
   var problems = Map<Text, Text>()
   problems["a.csv"] = "cut short"
-  expect Publication.of(ledger_of([side("v1", "north", 5)]), problems).reports
+  expect Publication.of(ledger_of([side("v1", 5)]), problems).reports
     == "report,in_force,problem,copy\na.csv,yes,cut short,copies/v1.csv\n"
 }
 
 test "a name can't run as a formula" {
-  sheets = Publication.of(ledger_of([side("v1", "=cmd()", 5)]), Map())
+  sheets = Publication.of(ledger_of([side("v1", 5, district: "=cmd()")]), Map())
   expect csv.rows(sheets.figures, ',')[3][1] == "'=cmd()"
 }
 
@@ -108,7 +91,7 @@ test "so does one whose name a spreadsheet would run or split" {
 }
 
 test "reports.csv says which revision it was published at" {
-  versions = [side("v1", "north", 5), side("v2", "north", 6), Side {}, side("v3", "north", 7)]
+  versions = [side("v1", 5), side("v2", 6), Side {}, side("v3", 7)]
   revisions = ledger_of(versions).revisions
   at = each(0..=4)
   expect parse_reports_sheet(reports_sheet(revisions[..at], Map()), revisions)?.revision == at
