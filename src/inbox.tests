@@ -23,7 +23,7 @@ test "a folder that can't be read doesn't hide the others" {
   expect survey.files.keys() == ["south/a.csv"] and survey.unreadable.get("north") == :denied
 }
 
-test "nor does a name that can't be looked up" {
+test "a name that can't be looked up doesn't hide the others" {
   inbox = inbox_with(["a.csv", "b.csv"])
   Fs.denied = ["in/a.csv"]
   survey = inbox.survey()

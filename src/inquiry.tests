@@ -20,7 +20,8 @@ fn figures_of(rows: [Str]) -> Text {
   "total,district,activity,amount,households,revision\n" + rows.map(row => "{row}\n").join("")
 }
 
-// The ticket's first two syncs, which make revisions 1 to 4 and 5 to 7.
+// One sync adds four reports, as revisions 1 to 4. The next withdraws one and corrects two, as
+// revisions 5 to 7, and refuses a report for May that's cut short.
 fn report_and_correct() {
   send("2027-03-31/south.csv", report_of(["South,food,H2,7", "South,food,H3,8"]))
   send("north/2027-01.csv", report_of(["North,food,H1,30", "North,water,H1,5", "North,food,H2,20"]))
@@ -116,7 +117,7 @@ test "a question that makes no sense gets no answer" with scenarios {
   })
 }
 
-test "nor do books that an audit refuses" with scenarios {
+test "books that an audit refuses give no answer to a question" with scenarios {
   place = each("books/journal/", "books/last-revision", "books/")
   with_keeper(() => {
     report_and_correct()
@@ -170,7 +171,7 @@ test "a problem is named, unless it's outside the period or a revision is given"
   })
 }
 
-test "so is each problem that only the inbox shows" with scenarios {
+test "an answer names each problem that only the inbox shows" with scenarios {
   with_keeper(() => {
     send("=2027-01.csv", report_of(["north,food,h1,1"]))
     _ = run_sync()
@@ -227,7 +228,7 @@ test "a sync that didn't publish is named, along with the files that it refused"
   })
 }
 
-test "so is a first sync that didn't, but books from before last-revision are whole"
+test "a first sync that didn't publish is named, but books without last-revision are whole"
     with scenarios {
   with_keeper(() => {
     old_books.accept("2027-01.csv", ["north,food,h1,1"])
@@ -613,7 +614,7 @@ fn amount_of(rows: [List<Text>], kind: Str) -> Int {
 
 type Rounds = List<(Map<File, Upload>, Question)> where it.size <= 6
 
-test "both commands match a model that recounts everything" (rounds: Rounds) with scenarios {
+test "figures and why match a model that recounts everything" (rounds: Rounds) with scenarios {
   set_time_limit(120s)
   with_keeper(() => {
     var expected = Model.new()
@@ -657,7 +658,7 @@ test "figures that are given after a kill at any point never change" with scenar
   with_keeper(() => expect_figures_to_last(() => { _ = interrupt_anywhere(run_sync, sim.kill) }))
 }
 
-test "nor do those that are given after any other fault" with scenarios {
+test "figures that are given after any simulated fault never change" with scenarios {
   set_time_limit(120s)
   with_keeper(() => expect_figures_to_last(() => { _ = simulate(() => run_sync()) }))
 }

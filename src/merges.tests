@@ -18,7 +18,7 @@ test "a name can't be a FROM twice, even with the same TO" {
   expect Merges.parse(["a=b", each("A=c", "a=b")]) fails Mistake.from_twice("a")
 }
 
-test "nor can it be a FROM and a TO, in either order" {
+test "a name can't be a FROM and a TO, in either order" {
   expect Merges.parse(["a=b", "B=c"]) fails Mistake.from_and_to("b")
   expect Merges.parse(["b=c", "a=B"]) fails Mistake.from_and_to("b")
   expect Merges.parse(["a=b", "b=a"]) fails Mistake.from_and_to("b")

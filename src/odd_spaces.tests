@@ -161,7 +161,8 @@ test "a report that can't be counted again is reported, and holds up no other" w
   })
 }
 
-test "so is one whose kept copy is no longer valid, until it's corrected" with scenarios {
+test "a report with odd spaces whose kept copy is now invalid is reported, until it's corrected"
+    with scenarios {
   with_keeper(() => {
     old_books.accept("a.csv", ["north,food,hh  1\u{200c},5"])
     expect run_sync().exit_code == 1 and overall() == "5,1"

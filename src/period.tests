@@ -15,7 +15,7 @@ test "a month can be anywhere in a path, and can be repeated" {
   expect dating_of(path) == :dated(month("2027-01"))
 }
 
-test "anything else isn't a month" {
+test "a month is only four digits, a hyphen and 01 to 12, with no digit beside it" {
   text = each(
     "",
     "2027",

@@ -149,7 +149,8 @@ test "a withdrawal under a mistyped name is reported" with scenarios {
   })
 }
 
-test "so is one that old books have already read, until it's deleted" with scenarios {
+test "a withdrawal of nothing that old books have read is reported, until it's deleted"
+    with scenarios {
   name = each("jan.csv", "jan (1).csv")
   with_keeper(() => {
     old_books.record(name, "WITHDRAWN", :unchanged)

@@ -78,7 +78,7 @@ test "any problem reads back from reports.csv" (name: Text, problem: Text) {
   expect_read_back(name, "it's {problem}")
 }
 
-test "so does one whose name a spreadsheet would run or split" {
+test "a problem whose path a spreadsheet would run or split reads back from reports.csv" {
   signs = ["", "'", "=", "-", "+1", "@", ",", ";", "\"", "\t", "\r", "\n", " ", "\u{feff}"]
   for first in signs {
     for second in signs {
