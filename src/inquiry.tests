@@ -10,8 +10,8 @@ import ./archive
 import ./model { Activity, District, Model }
 import ./old_books
 import ./scenes {
-  Upload, ask, contents_of, files_in, interrupt_anywhere, problems, refusal, report_of, run_audit,
-  run_sync, send, sheet, sync_command, upload, watch_command, with_keeper,
+  Upload, ask, contents_of, copy_problem, files_in, interrupt_anywhere, problems, refusal,
+  report_of, run_audit, run_sync, send, sheet, sync_command, upload, watch_command, with_keeper,
 }
 
 const quarter = "--from 2027-01 --to 2027-03"
@@ -81,6 +81,35 @@ test "an undated report is named if it's in force, and counts if there's no peri
     send("south/2027-01 to 2027-02.csv", "WITHDRAWN")
     _ = run_sync()
     expect [7, 8, 9, 10].map(at => ask("figures --to 2027-03 --at {at}").exit_code) == [0, 1, 1, 0]
+  })
+}
+
+test "figures show the largest amounts and odd names exactly, and no unfinished upload"
+    with scenarios {
+  with_keeper(() => {
+    send("2027-01.csv", report_of(["=Gao,food,H1,9223372036854775807"]))
+    send("2027-02.csv", report_of(["=Gao,food,H1,9223372036854775800", `"Gao, Ville",food,H2,0`]))
+    send("2027-03.csv", report_of([]))
+    send("2027-04.csv.part", report_of(["Gao,food,H3,1"]))
+    send(".trash/2027-05.csv", report_of(["Gao,food,H4,1"]))
+    synced = run_sync()
+    expect synced.exit_code == 0
+    expect synced.stdout.lines() == [
+      "revision 1: added 2027-01.csv",
+      "revision 2: added 2027-02.csv",
+      "revision 3: added 2027-03.csv",
+    ]
+
+    expect ask("figures") == CommandResult {
+      stdout: figures_of([
+        "overall,,,18446744073709551607,2,3",
+        "activity,,food,18446744073709551607,2,3",
+        `"district","'=gao","","18446744073709551607","1","3"`,
+        `"district and activity","'=gao","food","18446744073709551607","1","3"`,
+        `district,"gao, ville",,0,1,3`,
+        `district and activity,"gao, ville",food,0,1,3`,
+      ]),
+    }
   })
 }
 
@@ -228,6 +257,21 @@ test "a sync that didn't publish is named, along with the files that it refused"
   })
 }
 
+test "an invalid copy or twin is only called one once a sync has published" with scenarios {
+  (name, problem) = each(("2027-01 (1).csv", copy_problem), ("2027-01.CSV", "its twin 2027-01.csv"))
+  with_keeper(() => {
+    send("2027-01.csv", report_of(["north,food,h1,1"]))
+    _ = run_sync()
+    send(name, "")
+    send("2027-02.csv", report_of(["north,food,h1,2"]))
+    main_host().edit_disk(disk => disk.denied.push("books/published/figures.csv"))
+    expect run_sync().exit_code == 2 and ask("figures").stderr.contains(cut_short)
+
+    main_host().edit_disk(disk => disk.denied.clear())
+    expect run_sync().exit_code == 1 and ask("figures").stderr.contains(problem)
+  })
+}
+
 test "a first sync that didn't publish is named, but books without last-revision are whole"
     with scenarios {
   with_keeper(() => {
@@ -263,6 +307,28 @@ test "why lists each later revision that changed the period's own total" with sc
       exit_code: 1,
       stdout: why_of([]),
       stderr: "keeper: south/2027-05.csv: {cut_short}\n",
+    }
+  })
+}
+
+test "why leaves out a correction that moved nothing, and names one that was refused"
+    with scenarios {
+  with_keeper(() => {
+    send("2027-01.csv", report_of(["Gao,food,H1,30", "Gao,food,H2,20"]))
+    send("2027-02.csv", report_of(["Gao,food,H3,7"]))
+    expect run_sync().exit_code == 0
+    send("2027-01.csv", "district,activity,household,amount\nGao,food,H1,35\nGao,food,H2,2")
+    send("2027-02.csv", report_of(["Gao,food,H4,7"]))
+    expect run_sync() == CommandResult {
+      exit_code: 1,
+      stdout: "revision 3: corrected 2027-02.csv\n",
+      stderr: "keeper: 2027-01.csv: {cut_short} (its last accepted version stays in force)\n",
+    }
+
+    expect ask("why --since 0") == CommandResult {
+      exit_code: 1,
+      stdout: why_of(["1,2027-01.csv,added,0,50,0,2", "2,2027-02.csv,added,50,57,2,3"]),
+      stderr: "keeper: 2027-01.csv: {cut_short}\n",
     }
   })
 }

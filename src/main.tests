@@ -23,6 +23,24 @@ test "check says what a file is" with scenarios {
   })
 }
 
+test "check reads a spreadsheet's export, and names a sum that's wrong" with scenarios {
+  with_keeper(() => {
+    write_file(
+      "sent.csv",
+      "\u{feff}District,Activity,Household,Amount\r\n\"Gao, Ville\",food,H1,30\r\n,,,\r\n"
+        + "End,water,H1,0\r\nEND,,2,30\r\n",
+    )
+
+    expect run_command("check sent.csv") == CommandResult { stdout: "a valid report with 2 rows\n" }
+
+    write_file("sent.csv", report_of(["Gao,food,H1,30", "Gao,food,H2,5"]).replace("35", "36"))
+    expect run_command("check sent.csv") == CommandResult {
+      exit_code: 1,
+      stderr: "keeper: line 4: the END row doesn't match the sum of the amounts\n",
+    }
+  })
+}
+
 test "reports are added, corrected and withdrawn" with scenarios {
   with_keeper(() => {
     send("jan.csv", report_of(["north,food,h1,5", "north,food,h2,5"]))
