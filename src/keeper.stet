@@ -5,14 +5,14 @@ import system
 import tasks
 import ./archive
 import ./books { Books, published_name }
+import ./clash { Clash }
 import ./contribution { Contribution }
 import ./hold { Hold }
 import ./inbox { Inbox, Stamp, Survey, is_numbered_copy }
 import ./journal { Journal }
-import ./ledger {
-  Contributions, Ledger, Outcome, Replacement, Revision, Side, Standing, Step, Version,
-}
+import ./ledger { Contributions, Ledger, Outcome, Replacement, Revision, Side, Step, Version }
 import ./memory
+import ./problems { Problems, cannot_read, find_problems }
 import ./publication { Publication }
 import ./report
 import ./twins { Twins, adds_no_twins, has_twin_in_force }
@@ -26,9 +26,6 @@ pub type Keeper {
 
 // The longest that a pause goes without a look at the books.
 const check_interval = 1m
-
-// What's wrong with a report or a folder, by its path in the inbox.
-pub type Problems = Map<Text, Text>
 
 // Recovers from wherever the last run stopped.
 pub fn Keeper.open(inbox_path: Path, books: Books, settle: Duration) -> Keeper {
@@ -128,9 +125,9 @@ pub fn Keeper.sync(edit self) -> Problems {
   // The sheets that are saved are made from the final ledger, and have every problem.
   claim if succeeds {
     Publication.save returned _
-      and last Publication.of(published, problems) returned _
+      and last Publication.of(published, listed) returned _
       and identical(published, @journal.ledger)
-      and identical(problems, result)
+      and identical(listed, result)
   }
 
   claim before Publication.save(sheets, _) { last Publication.of returned made and made == sheets }
@@ -373,8 +370,10 @@ fn judge(name: Str, captured: [u8], in_force: Version?, twin: Text?, held: Hold)
   submission = report.parse(captured) catch problem { return :refused("{problem}") }
   if in_force is none {
     if submission is :withdrawal { return :unchanged }
-    if is_numbered_copy(name) { return :refused(looks_like_a_copy) }
-    if twin is some(path) { return :waiting(waits_for_twin(path)) }
+    if Clash.of(name, twin) is some(clash) {
+      reason = clash.while_kept_out()
+      return if clash is :twin(_) { :waiting(reason) } else { :refused(reason) }
+    }
   }
 
   earlier = if in_force is some(version) {
@@ -420,100 +419,6 @@ fn store(captured: [u8], rows: [report.Row], held: Hold) -> Side {
   memory.check_rows(captured.size, rows)
   contribution = Contribution.of(rows)
   Side { version: archive.keep(held, captured, contribution), contribution }
-}
-
-const looks_like_a_copy = "it looks like a copy: overwrite the original with it, or rename it"
-const nothing_to_withdraw = "there's nothing to withdraw: check the name, and delete this file"
-
-fn waits_for_twin(twin: Str) -> Text {
-  "its twin {twin} is in force, under a path that differs only in case or in how accents are "
-    + "encoded: move this file over that one, or overwrite that one with the word WITHDRAWN"
-}
-
-fn counts_beside_twin(twin: Str) -> Text {
-  "its twin {twin} is counted too, under a path that differs only in case or in how accents are "
-    + "encoded: overwrite one of them with the word WITHDRAWN"
-}
-
-fn cannot_read(reason: system.FsError) -> Text {
-  if reason is :link { return "it's a link, and links aren't followed" }
-  "it can't be read: {reason}"
-}
-
-// A file may still be there, if a folder above it couldn't be read or is a link.
-fn why_not_found(survey: Survey, name: Str) -> Text {
-  var path = name
-  while path.cut_last('/') is (folder, some(_)) {
-    match survey.unreadable.get(folder) {
-      some(:link) => return "its folder {folder} is a link, and links aren't followed"
-      some(reason) => return cannot_read(reason)
-      none => path = folder
-    }
-  }
-
-  "it's missing: put it back, or withdraw it with a file that says WITHDRAWN"
-}
-
-// What's wrong with a file that has been read. It goes by the ledger, so it also holds for a file
-// that an earlier release read.
-fn fault_of(name: Str, standing: Standing, was_in_force: Bool, twin: Text?) -> Text? {
-  is_copy = is_numbered_copy(name)
-  match (standing.in_force, standing.refusal) {
-    (some(_), some(reason)) => reason
-    (some(_), none) => if is_copy {
-      looks_like_a_copy
-    } else {
-      twin.map(path => counts_beside_twin(path))
-    }
-
-    // Mending an invalid copy or twin wouldn't help.
-    (none, some(_)) if is_copy => looks_like_a_copy
-    (none, some(reason)) => if twin is some(path) { waits_for_twin(path) } else { reason }
-
-    // Only a withdrawal is neither refused nor counted.
-    (none, none) => if was_in_force { none } else { nothing_to_withdraw }
-  }
-}
-
-// Whether a report's file was refused, is counted as a numbered copy or beside a twin, withdraws
-// nothing, or has gone while the report is in force.
-spec fn is_out_of_step(ledger: Ledger, survey: Survey, name: Text) -> Bool {
-  standing = ledger.reports.get(name) else return false
-  if not survey.files.has(name) { return standing.in_force is not none }
-  standing.refusal is not none
-    or (if standing.in_force is none {
-      not ledger.has_revised(name)
-    } else {
-      is_numbered_copy(name) or has_twin_in_force(ledger, name)
-    })
-}
-
-// `delays` has the files that couldn't be taken in just now.
-fn find_problems(ledger: Ledger, survey: Survey, delays: Problems, twins: Twins) -> Problems {
-  proved require twins.covers(ledger)
-
-  // Whatever the totals leave out, or count from a file that's no longer there, is reported.
-  claim every name: Text {
-    result.has(name)
-      == (survey.unreadable.has(name) or delays.has(name) or is_out_of_step(ledger, survey, name))
-  }
-
-  ever_in_force = ledger.ever_in_force()
-  var problems = Problems()
-  for name, standing in ledger.reports {
-    if survey.files.has(name) {
-      twin = twins.in_force(ledger, name).min()
-      if fault_of(name, standing, ever_in_force.has(name), twin) is some(reason) {
-        problems[name] = reason
-      }
-    } else if standing.in_force is not none {
-      problems[name] = why_not_found(survey, name)
-    }
-  }
-
-  for name, reason in survey.unreadable { problems[name] = cannot_read(reason) }
-  for name, reason in delays { problems[name] = reason }
-  problems
 }
 
 pub fn Keeper.log_problem(self, name: Str, problem: Str) {

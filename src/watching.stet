@@ -5,7 +5,8 @@ import io
 import system
 import tasks
 import ./inbox { Inbox, Unavailable }
-import ./keeper { Keeper, Problems }
+import ./keeper { Keeper }
+import ./problems { Problems }
 
 // How often to look for an inbox that's away, since there's nothing to watch then.
 const retry_interval = 1s
