@@ -8,12 +8,13 @@ import ./books { Books, published_name }
 import ./clash { Clash }
 import ./contribution { Contribution }
 import ./hold { Hold }
-import ./inbox { Inbox, Stamp, Survey, is_numbered_copy }
+import ./inbox { Inbox, Stamp, is_numbered_copy }
 import ./journal { Journal }
 import ./ledger { Contributions, Ledger, Outcome, Replacement, Revision, Side, Step, Version }
 import ./memory
 import ./problems { Problems, cannot_read, find_problems }
 import ./publication { Publication }
+import ./reading_order { files_to_read }
 import ./report
 import ./twins { Twins, adds_no_twins, has_twin_in_force }
 
@@ -171,28 +172,6 @@ pub fn Keeper.sync(edit self) -> Problems {
   @held.note_revisions(@journal.ledger.revisions.size)
   Publication.of(@journal.ledger, problems).save(@held.folder(published_name))
   problems
-}
-
-// The files that have changed, and those whose wait for a twin may be over. They're in the order of
-// their paths, except that one which has to wait for a twin's withdrawal comes after that twin.
-fn files_to_read(ledger: Ledger, survey: Survey, twins: Twins) -> List<Text> {
-  claim every name, stamp in survey.files { ledger.has_read(name, stamp) or result.has(name) }
-  claim every name in result { survey.files.has(name) }
-
-  changed = survey.files.filter((name, stamp) => ledger.reports.get(name)?.stamp != stamp)
-  due = survey.files.keys().filter(name => {
-    changed.has(name)
-      or (ledger.reports[name].is_waiting
-        and twins.in_force(ledger, name).all(twin => changed.has(twin)))
-  })
-
-  due.map(name => place_in_order(ledger, twins, name)).sorted().map(place => copy place.2)
-}
-
-fn place_in_order(ledger: Ledger, twins: Twins, name: Text) -> (Text, Bool, Text) {
-  is_new = ledger.in_force(name) is none
-  last_twin = if is_new { twins.in_force(ledger, name).max() } else { none }
-  (max(name, last_twin else name), is_new, name)
 }
 
 fn pause(time: Duration, held: Hold) {
