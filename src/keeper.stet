@@ -5,13 +5,13 @@ import system
 import tasks
 import ./archive
 import ./books { Books, published_name }
-import ./clash { Clash }
-import ./contribution { Contribution }
 import ./hold { Hold }
 import ./inbox { Inbox, Stamp, is_numbered_copy }
 import ./journal { Journal }
-import ./ledger { Contributions, Ledger, Outcome, Replacement, Revision, Side, Step, Version }
+import ./judging { judge }
+import ./ledger { Contributions, Ledger, Revision, Step }
 import ./memory
+import ./odd_spaces { has_same_files }
 import ./problems { Problems, cannot_read, find_problems }
 import ./publication { Publication }
 import ./reading_order { files_to_read }
@@ -150,7 +150,7 @@ pub fn Keeper.sync(edit self) -> Problems {
   if not in_order.is_empty() { pause(@settle, @held) }
 
   _turn = @held.begin_changes()
-  var miscounted = @recount_odd_spaces(), delays = Problems()
+  var unmended = @mend_spaces(), delays = Problems()
   for at, name in in_order {
     invariant stays_balanced(old @journal.ledger, @journal.ledger)
     invariant adds_no_twins(old @journal.ledger, @journal.ledger) and twins.covers(@journal.ledger)
@@ -161,11 +161,11 @@ pub fn Keeper.sync(edit self) -> Problems {
     if @take_in(inbox, name, survey.files[name], twins) is some(reason) { delays[name] = reason }
   }
 
-  // A report that couldn't be counted again may have been replaced since.
-  if not miscounted.is_empty() { miscounted = @recount_odd_spaces() }
+  // A report that couldn't be mended may have been replaced since.
+  if not unmended.is_empty() { unmended = @mend_spaces() }
 
   var problems = find_problems(@journal.ledger, survey, delays, twins)
-  for name, reason in miscounted {
+  for name, reason in unmended {
     if not problems.has(name) { problems[name] = reason }
   }
 
@@ -236,30 +236,27 @@ fn Keeper.take_in(edit self, inbox: Inbox, name: Str, stamp: Stamp, twins: Twins
   none
 }
 
-// Earlier releases counted spaces as they were typed. This counts each report that still has such
-// a name again, and returns why any of them couldn't be.
-fn Keeper.recount_odd_spaces(edit self) -> Problems {
+// Mends each report that still has odd spaces, and returns why any of them couldn't be.
+fn Keeper.mend_spaces(edit self) -> Problems {
   claim stays_balanced(old @journal.ledger, @journal.ledger)
   claim has_same_files(old @journal.ledger, @journal.ledger)
 
-  var miscounted = Problems()
-  if not @journal.ledger.totals.has_odd_spaces() { return miscounted }
-  for name in @journal.ledger.reports.keys().sorted() {
-    if @recount_report(name) is some(reason) {
-      miscounted[name] = "its spaces can't be counted again: {reason}"
+  var unmended = Problems()
+  for name in odd_spaces.suspects(@journal.ledger) {
+    if @mend_report(name) is some(reason) {
+      unmended[name] = "its spaces can't be counted again: {reason}"
     }
   }
 
-  miscounted
+  unmended
 }
 
-// Commits one report's recount if it needs one, or else returns why that has to wait.
-fn Keeper.recount_report(edit self, name: Str) -> Text? {
+// Commits the step that mends one report if it needs one, or else returns why that has to wait.
+fn Keeper.mend_report(edit self, name: Str) -> Text? {
   claim stays_balanced(old @journal.ledger, @journal.ledger)
   claim has_same_files(old @journal.ledger, @journal.ledger)
 
-  version = @journal.ledger.in_force(name) else return none
-  needed = recount(version, @held) catch e {
+  needed = odd_spaces.mending_step(@journal.ledger, name, @held) catch e {
     match e {
       archive.Damaged(_) | memory.TooLarge(_) => return "{e}"
       report.Problem(_) => return "its kept copy is invalid: {e}"
@@ -267,19 +264,8 @@ fn Keeper.recount_report(edit self, name: Str) -> Text? {
     }
   }
 
-  replacement = needed else return none
-  stamp = @journal.ledger.reports[name].stamp
-  @commit(Step { report: name, stamp, outcome: :replaced(replacement) })
+  if needed is some(step) { @commit(step) }
   none
-}
-
-// Whether both have read and refused the same files, and have the same copies in force.
-spec fn has_same_files(before: Ledger, after: Ledger) -> Bool {
-  every name: Text {
-    after.reports.get(name)?.stamp == before.reports.get(name)?.stamp
-      and after.reports.get(name)?.refusal == before.reports.get(name)?.refusal
-      and after.in_force(name)?.copy_digest == before.in_force(name)?.copy_digest
-  }
 }
 
 fn Keeper.commit(edit self, step: Step) {
@@ -295,109 +281,6 @@ fn announce_latest(revisions: [Revision]) {
   latest = revisions.last() else panic("a replacement adds a revision")
   action = system.unquoted_line(latest.action())
   Console.line("revision {revisions.size}: {action} {latest.report}")
-}
-
-// Whether `side` is just what this file says.
-spec fn stands_for(side: Side, captured: [u8], submission: report.Submission) -> Bool {
-  match submission {
-    :withdrawal => side.version is none and side.contribution.shares.is_empty()
-    :report(rows) => {
-      side.version?.copy_digest == archive.digest_of(captured) and side.contribution.sums_up(rows)
-    }
-  }
-}
-
-// Decides what a captured file does to its report, and stores what that step will refer to.
-// `twin` is in force, if the report has such a twin.
-fn judge(name: Str, captured: [u8], in_force: Version?, twin: Text?, held: Hold) -> Outcome {
-  // Rule 3. Only a valid report or a withdrawal takes the place of what's in force.
-  claim if succeeds and result is :replaced(_) { report.parse returned _ }
-
-  // Rule 1. What's taken back is the version in force, and what's added is this very file.
-  claim if succeeds and result is :replaced(Replacement { later, .. }) {
-    result.starts_from(in_force) and any report.parse(parsed) returned submission {
-      parsed == captured and stands_for(later, captured, submission)
-    }
-  }
-
-  claim every known: Contributions {
-    if succeeds and archive.agrees_with(known) { result.agrees_with(known) }
-  }
-
-  // Rule 8. A numbered copy never comes into force.
-  claim if succeeds and in_force is none and is_numbered_copy(name) { result is not :replaced(_) }
-
-  // Rule 8. Nor does a report beside its twin, and no other has to wait.
-  claim if succeeds and in_force is none and twin is not none { result is not :replaced(_) }
-  claim if succeeds and result is :waiting(_) { in_force is none and twin is not none }
-
-  // Any other valid file is only passed over if what it says is already so.
-  claim if succeeds and result is :refused(_) {
-    report.parse(captured) failed _ or (in_force is none and is_numbered_copy(name))
-  }
-
-  claim if succeeds and result is :unchanged {
-    in_force?.copy_digest == archive.digest_of(captured)
-      or (in_force is none and report.parse(captured) returned :withdrawal)
-  }
-
-  if in_force is some(version) and version.copy_digest == archive.digest_of(captured) {
-    archive.restore(held, version, captured)
-    return :unchanged
-  }
-
-  submission = report.parse(captured) catch problem { return :refused("{problem}") }
-  if in_force is none {
-    if submission is :withdrawal { return :unchanged }
-    if Clash.of(name, twin) is some(clash) {
-      reason = clash.while_kept_out()
-      return if clash is :twin(_) { :waiting(reason) } else { :refused(reason) }
-    }
-  }
-
-  earlier = if in_force is some(version) {
-    Side { version, contribution: held.books.archive().contribution(version) }
-  } else {
-    Side {}
-  }
-
-  later = match submission {
-    :withdrawal => Side {}
-    :report(rows) => store(captured, rows, held)
-  }
-
-  :replaced(Replacement { at: Clock.now(), earlier, later })
-}
-
-// Replaces a version with a fresh count of its own copy, or returns none if it has no odd spaces.
-fn recount(version: Version, held: Hold) -> Replacement? {
-  // Rule 1. What's taken back is this version, and what's added is the very copy that it names.
-  claim if succeeds and result is some(Replacement { earlier, later, .. }) {
-    earlier.version == version
-      and later.version?.copy_digest == version.copy_digest
-      and any report.parse(parsed) returned submission { stands_for(later, parsed, submission) }
-  }
-
-  claim every known: Contributions {
-    if succeeds and result is some(replacement) and archive.agrees_with(known) {
-      Outcome.replaced(replacement).agrees_with(known)
-    }
-  }
-
-  kept = held.books.archive()
-  earlier = Side { version, contribution: kept.contribution(version) }
-  if not earlier.contribution.has_odd_spaces() { return none }
-  captured = kept.captured(version)
-  memory.check_file(captured.size)
-  :report(rows) = report.parse(captured) else panic("a withdrawal is never in force")
-  later = store(captured, rows, held)
-  Replacement { at: Clock.now(), earlier, later }
-}
-
-fn store(captured: [u8], rows: [report.Row], held: Hold) -> Side {
-  memory.check_rows(captured.size, rows)
-  contribution = Contribution.of(rows)
-  Side { version: archive.keep(held, captured, contribution), contribution }
 }
 
 pub fn Keeper.log_problem(self, name: Str, problem: Str) {
