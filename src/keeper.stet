@@ -5,6 +5,7 @@ import system
 import tasks
 import ./archive
 import ./books { Books, published_name }
+import ./delay { Delay, attempt }
 import ./hold { Hold }
 import ./inbox { Inbox, Stamp, is_numbered_copy }
 import ./journal { Journal }
@@ -12,10 +13,9 @@ import ./judging { judge }
 import ./ledger { Contributions, Ledger, Revision, Step }
 import ./memory
 import ./odd_spaces { has_same_files }
-import ./problems { Problems, cannot_read, find_problems }
+import ./problems { Problems, find_problems }
 import ./publication { Publication }
 import ./reading_order { files_to_read }
-import ./report
 import ./twins { Twins, adds_no_twins, has_twin_in_force }
 
 pub type Keeper {
@@ -158,7 +158,9 @@ pub fn Keeper.sync(edit self) -> Problems {
       @journal.ledger.has_read(file, stamp) or delays.has(file) or in_order[at..].has(file)
     }
 
-    if @take_in(inbox, name, survey.files[name], twins) is some(reason) { delays[name] = reason }
+    if attempt(() => @take_in(inbox, name, survey.files[name], twins)) is some(reason) {
+      delays[name] = reason
+    }
   }
 
   // A report that couldn't be mended may have been replaced since.
@@ -189,12 +191,12 @@ fn sleep(time: Duration) {
   if tasks.sleep(time) is not :woke { fail NoAnswer {} }
 }
 
-// Commits one file's step, or else returns why the file has to be tried again later.
-fn Keeper.take_in(edit self, inbox: Inbox, name: Str, stamp: Stamp, twins: Twins) -> Text? {
+// Reads one file, and commits its step.
+fn Keeper.take_in(edit self, inbox: Inbox, name: Str, stamp: Stamp, twins: Twins) {
   claim stays_balanced(old @journal.ledger, @journal.ledger)
   claim if twins.covers(old @journal.ledger) { adds_no_twins(old @journal.ledger, @journal.ledger) }
 
-  claim if succeeds and result is none { @journal.ledger.has_read(name, stamp) }
+  claim if succeeds { @journal.ledger.has_read(name, stamp) }
   claim every other: Text {
     other == name or @journal.ledger.reports.get(other) == (old @journal.ledger).reports.get(other)
   }
@@ -220,20 +222,12 @@ fn Keeper.take_in(edit self, inbox: Inbox, name: Str, stamp: Stamp, twins: Twins
       and identical(outcome, step.outcome)
   }
 
-  memory.check_file(stamp.size) catch memory.TooLarge(e) { return "{e}" }
-  stable = inbox.capture(name, stamp) catch e { return cannot_read(e.reason) }
-  captured = stable else return "it's still being written"
-  in_force = @journal.ledger.in_force(name)
+  memory.check_file(stamp.size)
+  stable = inbox.capture(name, stamp) catch e { fail Delay.unreadable(e.reason) }
+  captured = stable else fail Delay.being_written
   twin = twins.in_force(@journal.ledger, name).min()
-  outcome = judge(name, captured, in_force, twin, @held) catch e {
-    match e {
-      archive.Damaged(_) | memory.TooLarge(_) => return "{e}"
-      else => fail e
-    }
-  }
-
+  outcome = judge(name, captured, @journal.ledger.in_force(name), twin, @held)
   @commit(Step { report: name, stamp, outcome })
-  none
 }
 
 // Mends each report that still has odd spaces, and returns why any of them couldn't be.
@@ -243,7 +237,7 @@ fn Keeper.mend_spaces(edit self) -> Problems {
 
   var unmended = Problems()
   for name in odd_spaces.suspects(@journal.ledger) {
-    if @mend_report(name) is some(reason) {
+    if attempt(() => @mend_report(name)) is some(reason) {
       unmended[name] = "its spaces can't be counted again: {reason}"
     }
   }
@@ -251,21 +245,11 @@ fn Keeper.mend_spaces(edit self) -> Problems {
   unmended
 }
 
-// Commits the step that mends one report if it needs one, or else returns why that has to wait.
-fn Keeper.mend_report(edit self, name: Str) -> Text? {
+fn Keeper.mend_report(edit self, name: Str) {
   claim stays_balanced(old @journal.ledger, @journal.ledger)
   claim has_same_files(old @journal.ledger, @journal.ledger)
 
-  needed = odd_spaces.mending_step(@journal.ledger, name, @held) catch e {
-    match e {
-      archive.Damaged(_) | memory.TooLarge(_) => return "{e}"
-      report.Problem(_) => return "its kept copy is invalid: {e}"
-      else => fail e
-    }
-  }
-
-  if needed is some(step) { @commit(step) }
-  none
+  if odd_spaces.mending_step(@journal.ledger, name, @held) is some(step) { @commit(step) }
 }
 
 fn Keeper.commit(edit self, step: Step) {

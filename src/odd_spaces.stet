@@ -1,6 +1,7 @@
 // Mends the books of earlier releases, which counted spaces as they were typed. Each report with
 // such a name is counted again from its kept copy, as a correction whose two copies are the same.
 import ./archive
+import ./delay { Delay }
 import ./hold { Hold }
 import ./judging { stands_for, store }
 import ./ledger { Contributions, Ledger, Outcome, Replacement, Side, Step, Version }
@@ -14,7 +15,9 @@ pub fn suspects(ledger: Ledger) -> List<Text> {
 
 // Returns none unless the report is in force with odd spaces.
 pub fn mending_step(ledger: Ledger, name: Str, held: Hold) -> Step? {
-  replacement = try respaced(try ledger.in_force(name), held)
+  version = try ledger.in_force(name)
+  needed = respaced(version, held) catch report.Problem(e) { fail Delay.invalid_copy(e) }
+  replacement = try needed
   Step { report: name, stamp: ledger.reports[name].stamp, outcome: :replaced(replacement) }
 }
 
