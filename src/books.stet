@@ -7,10 +7,10 @@ import ./archive { Archive }
 import ./hold { Hold }
 import ./journal
 import ./ledger { Ledger }
+import ./turns
 
 const marker = "field report totals"
 pub const published_name = "published"
-pub const gate_name = ".gate"
 pub const last_revision_name = "last-revision"
 
 pub data Books { top: Path }
@@ -31,18 +31,8 @@ pub fn Books.take_over(self) -> Hold {
   held
 }
 
-// Keeps out `Hold.begin_changes` until the result is dropped, but goes after one that's waiting.
-pub fn Books.pause_changes(self) -> io.Lock {
-  @pass_gate()
-  io.lock("{@top}/", shared: true)
-}
-
-// It lets go at once, or questions that overlap could keep a keeper from shutting the gate. If
-// there's none, no keeper is waiting.
-fn Books.pass_gate(self) {
-  gate = io.open("{@top}/{gate_name}") catch io.Error { reason: :missing, .. } { return }
-  gate.lock(shared: true)
-}
+// No keeper changes the books until the result is dropped.
+pub fn Books.pause_changes(self) -> io.Lock { turns.wait_to_read(@top) }
 
 // Call it during `pause_changes`. It fails if the journal is lost, damaged or out of date.
 pub fn Books.read_ledger(self) -> Ledger {

@@ -4,6 +4,7 @@ import error
 import io
 import ./books { Books }
 import ./journal
+import ./turns
 
 pub type Hold {
   pub readonly books: Books,
@@ -61,15 +62,10 @@ fn Hold.give_up(self) -> never {
   )
 }
 
-// A keeper holds this from its first change until it has published, and other commands hold
-// `Books.pause_changes` while they read. So they see the journal and the sheets at one moment.
+// Keeps questions out until the result is dropped. The books may go while it waits for them.
 pub fn Hold.begin_changes(self) -> io.Lock {
   @check()
-
-  // The kernel lets new readers in past a writer that's waiting, so this gate holds them back.
-  gate = @top.open_to_write(books.gate_name, durable: false)
-  gate.lock()
-  turn = @top.lock()
+  turn = turns.wait_to_change(@top)
   @check()
   turn
 }

@@ -3,7 +3,8 @@ import csv
 import file_details
 import sim
 import server/scenarios {
-  CommandResult, main_host, read_file, remove_file, run_command, write_file,
+  CommandResult, HostProcess, main_host, read_file, remove_file, run_command, start_command,
+  write_file,
 }
 import ./main as program
 import ./model { Aid, Model }
@@ -39,6 +40,12 @@ pub fn run_sync() -> CommandResult { run_command(sync_command) }
 pub fn ask(question: Str) -> CommandResult { run_command("{question} --books books") }
 
 pub fn run_audit() -> CommandResult { ask("audit") }
+
+const questions: List<Text> = ["audit", "figures", "why --since 0"]
+
+pub fn start_questions() -> List<HostProcess> {
+  questions.map(question => start_command("{question} --books books"))
+}
 
 // Expects that a command couldn't work and printed nothing, and returns the reason that it gave.
 pub fn refusal(result: CommandResult) -> Text {
