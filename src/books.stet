@@ -6,12 +6,12 @@ import io
 import ./archive { Archive }
 import ./hold { Hold }
 import ./journal
+import ./last_revision
 import ./ledger { Ledger }
 import ./turns
 
 const marker = "field report totals"
 pub const published_name = "published"
-pub const last_revision_name = "last-revision"
 
 pub data Books { top: Path }
 
@@ -38,7 +38,7 @@ pub fn Books.pause_changes(self) -> io.Lock { turns.wait_to_read(@top) }
 pub fn Books.read_ledger(self) -> Ledger {
   @check_journal()
   recovered = journal.read(@journal())
-  @check_revisions(recovered.revisions.size)
+  last_revision.check(@top, recovered.revisions.size)
   recovered
 }
 
@@ -46,7 +46,7 @@ pub fn Books.read_ledger(self) -> Ledger {
 // undo, and then its number would go to another. This waits for it to reach the disk.
 pub fn Books.read_lasting_ledger(self) -> Ledger {
   recovered = @read_ledger()
-  if @noted_revisions() != recovered.revisions.size { io.sync_tree(@journal()) }
+  if last_revision.read(@top) != recovered.revisions.size { io.sync_tree(@journal()) }
   recovered
 }
 
@@ -54,25 +54,6 @@ pub fn Books.read_lasting_ledger(self) -> Ledger {
 fn Books.check_journal(self) {
   if io.exists(@published()) and not @has_journal() {
     fail error.other("{@top.display()} has lost its journal, so restore it from a backup")
-  }
-}
-
-fn Books.last_revision(self) -> Path { "{@top}/{last_revision_name}" }
-
-pub fn Books.noted_revisions(self) -> Int? {
-  note = io.read(@last_revision()) catch io.Error { reason: :missing, .. } { return none }
-  noted = note.trim().parse_digits(10)
-    else fail error.other("{@last_revision().display()} is damaged, so delete it")
-  noted
-}
-
-// Fails if a journal with this many revisions lacks some that were noted.
-pub fn Books.check_revisions(self, count: Int) {
-  noted = @noted_revisions() else return
-  if count < noted {
-    fail error.other(
-      "the journal in {@top.display()} has only {count} of its {noted} revisions, so restore it"
-    )
   }
 }
 

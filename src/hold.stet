@@ -4,6 +4,7 @@ import error
 import io
 import ./books { Books }
 import ./journal
+import ./last_revision
 import ./turns
 
 pub type Hold {
@@ -87,16 +88,7 @@ pub fn Hold.folder(self, name: Str, mode: Int? = none) -> io.Folder {
   folder
 }
 
-// A journal that has lost its end looks like one whose last write a crash cut short. So the number
-// of revisions is also kept outside it, before they're published.
 pub fn Hold.note_revisions(self, count: Int) {
   @check()
-  save_if_different(@top, books.last_revision_name, "{count}\n")
-}
-
-// A file that's already right is left alone, so its time says when it last changed. It's still
-// synced, since the keeper that saved it may have been killed before that.
-pub fn save_if_different(folder: io.Folder, name: Str, contents: [u8]) {
-  saved: List<u8>? = folder.read(name) catch io.Error { reason: :missing, .. } { none }
-  if saved == contents { folder.sync_all([name, ""]) } else { folder.save(name, contents) }
+  last_revision.save(@top, count)
 }

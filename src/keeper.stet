@@ -10,6 +10,7 @@ import ./hold { Hold }
 import ./inbox { Inbox, Stamp, is_numbered_copy }
 import ./journal { Journal }
 import ./judging { judge }
+import ./last_revision
 import ./ledger { Contributions, Ledger, Revision, Step }
 import ./memory
 import ./odd_spaces { has_same_files }
@@ -32,7 +33,7 @@ const check_interval = 1m
 pub fn Keeper.open(inbox_path: Path, books: Books, settle: Duration) -> Keeper {
   // Rule 5. It never goes on from a journal that lacks a published revision.
   claim if succeeds {
-    Books.check_revisions(books, result.journal.ledger.revisions.size) returned _
+    last_revision.check(books.top, result.journal.ledger.revisions.size) returned _
   }
 
   _ = Inbox.open(inbox_path)  // A mistyped inbox shouldn't leave new books behind.
@@ -44,7 +45,7 @@ pub fn Keeper.open(inbox_path: Path, books: Books, settle: Duration) -> Keeper {
   _turn = held.begin_changes()
   journal = Journal.open(books.journal())
   held.note_journal()
-  books.check_revisions(journal.ledger.revisions.size)
+  last_revision.check(books.top, journal.ledger.revisions.size)
   Keeper { inbox_path, held, settle, journal }
 }
 

@@ -1,6 +1,7 @@
 // What the last sync left. Only reports.csv has every problem, since some show in the inbox alone.
 import error
 import ./books { Books }
+import ./last_revision
 import ./ledger { Ledger }
 import ./publication { Listing }
 
@@ -10,7 +11,7 @@ pub data LastSync { problems: Map<Text, Text>, is_finished: Bool }
 // Call it during the same `pause_changes` in which the ledger was read.
 pub fn LastSync.read(books: Books, ledger: Ledger) -> LastSync {
   path = publication.reports_path(books.published())
-  noted = books.noted_revisions()
+  noted = last_revision.read(books.top)
   sheet = publication.read_sheet(path) else {
     if noted is none { return unfinished(ledger, Map()) }
     fail error.other("{path.display()} is missing, so run sync to publish it")

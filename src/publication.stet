@@ -4,8 +4,8 @@ import csv
 import io
 import ./archive
 import ./contribution { Scope }
-import ./hold { save_if_different }
 import ./ledger { Change, Ledger, Revision, Version, in_force_after }
+import ./saving { save_if_different }
 import ./tally { Movement }
 import ./totals { Figures }
 
