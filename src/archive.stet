@@ -1,19 +1,26 @@
 // The captured copy and the contribution of every version that has been accepted. Each file is
 // named by its SHA-256, so damage shows, and one that a crash left without a step does no harm.
+// Any command may read it from the books, but changing it takes a keeper's hold on them.
 import bytes
 import codec
 import file_changes
 import io
 import sha256
 import system
+import ./books { Books }
 import ./contribution { Contribution }
 import ./hold { Hold }
 import ./ledger { Contributions, Version, contribution_of }
 import ./memory
 import ./report
 
-pub data Archive { top: Path }
+// Each is a folder of the books, which has its name.
+table Shelf     | file_ending: Str {
+  copies        | ".csv"
+  contributions | ""
+}
 
+// The shelves hold household codes.
 const private = 0o700
 
 // `read_error` is none if the file is missing, or isn't what was stored.
@@ -32,25 +39,21 @@ Damaged is Shown {
 pub fn digest_of(contents: [u8]) -> Text { codec.hex(sha256.sha256(contents)) }
 
 // Where a version's copy is, from the top of the books.
-pub fn copy_name(version: Version) -> Text { "copies/{version.copy_digest}.csv" }
-
-fn contribution_name(version: Version) -> Text { "contributions/{version.contribution_digest}" }
+pub fn copy_name(version: Version) -> Text { name_in_books(:copies, version.copy_digest) }
 
 // Whether each contribution that has been stored or read back so far is the one that `known` has
 // for its version. A version names its contribution by SHA-256, which is checked at each read.
 pub spec fn agrees_with(known: Contributions) -> Bool {
   (every keep(_, _, stored) returned version { identical(stored, contribution_of(known, version)) })
-    and every Archive.contribution(_, version) returned found {
+    and every read_contribution(_, version) returned found {
       identical(found, contribution_of(known, version))
     }
 }
 
-// Makes the folders, which hold household codes, and clears away the saves that a crash cut short.
-pub fn Archive.prepare(self) {
-  io.make_private_folders(@copies())
-  io.make_private_folders(@contributions())
-  _ = file_changes.remove_temps(@copies())
-  _ = file_changes.remove_temps(@contributions())
+// Makes the folders, and clears away the saves that a crash cut short.
+pub fn prepare(held: Hold) {
+  for shelf in Shelf.all { io.make_private_folders(folder_of(held.books, shelf)) }
+  for shelf in Shelf.all { _ = file_changes.remove_temps(folder_of(held.books, shelf)) }
 }
 
 // Both files are durable when this returns, so a step may then refer to them.
@@ -76,12 +79,11 @@ pub fn restore(held: Hold, version: Version, captured: [u8]) {
     digest_of(encoded) == version.contribution_digest
   }
 
-  kept = held.books.archive()
-  _ = kept.captured(version) catch e {
+  _ = read_copy(held.books, version) catch e {
     if e.is_lost() { save_copy(held, version, captured) }
   }
 
-  _ = kept.encoded_contribution(version) catch e {
+  _ = read_intact(held.books, :contributions, version.contribution_digest) catch e {
     if e.is_lost() and rebuild(version, captured) is some(rebuilt) {
       save_contribution(held, version, bytes.encode(rebuilt))
     }
@@ -89,31 +91,31 @@ pub fn restore(held: Hold, version: Version, captured: [u8]) {
 }
 
 fn save_copy(held: Hold, version: Version, captured: [u8]) {
-  held.folder("copies", private).save("{version.copy_digest}.csv", captured)
+  save(held, :copies, version.copy_digest, captured)
 }
 
 fn save_contribution(held: Hold, version: Version, encoded: [u8]) {
-  held.folder("contributions", private).save(version.contribution_digest, encoded)
+  save(held, :contributions, version.contribution_digest, encoded)
 }
 
-pub fn Archive.captured(self, version: Version) -> List<u8> fails Damaged {
+pub fn read_copy(books: Books, version: Version) -> List<u8> fails Damaged {
   claim if succeeds { digest_of(result) == version.copy_digest }
 
-  read_intact("{@copies()}/{version.copy_digest}.csv", copy_name(version), version.copy_digest)
+  read_intact(books, :copies, version.copy_digest)
 }
 
 // What was counted for a version. If that file is lost, its copy may still give it.
-pub fn Archive.contribution(self, version: Version) -> Contribution {
+pub fn read_contribution(books: Books, version: Version) -> Contribution {
   // Rule 4.
   claim if succeeds {
-    (any Archive.stored_contribution(_, asked) returned stored {
+    (any read_stored_contribution(_, asked) returned stored {
       asked == version and identical(stored, result)
     }) or digest_of(bytes.encode(result)) == version.contribution_digest
   }
 
-  @stored_contribution(version) catch damage {
+  read_stored_contribution(books, version) catch damage {
     if not damage.is_lost() { fail damage }
-    captured = @captured(version) catch _ { fail damage }
+    captured = read_copy(books, version) catch _ { fail damage }
     rebuild(version, captured) else fail damage
   }
 }
@@ -130,7 +132,8 @@ fn rebuild(version: Version, captured: [u8]) -> Contribution? {
   rebuilt
 }
 
-pub fn Archive.stored_contribution(self, version: Version) -> Contribution fails Damaged {
+// Fails if the contribution's own file is lost, even if its copy could stand in for it.
+pub fn read_stored_contribution(books: Books, version: Version) -> Contribution fails Damaged {
   claim if succeeds {
     any io.read(_, _) returned encoded {
       digest_of(encoded) == version.contribution_digest
@@ -138,21 +141,25 @@ pub fn Archive.stored_contribution(self, version: Version) -> Contribution fails
     }
   }
 
-  encoded = @encoded_contribution(version)
-  bytes.try_decode<Contribution>(encoded) else fail Damaged { file: contribution_name(version) }
-}
-
-fn Archive.encoded_contribution(self, version: Version) -> List<u8> {
   digest = version.contribution_digest
-  read_intact("{@contributions()}/{digest}", contribution_name(version), digest)
+  bytes.try_decode<Contribution>(read_intact(books, :contributions, digest))
+    else fail Damaged { file: name_in_books(:contributions, digest) }
 }
 
-fn Archive.copies(self) -> Path { "{@top}/copies" }
-fn Archive.contributions(self) -> Path { "{@top}/contributions" }
+fn folder_of(books: Books, shelf: Shelf) -> Path { "{books.top}/{shelf.name}" }
 
-// `file` is what a failure calls it, since the problems are published and the books' path isn't.
-fn read_intact(path: Path, file: Str, digest: Str) -> List<u8> {
-  contents = io.read(path) catch e {
+fn file_name(shelf: Shelf, digest: Str) -> Text { "{digest}{shelf.file_ending}" }
+
+// What the sheets and the failures call a file, since they're published and the books' path isn't.
+fn name_in_books(shelf: Shelf, digest: Str) -> Text { "{shelf.name}/{file_name(shelf, digest)}" }
+
+fn save(held: Hold, shelf: Shelf, digest: Str, contents: [u8]) {
+  held.folder(shelf.name, private).save(file_name(shelf, digest), contents)
+}
+
+fn read_intact(books: Books, shelf: Shelf, digest: Str) -> List<u8> {
+  file = name_in_books(shelf, digest)
+  contents = io.read("{folder_of(books, shelf)}/{file_name(shelf, digest)}") catch e {
     fail Damaged { file, read_error: if e.reason is :missing { none } else { e.reason } }
   }
 

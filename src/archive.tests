@@ -1,6 +1,5 @@
 import system { FakeDisk }
 import unix { FakeMachine }
-import ./books { Books }
 import ./report { Row }
 
 with Fs, Disk, FileInfo, FileControl = FakeDisk.new(), Machine = FakeMachine.new()
@@ -9,38 +8,39 @@ fn sample() -> Contribution {
   Contribution.of([Row { district: "north", activity: "food", household: "h1", amount: 5 }])
 }
 
-fn new_books() -> Hold { Books { top: "books" }.take_over() }
+fn new_books() -> Hold {
+  held = Books { top: "books" }.take_over()
+  prepare(held)
+  held
+}
 
 test "what was kept survives a power cut" {
   held = new_books()
-  archive = held.books.archive()
   version = keep(held, "the report", sample())
   Disk.restart(each(0..10))
-  expect archive.captured(version) == "the report".bytes
-  expect archive.contribution(version) == sample()
+  expect read_copy(held.books, version) == "the report".bytes
+  expect read_contribution(held.books, version) == sample()
   expect Fs.files.has("books/{copy_name(version)}")
 }
 
 test "a save that a crash cut short is cleared away, even if no other save follows" {
   held = new_books()
-  archive = held.books.archive()
   cut_after = each(0..=30)
   Disk.power_loss_after = cut_after
   version = keep(held, "the report", sample()) catch _ { none }
   if cut_after == 30 { expect version is not none }  // So no write was left out.
   Disk.restart(each(0..4))
-  archive.prepare()
+  prepare(held)
   expect not Fs.files.keys().any(name => name.contains("/.") and name.count("/") > 1)
 }
 
 test "a file that was altered or removed is never used" {
   held = new_books()
-  archive = held.books.archive()
   version = keep(held, "the report", sample())
   io.save("books/copies/{version.copy_digest}.csv", "the resort")
   io.save("books/contributions/{version.contribution_digest}", bytes.encode(Contribution {}))
-  expect archive.captured(version) fails Damaged { .. }
-  expect archive.contribution(version) fails Damaged { .. }
+  expect read_copy(held.books, version) fails Damaged { .. }
+  expect read_contribution(held.books, version) fails Damaged { .. }
   io.remove_tree("books/contributions")
-  expect archive.contribution(version) fails Damaged { .. }
+  expect read_contribution(held.books, version) fails Damaged { .. }
 }

@@ -1,5 +1,5 @@
 // Counts the accepted reports afresh from their captured copies, and compares that with the books.
-import ./archive { Archive }
+import ./archive
 import ./books { Books }
 import ./contribution { Scope }
 import ./ledger { Version }
@@ -20,7 +20,7 @@ pub fn run(books: Books) -> Audit {
   var count = Count {}, findings = List<Text>()
   for name, standing in ledger.reports {
     version = standing.in_force else continue
-    count.add_version(books.archive(), version) catch e { findings.push("{name}: {e}") }
+    count.add_version(books, version) catch e { findings.push("{name}: {e}") }
   }
 
   fresh_figures = publication.figures_sheet(count.figures())
@@ -39,12 +39,13 @@ fn out_of_date(sheet: Str) -> Text { "{sheet} doesn't match the books, so run sy
 // This shares no arithmetic with the contributions and the running totals, which it checks.
 type Count { amounts: Map<Scope, i128> = Map(), households: Map<Scope, Set<Text>> = Map() }
 
-fn Count.add_version(edit self, kept: Archive, version: Version) {
-  :report(rows) = report.parse(kept.captured(version)) else panic("a withdrawal is never in force")
+fn Count.add_version(edit self, books: Books, version: Version) {
+  :report(rows) =
+    report.parse(archive.read_copy(books, version)) else panic("a withdrawal is never in force")
   for row in rows { @add_row(row) }
 
   // It's better found missing now, while the copy can still stand in for it.
-  _ = kept.stored_contribution(version)
+  _ = archive.read_stored_contribution(books, version)
 }
 
 fn Count.add_row(edit self, row: Row) {

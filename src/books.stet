@@ -3,7 +3,6 @@
 import error
 import file_changes
 import io
-import ./archive { Archive }
 import ./hold { Hold }
 import ./journal
 import ./last_revision
@@ -15,7 +14,6 @@ pub const published_name = "published"
 
 pub data Books { top: Path }
 
-pub fn Books.archive(self) -> Archive { Archive { top: @top } }
 pub fn Books.journal(self) -> Path { "{@top}/journal" }
 pub fn Books.published(self) -> Path { "{@top}/{published_name}" }
 
@@ -27,7 +25,6 @@ pub fn Books.take_over(self) -> Hold {
 
   held = Hold.new(self)
   @check_journal()
-  @archive().prepare()
   held
 }
 

@@ -3,7 +3,7 @@ import error
 import io
 import system
 import unicode
-import ./archive { Archive }
+import ./archive
 import ./books { Books }
 import ./contribution { Scope }
 import ./last_sync { LastSync }
@@ -36,7 +36,9 @@ pub fn Doubt.log(self) {
 pub fn figures(books: Books, period: Period, merges: Merges, at: Size?) -> Answer {
   // Rule 12.
   claim never uses files except [files.read, io.lock, io.File.lock, io.sync_tree]
-  claim before Archive.captured(_, version) { Archive.stored_contribution(_, version) failed _ }
+  claim before archive.read_copy(_, version) {
+    archive.read_stored_contribution(_, version) failed _
+  }
 
   // Rule 10. The sheet has the totals that were counted from just the revisions that it names.
   claim if succeeds {
@@ -82,7 +84,7 @@ pub fn figures(books: Books, period: Period, merges: Merges, at: Size?) -> Answe
   check_reached(ledger, shown)
   check_districts(merges.targets.keys(), ledger.totals.all_figures().keys())
   revisions = ledger.revisions[..shown]
-  counted = Tally.after(revisions, period, merges, books.archive())
+  counted = Tally.after(revisions, period, merges, books)
   Answer {
     sheet: publication.figures_sheet(counted.totals.all_figures(), shown),
     doubts: undated_reports(revisions, period) + problems,
@@ -94,7 +96,9 @@ pub fn figures(books: Books, period: Period, merges: Merges, at: Size?) -> Answe
 pub fn why(books: Books, period: Period, merges: Merges, since: Size, typed: Scope) -> Answer {
   // Rule 12.
   claim never uses files except [files.read, io.lock, io.File.lock, io.sync_tree]
-  claim before Archive.captured(_, version) { Archive.stored_contribution(_, version) failed _ }
+  claim before archive.read_copy(_, version) {
+    archive.read_stored_contribution(_, version) failed _
+  }
 
   // Rule 11. The sheet has the movements of the period's total from that revision to the latest.
   claim if succeeds {
@@ -128,8 +132,8 @@ pub fn why(books: Books, period: Period, merges: Merges, since: Size, typed: Sco
   known = ledger.totals.all_figures().keys()
   check_districts(merges.targets.keys(), known)
   scope = find_total(typed, merges, known.map(had => merges.shown_in(had)))
-  var counted = Tally.after(ledger.revisions[..since], period, merges, books.archive())
-  moved = counted.follow(ledger.revisions, since, period, scope, books.archive())
+  var counted = Tally.after(ledger.revisions[..since], period, merges, books)
+  moved = counted.follow(ledger.revisions, since, period, scope, books)
   Answer {
     sheet: publication.movements_sheet(moved, ledger.revisions),
     doubts: undated_reports(ledger.revisions, period) + problems,

@@ -67,7 +67,7 @@ pub fn judge(name: Str, captured: [u8], in_force: Version?, twin: Text?, held: H
   }
 
   earlier = if in_force is some(version) {
-    Side { version, contribution: held.books.archive().contribution(version) }
+    Side { version, contribution: archive.read_contribution(held.books, version) }
   } else {
     Side {}
   }

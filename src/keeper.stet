@@ -42,6 +42,7 @@ pub fn Keeper.open(inbox_path: Path, books: Books, settle: Duration) -> Keeper {
   }
 
   var held = books.take_over()
+  archive.prepare(held)
   _turn = held.begin_changes()
   journal = Journal.open(books.journal())
   held.note_journal()

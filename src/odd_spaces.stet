@@ -36,10 +36,9 @@ fn respaced(version: Version, held: Hold) -> Replacement? {
     }
   }
 
-  kept = held.books.archive()
-  earlier = Side { version, contribution: kept.contribution(version) }
+  earlier = Side { version, contribution: archive.read_contribution(held.books, version) }
   if not earlier.contribution.has_odd_spaces() { return none }
-  captured = kept.captured(version)
+  captured = archive.read_copy(held.books, version)
   memory.check_file(captured.size)
   :report(rows) = report.parse(captured) else panic("a withdrawal is never in force")
   later = store(captured, rows, held)

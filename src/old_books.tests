@@ -15,7 +15,9 @@ pub fn accept(name: Str, lines: [Str]) {
   text = report_of(lines)
   contribution = Contribution.of(lines.map(line => row_as_typed(line)))
   version = main_host().run_function(() => {
-    archive.keep(Books { top: "books" }.take_over(), text, contribution)
+    held = Books { top: "books" }.take_over()
+    archive.prepare(held)
+    archive.keep(held, text, contribution)
   })
 
   later = Side { version, contribution }

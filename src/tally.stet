@@ -1,6 +1,7 @@
 // A period's totals at some revision. The revisions say which versions were in force, and those
 // versions' stored contributions say how they were counted then.
-import ./archive { Archive }
+import ./archive
+import ./books { Books }
 import ./contribution { Contribution, Scope }
 import ./ledger { Contributions, Revision, Version, contribution_of, in_force_after, version_after }
 import ./merges { Merges, other_totals_are_unchanged }
@@ -60,7 +61,7 @@ pub proof fn unnamed_totals_are_a_plain_count(tally: Tally, known: Contributions
 }
 
 // Counts the period's reports that these revisions leave in force, and reads no other version.
-pub fn Tally.after(revisions: [Revision], period: Period, merges: Merges, kept: Archive) -> Tally {
+pub fn Tally.after(revisions: [Revision], period: Period, merges: Merges, books: Books) -> Tally {
   // Rule 10.
   claim if succeeds {
     result.stands_after(revisions, period) and identical(result.merges, merges)
@@ -71,7 +72,7 @@ pub fn Tally.after(revisions: [Revision], period: Period, merges: Merges, kept: 
   }
 
   // Rule 12.
-  claim before Archive.contribution(_, version) {
+  claim before archive.read_contribution(_, version) {
     any report: Text {
       period.includes(report) and version_after(revisions, report) == version
     }
@@ -89,7 +90,7 @@ pub fn Tally.after(revisions: [Revision], period: Period, merges: Merges, kept: 
       if archive.agrees_with(known) { tally.is_balanced(known) }
     }
 
-    if period.includes(report) { tally.replace(report, version, kept) }
+    if period.includes(report) { tally.replace(report, version, books) }
   }
 
   tally
@@ -115,7 +116,7 @@ pub fn Tally.follow(
   since: Size,
   period: Period,
   scope: Scope,
-  kept: Archive,
+  books: Books,
 ) -> List<Movement> {
   require since <= revisions.size
   proved require @stands_after(revisions[..since], period)
@@ -149,7 +150,7 @@ pub fn Tally.follow(
     revision = revisions[index]
     if not period.includes(revision.report) { continue }
     before = @totals.figures(scope)
-    @replace(revision.report, revision.later, kept)
+    @replace(revision.report, revision.later, books)
     after = @totals.figures(scope)
     if after != before { found.push(Movement { revision: index + 1, before, after }) }
   }
@@ -158,7 +159,7 @@ pub fn Tally.follow(
 }
 
 // `later` is none for a withdrawal.
-fn Tally.replace(edit self, report: Text, later: Version?, kept: Archive) {
+fn Tally.replace(edit self, report: Text, later: Version?, books: Books) {
   claim if succeeds {
     every other: Text {
       @counted.get(other) == if other == report { later } else { (old @counted).get(other) }
@@ -171,13 +172,13 @@ fn Tally.replace(edit self, report: Text, later: Version?, kept: Archive) {
     }
   }
 
-  taken_back = @merges.apply(read_contribution(kept, @counted.get(report)))
-  added = @merges.apply(read_contribution(kept, later))
+  taken_back = @merges.apply(contribution_or_nothing(books, @counted.get(report)))
+  added = @merges.apply(contribution_or_nothing(books, later))
   if not @totals.can_subtract(taken_back) { panic("it was added when it came into force") }
   @totals.replace(taken_back, added)
   if later is some(version) { @counted[report] = version } else { @counted.swap_remove(report) }
 }
 
-fn read_contribution(kept: Archive, version: Version?) -> Contribution {
-  if version is some(stored) { kept.contribution(stored) } else { Contribution {} }
+fn contribution_or_nothing(books: Books, version: Version?) -> Contribution {
+  if version is some(stored) { archive.read_contribution(books, stored) } else { Contribution {} }
 }
