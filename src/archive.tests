@@ -9,7 +9,7 @@ fn sample() -> Contribution {
 }
 
 fn new_books() -> Hold {
-  held = Books { top: "books" }.take_over()
+  held = Hold.take_over(Books { top: "books" })
   prepare(held)
   held
 }

@@ -1,32 +1,17 @@
-// The keeper's own folder. The kernel releases a lock on it however its process ends, so none is
-// ever left stale.
+// The keeper's own folder, as any command may read it. Changing it takes a hold (hold.stet).
 import error
-import file_changes
 import io
-import ./hold { Hold }
 import ./journal
 import ./last_revision
 import ./ledger { Ledger }
 import ./turns
 
-const marker = "field report totals"
 pub const published_name = "published"
 
 pub data Books { top: Path }
 
 pub fn Books.journal(self) -> Path { "{@top}/journal" }
 pub fn Books.published(self) -> Path { "{@top}/{published_name}" }
-
-// Creates the folder if need be, and keeps other keepers out until the result is dropped.
-pub fn Books.take_over(self) -> Hold {
-  file_changes.claim_folder(@top, ".keeper", marker) catch io.Error { reason: :not_empty, .. } {
-    fail error.other("{@top.display()} has other files in it, so it can't hold the books")
-  }
-
-  held = Hold.new(self)
-  @check_journal()
-  held
-}
 
 // No keeper changes the books until the result is dropped.
 pub fn Books.pause_changes(self) -> io.Lock { turns.wait_to_read(@top) }
@@ -48,7 +33,7 @@ pub fn Books.read_lasting_ledger(self) -> Ledger {
 }
 
 // Starting afresh would publish over the history, and drop the reports whose files are now bad.
-fn Books.check_journal(self) {
+pub fn Books.check_journal(self) {
   if io.exists(@published()) and not @has_journal() {
     fail error.other("{@top.display()} has lost its journal, so restore it from a backup")
   }

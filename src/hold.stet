@@ -1,6 +1,7 @@
 // A keeper's hold on the books that it opened. Their path may come to lead to other books, so each
 // change goes to a folder that's already open, and that was then seen to be a part of these.
 import error
+import file_changes
 import io
 import ./books { Books }
 import ./journal
@@ -15,15 +16,28 @@ pub type Hold {
   _lock: io.File,
 }
 
-// Keeps other keepers out until the result is dropped.
-pub fn Hold.new(books: Books) -> Hold {
+const marker = "field report totals"
+
+// Creates the folder if need be, and keeps other keepers out until the result is dropped. The
+// kernel releases a lock however its process ends, so none is ever left stale.
+pub fn Hold.take_over(books: Books) -> Hold {
+  file_changes.claim_folder(
+    books.top,
+    ".keeper",
+    marker,
+  ) catch io.Error { reason: :not_empty, .. } {
+    fail error.other("{books.top.display()} has other files in it, so it can't hold the books")
+  }
+
   top = io.Folder.open_to_edit(books.top)
   lock = top.open_to_write(".lock", mode: 0o600, durable: false)
   lock.lock(0s) catch io.Error { reason: :busy, .. } {
     fail error.other("another keeper is using {books.top.display()}")
   }
 
-  Hold { books, top, journal_files: journal.stat_files(books.journal()), _lock: lock }
+  journal_files = journal.stat_files(books.journal())
+  books.check_journal()
+  Hold { books, top, journal_files, _lock: lock }
 }
 
 // Fails unless the path still leads to these books, and nobody else has written to their journal.

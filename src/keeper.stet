@@ -41,7 +41,7 @@ pub fn Keeper.open(inbox_path: Path, books: Books, settle: Duration) -> Keeper {
     fail error.other("the inbox and the books can't be inside one another")
   }
 
-  var held = books.take_over()
+  var held = Hold.take_over(books)
   archive.prepare(held)
   _turn = held.begin_changes()
   journal = Journal.open(books.journal())

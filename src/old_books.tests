@@ -4,6 +4,7 @@ import server/scenarios { main_host }
 import ./archive
 import ./books { Books }
 import ./contribution { Contribution }
+import ./hold { Hold }
 import ./inbox { Inbox }
 import ./journal { Journal }
 import ./ledger { Ledger, Outcome, Replacement, Side, Step }
@@ -15,7 +16,7 @@ pub fn accept(name: Str, lines: [Str]) {
   text = report_of(lines)
   contribution = Contribution.of(lines.map(line => row_as_typed(line)))
   version = main_host().run_function(() => {
-    held = Books { top: "books" }.take_over()
+    held = Hold.take_over(Books { top: "books" })
     archive.prepare(held)
     archive.keep(held, text, contribution)
   })
@@ -29,7 +30,7 @@ pub fn record(name: Str, contents: Str, outcome: Outcome) {
   send(name, contents)
   main_host().run_function(() => {
     books = Books { top: "books" }
-    _lock = books.take_over()
+    _lock = Hold.take_over(books)
     var log = Journal.open(books.journal())
     log.commit(Step { report: name, stamp: Inbox.open("in").survey().files[name], outcome })
   })
