@@ -40,35 +40,41 @@ pub fn Hold.take_over(books: Books) -> Hold {
   Hold { books, top, journal_files, _lock: lock }
 }
 
-// Fails unless the path still leads to these books, and nobody else has written to their journal.
-pub fn Hold.check(self) {
-  if @check_in_place() != @journal_files { @give_up() }
+// Fails if the books have been replaced, or if anybody else has written to their journal.
+pub fn Hold.check_untouched(self) {
+  found = journal.stat_files(@books.journal())
+  @check_not_replaced(found)
+  if found != @journal_files { @give_up() }
 }
 
 // Call it once the keeper itself has written to the journal.
-pub fn Hold.note_journal(edit self) { @journal_files = @check_in_place() }
+pub fn Hold.note_journal(edit self) {
+  found = journal.stat_files(@books.journal())
+  @check_not_replaced(found)
+  @journal_files = found
+}
 
 // If the books have gone, that says more than whatever then failed.
 pub fn Hold.fail_with<E>(self, take failure: E) -> never fails E | io.Error | error.Error {
-  _ = @check_in_place()
+  @check_not_replaced(journal.stat_files(@books.journal()))
   fail failure
 }
 
-// Fails unless the folder and the journal's files are the same ones, and returns how those stand.
-fn Hold.check_in_place(self) -> List<io.Stat?> {
-  found = journal.stat_files(@books.journal())
-  if not is_still(@top.stat(), io.stat(@books.top)) { @give_up() }
+// Fails unless the path leads to the same folder, and the journal's files, as they were just found,
+// are the same files. It lets their contents change, so it suits a keeper that has just written.
+fn Hold.check_not_replaced(self, found: [io.Stat?]) {
+  if is_replaced(@top.stat(), io.stat(@books.top)) { @give_up() }
   for at, was in @journal_files {
-    if not is_still(was, found[at]) { @give_up() }
+    if is_replaced(was, found[at]) { @give_up() }
   }
-
-  found
 }
 
-// A file that's held open keeps its inode's number, even once it's deleted.
-fn is_still(was: io.Stat?, now: io.Stat?) -> Bool {
-  opened = was else return true
-  now is some(found) and found.is_same_file(opened)
+// A file that wasn't there can't have been replaced: new books have no journal until the keeper
+// opens one. A file that's held open keeps its inode's number, even once it's deleted.
+fn is_replaced(was: io.Stat?, now: io.Stat?) -> Bool {
+  opened = was else return false
+  found = now else return true
+  not found.is_same_file(opened)
 }
 
 fn Hold.give_up(self) -> never {
@@ -79,30 +85,30 @@ fn Hold.give_up(self) -> never {
 
 // Keeps questions out until the result is dropped. The books may go while it waits for them.
 pub fn Hold.begin_changes(self) -> io.Lock {
-  @check()
+  @check_untouched()
   turn = turns.wait_to_change(@top)
-  @check()
+  @check_untouched()
   turn
 }
 
 // Opens one of the books' folders to save in, and makes it if it's missing.
 pub fn Hold.folder(self, name: Str, mode: Int? = none) -> io.Folder {
   claim if succeeds {
-    after io.Folder.open_to_edit(_) returned _ { Hold.check(self) returned _ }
+    after io.Folder.open_to_edit(_) returned _ { Hold.check_untouched(self) returned _ }
   }
 
   path: Path = "{@books.top}/{name}"
   if not io.exists(path) {
-    @check()
+    @check_untouched()
     @top.make_folders(name, mode)
   }
 
   folder = io.Folder.open_to_edit(path)
-  @check()
+  @check_untouched()
   folder
 }
 
 pub fn Hold.note_revisions(self, count: Int) {
-  @check()
+  @check_untouched()
   last_revision.save(@top, count)
 }

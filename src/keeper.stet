@@ -183,7 +183,7 @@ fn pause(time: Duration, held: Hold) {
   while left > check_interval {
     sleep(check_interval)
     left -= check_interval
-    held.check()
+    held.check_untouched()
   }
 
   sleep(left)
@@ -255,7 +255,7 @@ fn Keeper.mend_report(edit self, name: Str) {
 }
 
 fn Keeper.commit(edit self, step: Step) {
-  @held.check()
+  @held.check_untouched()
 
   // allow(slow-guard): it loops over the earlier report's households, as subtracting them does.
   @journal.commit(step)

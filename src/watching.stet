@@ -19,7 +19,8 @@ type Watcher { phase: Phase = :starting, logged: Problems = Problems() }
 pub fn run(edit running: Keeper, rescan: Duration) {
   var watcher = Watcher {}
   while not tasks.is_canceled() {
-    running.held.check()  // A sync does this too, but there's none while the inbox is away.
+    // A sync checks this too, but there's none while the inbox is away.
+    running.held.check_untouched()
     watcher.sync_and_wait(edit running, rescan) catch Unavailable(e) {
       match watcher.phase {
         :starting => fail e
