@@ -9,6 +9,7 @@ import sha256
 import system
 import ./books { Books }
 import ./contribution { Contribution }
+import ./counting { count_copy }
 import ./hold { Hold }
 import ./ledger { Contributions, Version, contribution_of }
 import ./memory
@@ -123,11 +124,13 @@ pub fn read_contribution(books: Books, version: Version) -> Contribution {
 // Returns none unless the report gives just what was counted for this version, which it may not if
 // an earlier release counted it.
 fn rebuild(version: Version, captured: [u8]) -> Contribution? {
-  memory.check_file(captured.size) catch memory.TooLarge(_) { return none }
-  submission = report.parse(captured) catch _ { return none }
-  :report(rows) = submission else panic("a withdrawal is never in force")
-  memory.check_rows(captured.size, rows) catch memory.TooLarge(_) { return none }
-  rebuilt = Contribution.of(rows)
+  rebuilt = count_copy(captured) catch e {
+    match e {
+      memory.TooLarge(_) | report.Problem(_) => return none
+      else => fail e
+    }
+  }
+
   if digest_of(bytes.encode(rebuilt)) != version.contribution_digest { return none }
   rebuilt
 }

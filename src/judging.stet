@@ -1,11 +1,10 @@
 // Decides what a file from the inbox does to its report.
 import ./archive
 import ./clash { Clash }
-import ./contribution { Contribution }
+import ./counting { count_rows }
 import ./hold { Hold }
 import ./inbox { is_numbered_copy }
 import ./ledger { Contributions, Outcome, Replacement, Side, Version }
-import ./memory
 import ./report
 
 // Whether `side` is just what this file says.
@@ -74,14 +73,11 @@ pub fn judge(name: Str, captured: [u8], in_force: Version?, twin: Text?, held: H
 
   later = match submission {
     :withdrawal => Side {}
-    :report(rows) => store(captured, rows, held)
+    :report(rows) => {
+      contribution = count_rows(captured.size, rows)
+      Side { version: archive.keep(held, captured, contribution), contribution }
+    }
   }
 
   :replaced(Replacement { at: Clock.now(), earlier, later })
-}
-
-pub fn store(captured: [u8], rows: [report.Row], held: Hold) -> Side {
-  memory.check_rows(captured.size, rows)
-  contribution = Contribution.of(rows)
-  Side { version: archive.keep(held, captured, contribution), contribution }
 }

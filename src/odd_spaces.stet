@@ -1,11 +1,11 @@
 // Mends the books of earlier releases, which counted spaces as they were typed. Each report with
 // such a name is counted again from its kept copy, as a correction whose two copies are the same.
 import ./archive
+import ./counting { count_copy }
 import ./delay { Delay }
 import ./hold { Hold }
-import ./judging { stands_for, store }
+import ./judging { stands_for }
 import ./ledger { Contributions, Ledger, Outcome, Replacement, Side, Step, Version }
-import ./memory
 import ./report
 
 // The reports that may need it, in order.
@@ -15,9 +15,7 @@ pub fn suspects(ledger: Ledger) -> List<Text> {
 
 // Returns none unless the report is in force with odd spaces.
 pub fn mending_step(ledger: Ledger, name: Str, held: Hold) -> Step? {
-  version = try ledger.in_force(name)
-  needed = respaced(version, held) catch report.Problem(e) { fail Delay.invalid_copy(e) }
-  replacement = try needed
+  replacement = try respaced(try ledger.in_force(name), held)
   Step { report: name, stamp: ledger.reports[name].stamp, outcome: :replaced(replacement) }
 }
 
@@ -39,9 +37,8 @@ fn respaced(version: Version, held: Hold) -> Replacement? {
   earlier = Side { version, contribution: archive.read_contribution(held.books, version) }
   if not earlier.contribution.has_odd_spaces() { return none }
   captured = archive.read_copy(held.books, version)
-  memory.check_file(captured.size)
-  :report(rows) = report.parse(captured) else panic("a withdrawal is never in force")
-  later = store(captured, rows, held)
+  contribution = count_copy(captured) catch report.Problem(e) { fail Delay.invalid_copy(e) }
+  later = Side { version: archive.keep(held, captured, contribution), contribution }
   Replacement { at: Clock.now(), earlier, later }
 }
 

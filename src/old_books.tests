@@ -15,11 +15,7 @@ import ./scenes { report_of, send }
 pub fn accept(name: Str, lines: [Str]) {
   text = report_of(lines)
   contribution = Contribution.of(lines.map(line => row_as_typed(line)))
-  version = main_host().run_function(() => {
-    held = Hold.take_over(Books { top: "books" })
-    archive.prepare(held)
-    archive.keep(held, text, contribution)
-  })
+  version = main_host().run_function(() => archive.keep(open_books(), text, contribution))
 
   later = Side { version, contribution }
   record(name, text, :replaced(Replacement { at: Moment.epoch(), earlier: Side {}, later }))
@@ -29,11 +25,16 @@ pub fn accept(name: Str, lines: [Str]) {
 pub fn record(name: Str, contents: Str, outcome: Outcome) {
   send(name, contents)
   main_host().run_function(() => {
-    books = Books { top: "books" }
-    _lock = Hold.take_over(books)
-    var log = Journal.open(books.journal())
+    held = open_books()
+    var log = Journal.open(held.books.journal())
     log.commit(Step { report: name, stamp: Inbox.open("in").survey().files[name], outcome })
   })
+}
+
+fn open_books() -> Hold {
+  held = Hold.take_over(Books { top: "books" })
+  archive.prepare(held)
+  held
 }
 
 fn row_as_typed(line: Str) -> Row {
