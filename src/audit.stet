@@ -3,8 +3,9 @@ import ./archive
 import ./books { Books }
 import ./contribution { Scope }
 import ./ledger { Version }
-import ./publication { read_sheet }
+import ./publication
 import ./report { Row }
+import ./sheets { read_sheet }
 import ./totals { Figures }
 
 pub data Audit { fresh_figures: Text, findings: List<Text> }

@@ -11,7 +11,8 @@ import ./ledger { Ledger, Revision, in_force_after, version_after }
 import ./merges { Merges }
 import ./period { Period, dating_of }
 import ./publication
-import ./tally { Tally }
+import ./sheets { before_and_after, new_sheet }
+import ./tally { Movement, Tally }
 import ./totals { Figures }
 
 // The sheet may be incomplete if there are any doubts.
@@ -108,7 +109,7 @@ pub fn why(books: Books, period: Period, merges: Merges, since: Size, typed: Sco
           and first == since
           and months == period
           and Tally.after(_, _, merges, _) returned _
-          and publication.movements_sheet(moved, ledger.revisions) returned result.sheet
+          and movements_sheet(moved, ledger.revisions) returned result.sheet
       }
     }
   }
@@ -135,9 +136,25 @@ pub fn why(books: Books, period: Period, merges: Merges, since: Size, typed: Sco
   var counted = Tally.after(ledger.revisions[..since], period, merges, books)
   moved = counted.follow(ledger.revisions, since, period, scope, books)
   Answer {
-    sheet: publication.movements_sheet(moved, ledger.revisions),
+    sheet: movements_sheet(moved, ledger.revisions),
     doubts: undated_reports(ledger.revisions, period) + problems,
   }
+}
+
+// What `why` prints.
+fn movements_sheet(movements: [Movement], revisions: [Revision]) -> Text {
+  var sheet = new_sheet([
+    "revision", "report", "action", "amount_before", "amount_after", "households_before",
+    "households_after",
+  ])
+
+  for movement in movements {
+    revision = revisions[movement.revision - 1]
+    cause: List<Text> = ["{movement.revision}", revision.report, revision.action()]
+    sheet.write_row(cause + before_and_after(movement.before, movement.after))
+  }
+
+  sheet.take_text()
 }
 
 // `known` has every total that an accepted report has ever added to, after the merges.

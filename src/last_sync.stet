@@ -1,9 +1,11 @@
 // What the last sync left. Only reports.csv has every problem, since some show in the inbox alone.
+import csv
 import error
 import ./books { Books }
 import ./last_revision
-import ./ledger { Ledger }
-import ./publication { Listing }
+import ./ledger { Ledger, Revision }
+import ./publication { copy_cell, reports_sheet }
+import ./sheets { read_sheet }
 
 // If it didn't finish, these are the problems that are known, and some may have been mended.
 pub data LastSync { problems: Map<Text, Text>, is_finished: Bool }
@@ -12,12 +14,12 @@ pub data LastSync { problems: Map<Text, Text>, is_finished: Bool }
 pub fn LastSync.read(books: Books, ledger: Ledger) -> LastSync {
   path = publication.reports_path(books.published())
   noted = last_revision.read(books.top)
-  sheet = publication.read_sheet(path) else {
+  sheet = read_sheet(path) else {
     if noted is none { return unfinished(ledger, Map()) }
     fail error.other("{path.display()} is missing, so run sync to publish it")
   }
 
-  listing = publication.parse_reports_sheet(sheet, ledger.revisions)
+  listing = parse_reports_sheet(sheet, ledger.revisions)
     else fail error.other("{path.display()} doesn't match the books, so run sync to publish it")
 
   // A recount doesn't show in the sheet, but does in the number of revisions.
@@ -42,4 +44,41 @@ fn unfinished(ledger: Ledger, take problems: Map<Text, Text>) -> LastSync {
   }
 
   LastSync { problems, is_finished: false }
+}
+
+// The problems in reports.csv, and the revision that it was published at.
+data Listing { revision: Size, problems: Map<Text, Text> }
+
+// Returns none unless the sheet is just what a sync would have written at one of these revisions.
+fn parse_reports_sheet(sheet: [u8], revisions: [Revision]) -> Listing? {
+  text = try sheet.utf8()
+  rows = csv.rows(text, ',') catch _ { return none }
+  var problems = Map<Text, Text>(), copies = Map<Text, Text>()
+  for index, row in rows {
+    if index == 0 { continue }
+    [name, _, problem, copy_name] = row.map(cell => csv.unescape_formula(cell)) else return none
+    if problem != "" { problems[name] = problem }
+    copies[name] = copy_name
+  }
+
+  revision = try last_revision_with(copies, revisions)
+  if reports_sheet(revisions[..revision], problems) != text { return none }
+  Listing { revision, problems }
+}
+
+// The last revision that left just these copies in force, by their reports' names.
+fn last_revision_with(copies: Map<Text, Text>, revisions: [Revision]) -> Size? {
+  var differing = Set.of(copies.keys().filter(name => copies[name] != ""))
+  var found: Size? = if differing.is_empty() { 0 } else { none }
+  for index, revision in revisions {
+    if copies.get(revision.report) == copy_cell(revision.later) {
+      differing.swap_remove(revision.report)
+    } else {
+      differing.add(revision.report)
+    }
+
+    if differing.is_empty() { found = index + 1 }
+  }
+
+  found
 }

@@ -6,7 +6,7 @@ import ./archive
 import ./contribution { Scope }
 import ./ledger { Change, Ledger, Revision, Version, in_force_after }
 import ./saving { save_if_different }
-import ./tally { Movement }
+import ./sheets { before_and_after, new_sheet }
 import ./totals { Figures }
 
 pub data Publication { figures: Text, revisions: Text, reports: Text }
@@ -42,18 +42,6 @@ pub fn Publication.save(self, folder: io.Folder) {
   save_if_different(folder, reports_name, @reports)
 }
 
-// Returns none if it's missing.
-pub fn read_sheet(path: Path) -> List<u8>? {
-  io.read(path) catch io.Error { reason: :missing, .. } { none }
-}
-
-// Names come from the field, so they're kept from running as formulas.
-fn new_sheet(header: [Text]) -> csv.Writer {
-  var sheet = csv.Writer.for_people(',', line_ending: :lf)
-  sheet.write_row(header)
-  sheet
-}
-
 fn scope_cells(scope: Scope) -> List<Text> {
   kind = match (scope.district, scope.activity) {
     (none, none) => "overall"
@@ -71,8 +59,8 @@ spec fn figures_in(all: Map<Scope, Figures>, scope: Scope) -> Figures {
   all.get(scope) else Figures {}
 }
 
-// The overall total is always there. Any other is left out while no report adds to it. A
-// revision is repeated in a last column.
+// The overall total is always there. Any other is left out while no report adds to it. `figures`
+// prints this sheet too, with its revision in a last column.
 pub fn figures_sheet(all: Map<Scope, Figures>, revision: Size? = none) -> Text {
   // Each total that isn't zero gets a row, and each row has that total's own figures.
   claim every scope, figures in all { figures == Figures {} or write_total(_, scope) called }
@@ -100,7 +88,7 @@ fn write_total(edit sheet: csv.Writer, scope: Scope, figures: Figures, revision:
   sheet.write_row(cells)
 }
 
-fn copy_cell(version: Version?) -> Text { version.map(kept => archive.copy_name(kept)) else "" }
+pub fn copy_cell(version: Version?) -> Text { version.map(kept => archive.copy_name(kept)) else "" }
 
 // A revision that changed no figure still gets a row, so that none is missing from the list.
 pub fn revisions_sheet(revisions: [Revision]) -> Text {
@@ -129,27 +117,7 @@ fn change_cells(change: Change) -> List<Text> {
   scope_cells(change.scope) + before_and_after(change.before, change.after)
 }
 
-fn before_and_after(before: Figures, after: Figures) -> List<Text> {
-  ["{before.amount}", "{after.amount}", "{before.households}", "{after.households}"]
-}
-
-// What `why` prints.
-pub fn movements_sheet(movements: [Movement], revisions: [Revision]) -> Text {
-  var sheet = new_sheet([
-    "revision", "report", "action", "amount_before", "amount_after", "households_before",
-    "households_after",
-  ])
-
-  for movement in movements {
-    revision = revisions[movement.revision - 1]
-    cause: List<Text> = ["{movement.revision}", revision.report, revision.action()]
-    sheet.write_row(cause + before_and_after(movement.before, movement.after))
-  }
-
-  sheet.take_text()
-}
-
-fn reports_sheet(revisions: [Revision], problems: Map<Text, Text>) -> Text {
+pub fn reports_sheet(revisions: [Revision], problems: Map<Text, Text>) -> Text {
   var sheet = new_sheet(["report", "in_force", "problem", "copy"])
   versions = in_force_after(revisions)
   var names = Set.of(revisions.map(revision => copy revision.report))
@@ -161,41 +129,4 @@ fn reports_sheet(revisions: [Revision], problems: Map<Text, Text>) -> Text {
   }
 
   sheet.take_text()
-}
-
-// The problems in reports.csv, and the revision that it was published at.
-pub data Listing { revision: Size, problems: Map<Text, Text> }
-
-// Returns none unless the sheet is just what a sync would have written at one of these revisions.
-pub fn parse_reports_sheet(sheet: [u8], revisions: [Revision]) -> Listing? {
-  text = try sheet.utf8()
-  rows = csv.rows(text, ',') catch _ { return none }
-  var problems = Map<Text, Text>(), copies = Map<Text, Text>()
-  for index, row in rows {
-    if index == 0 { continue }
-    [name, _, problem, copy_name] = row.map(cell => csv.unescape_formula(cell)) else return none
-    if problem != "" { problems[name] = problem }
-    copies[name] = copy_name
-  }
-
-  revision = try last_revision_with(copies, revisions)
-  if reports_sheet(revisions[..revision], problems) != text { return none }
-  Listing { revision, problems }
-}
-
-// The last revision that left just these copies in force, by their reports' names.
-fn last_revision_with(copies: Map<Text, Text>, revisions: [Revision]) -> Size? {
-  var differing = Set.of(copies.keys().filter(name => copies[name] != ""))
-  var found: Size? = if differing.is_empty() { 0 } else { none }
-  for index, revision in revisions {
-    if copies.get(revision.report) == copy_cell(revision.later) {
-      differing.swap_remove(revision.report)
-    } else {
-      differing.add(revision.report)
-    }
-
-    if differing.is_empty() { found = index + 1 }
-  }
-
-  found
 }

@@ -2,7 +2,7 @@
 import system
 import ./contribution { Contribution }
 import ./inbox { Stamp }
-import ./ledger { Replacement, Side, Step, Version }
+import ./ledger { Ledger, Replacement, Side, Step, Version }
 import ./report { Row }
 
 const time = system.FileTime.from_seconds(0)
@@ -22,4 +22,15 @@ pub fn replacing(earlier: Side, later: Side) -> Step {
     stamp: sample_stamp,
     outcome: :replaced(Replacement { at: Moment.epoch(), earlier, later }),
   }
+}
+
+// The ledger after each of these has taken the place of the one before.
+pub fn ledger_of(versions: [Side]) -> Ledger {
+  var ledger = Ledger.new(), earlier = Side {}
+  for later in versions {
+    ledger.apply(replacing(earlier, later))
+    earlier = later
+  }
+
+  ledger
 }
