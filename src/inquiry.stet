@@ -130,9 +130,9 @@ pub fn why(books: Books, period: Period, merges: Merges, since: Size, typed: Sco
   _ = take turn
 
   check_reached(ledger, since)
-  known = ledger.totals.all_figures().keys()
-  check_districts(merges.targets.keys(), known)
-  scope = find_total(typed, merges, known.map(had => merges.shown_in(had)))
+  ever_counted = ledger.totals.all_figures().keys()
+  check_districts(merges.targets.keys(), ever_counted)
+  scope = find_total(typed, merges, ever_counted.map(had => merges.shown_in(had)))
   var counted = Tally.after(ledger.revisions[..since], period, merges, books)
   moved = counted.follow(ledger.revisions, since, period, scope, books)
   Answer {
@@ -157,27 +157,28 @@ fn movements_sheet(movements: [Movement], revisions: [Revision]) -> Text {
   sheet.take_text()
 }
 
-// `known` has every total that an accepted report has ever added to, after the merges.
-fn find_total(typed: Scope, merges: Merges, known: [Scope]) -> Scope {
+// `ever_counted` has every total that an accepted report has ever added to, after the merges.
+fn find_total(typed: Scope, merges: Merges, ever_counted: [Scope]) -> Scope {
   asked = merges.shown_in(Scope {
     district: typed.district.map(name => unicode.name_key(name)),
     activity: typed.activity.map(name => unicode.name_key(name)),
   })
 
   plain = asked.single_spaced()
-  if plain.district is some(name) { check_districts([name], known) }
-  if plain.activity is some(name) and not known.any(had => had.single_spaced().activity == name) {
+  if plain.district is some(name) { check_districts([name], ever_counted) }
+  if plain.activity is some(name)
+      and not ever_counted.any(had => had.single_spaced().activity == name) {
     fail error.other("no accepted report has ever had the activity {name}")
   }
 
   // Old books may only have counted it with odd spaces.
-  if known.has(plain) { return plain }
-  if known.has(asked) { return asked }
-  known.first_where(had => had.single_spaced() == plain) else plain
+  if ever_counted.has(plain) { return plain }
+  if ever_counted.has(asked) { return asked }
+  ever_counted.first_where(had => had.single_spaced() == plain) else plain
 }
 
-fn check_districts(names: [Text], known: [Scope]) {
-  districts = Set.of(known.filter_map(had => had.single_spaced().district))
+fn check_districts(names: [Text], ever_counted: [Scope]) {
+  districts = Set.of(ever_counted.filter_map(had => had.single_spaced().district))
   if names.first_where(name => not districts.has(name)) is some(name) {
     fail error.other("no accepted report has ever had the district {name}")
   }

@@ -4,18 +4,19 @@ import error
 import ./books { Books }
 import ./last_revision
 import ./ledger { Ledger, Revision }
+import ./problems { Problems }
 import ./publication { copy_cell, reports_sheet }
 import ./sheets { read_sheet }
 
 // If it didn't finish, these are the problems that are known, and some may have been mended.
-pub data LastSync { problems: Map<Text, Text>, is_finished: Bool }
+pub data LastSync { problems: Problems, is_finished: Bool }
 
 // Call it during the same `pause_changes` in which the ledger was read.
 pub fn LastSync.read(books: Books, ledger: Ledger) -> LastSync {
   path = publication.reports_path(books.published())
   noted = last_revision.read(books.top)
   sheet = read_sheet(path) else {
-    if noted is none { return unfinished(ledger, Map()) }
+    if noted is none { return unfinished(ledger, Problems()) }
     fail error.other("{path.display()} is missing, so run sync to publish it")
   }
 
@@ -38,7 +39,7 @@ fn is_up_to_date(listing: Listing, ledger: Ledger) -> Bool {
 }
 
 // It may have refused files that it never got to list.
-fn unfinished(ledger: Ledger, take problems: Map<Text, Text>) -> LastSync {
+fn unfinished(ledger: Ledger, take problems: Problems) -> LastSync {
   for name, standing in ledger.reports {
     if standing.refusal is some(reason) and not problems.has(name) { problems[name] = reason }
   }
@@ -47,13 +48,13 @@ fn unfinished(ledger: Ledger, take problems: Map<Text, Text>) -> LastSync {
 }
 
 // The problems in reports.csv, and the revision that it was published at.
-data Listing { revision: Size, problems: Map<Text, Text> }
+data Listing { revision: Size, problems: Problems }
 
 // Returns none unless the sheet is just what a sync would have written at one of these revisions.
 fn parse_reports_sheet(sheet: [u8], revisions: [Revision]) -> Listing? {
   text = try sheet.utf8()
   rows = csv.rows(text, ',') catch _ { return none }
-  var problems = Map<Text, Text>(), copies = Map<Text, Text>()
+  var problems = Problems(), copies = Map<Text, Text>()
   for index, row in rows {
     if index == 0 { continue }
     [name, _, problem, copy_name] = row.map(cell => csv.unescape_formula(cell)) else return none

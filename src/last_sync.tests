@@ -7,7 +7,7 @@ fn added(report: Str) -> Revision {
 }
 
 fn expect_read_back(name: Str, problem: Str) {
-  problems: Map<Text, Text> = Map.of_pairs([(copy name, copy problem)])
+  problems: Problems = Map.of_pairs([(copy name, copy problem)])
   for revisions in [List<Revision>(), [added(name)]] {
     expect parse_reports_sheet(reports_sheet(revisions, problems), revisions)
       == Listing { revision: revisions.size, problems }

@@ -107,7 +107,7 @@ fn watch(options: Keeping) -> u8 {
   all_is_well
 }
 
-fn recount(options: Auditing) -> u8 {
+fn run_audit(options: Auditing) -> u8 {
   result = audit.run(Books { top: options.books.path() })
   io.with_stdout(add => add(result.fresh_figures))
   for finding in result.findings { Log.line("keeper: {system.unquoted_line(finding)}") }
@@ -161,7 +161,7 @@ fn run(command: Command) -> u8 {
   match command {
     :sync(options) => sync(options)
     :watch(options) => watch(options)
-    :audit(options) => recount(options)
+    :audit(options) => run_audit(options)
     :figures(options) => figures(options)
     :why(options) => why(options)
     :check(file) => check(file.path())

@@ -5,14 +5,14 @@ import io
 import ./archive
 import ./contribution { Scope }
 import ./ledger { Change, Ledger, Revision, Version, in_force_after }
+import ./problems { Problems }
 import ./saving { save_if_different }
 import ./sheets { before_and_after, new_sheet }
 import ./totals { Figures }
 
 pub data Publication { figures: Text, revisions: Text, reports: Text }
 
-// `problems` has what's wrong with a report or a folder, by its path in the inbox.
-pub fn Publication.of(ledger: Ledger, problems: Map<Text, Text>) -> Publication {
+pub fn Publication.of(ledger: Ledger, problems: Problems) -> Publication {
   claim any figures_sheet(all) returned sheet {
     sheet == result.figures
       and every scope: Scope { figures_in(all, scope) == ledger.totals.figures(scope) }
@@ -117,7 +117,7 @@ fn change_cells(change: Change) -> List<Text> {
   scope_cells(change.scope) + before_and_after(change.before, change.after)
 }
 
-pub fn reports_sheet(revisions: [Revision], problems: Map<Text, Text>) -> Text {
+pub fn reports_sheet(revisions: [Revision], problems: Problems) -> Text {
   var sheet = new_sheet(["report", "in_force", "problem", "copy"])
   versions = in_force_after(revisions)
   var names = Set.of(revisions.map(revision => copy revision.report))

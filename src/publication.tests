@@ -31,14 +31,14 @@ test "a correction that changes no figure is still listed" {
 }
 
 test "each report is listed with what's in force and what's wrong" {
-  var problems = Map<Text, Text>()
+  var problems = Problems()
   problems["b.csv"] = "cut short"
   expect Publication.of(ledger_of([side("v1", 5)]), problems).reports
     == "report,in_force,problem,copy\na.csv,yes,,copies/v1.csv\nb.csv,no,cut short,\n"
 }
 
 test "a report that has a problem is still listed as in force" {
-  var problems = Map<Text, Text>()
+  var problems = Problems()
   problems["a.csv"] = "cut short"
   expect Publication.of(ledger_of([side("v1", 5)]), problems).reports
     == "report,in_force,problem,copy\na.csv,yes,cut short,copies/v1.csv\n"
