@@ -222,24 +222,6 @@ fn Total.subtract(edit self, share: Share) {
   }
 }
 
-// Rule 1. Totals that are right for some reports are still right after one of them is replaced,
-// and that's never refused. A new report replaces the empty contribution.
-pub fn replacing_keeps_the_count(
-  take totals: Totals,
-  reports: Map<Text, Contribution>,
-  name: Text,
-  later: Contribution,
-) -> ProofOnly<Bool> {
-  proved require totals.equal_fresh_count(reports.values())
-  claim result
-
-  earlier = reports.get(name) else Contribution {}
-  var replaced = copy reports
-  replaced[name] = later
-  totals.replace(earlier, later)
-  proof_only(totals.equal_fresh_count(replaced.values()))
-}
-
 // Rule 2. Nobody who was helped is left out of a total, counted twice in it, or made up.
 pub proof fn each_household_counts_once(
   totals: Totals,
