@@ -21,6 +21,15 @@ table Shelf     | file_ending: Str {
   contributions | ""
 }
 
+// These are written out, since a name that's filled in counts as data. The runtime would then
+// refuse a link to another disk in other words, which don't say where it leads.
+fn folder_of(books: Books, shelf: Shelf) -> Path {
+  match shelf {
+    :copies => "{books.top}/copies"
+    :contributions => "{books.top}/contributions"
+  }
+}
+
 // The shelves hold household codes.
 const private = 0o700
 
@@ -148,8 +157,6 @@ pub fn read_stored_contribution(books: Books, version: Version) -> Contribution 
   bytes.try_decode<Contribution>(read_intact(books, :contributions, digest))
     else fail Damaged { file: name_in_books(:contributions, digest) }
 }
-
-fn folder_of(books: Books, shelf: Shelf) -> Path { "{books.top}/{shelf.name}" }
 
 fn file_name(shelf: Shelf, digest: Str) -> Text { "{digest}{shelf.file_ending}" }
 
