@@ -22,94 +22,114 @@ None.
 9. How spaces were typed never changes a figure, except at a revision before they were counted
    again.
 10. A period's figures at a revision equal a fresh count of its reports then in force. Once given,
-    they never change, whatever corrections or crashes follow.
+    they never change, whatever corrections or crashes follow. They may if the disk failed to save a
+    step, and the keeper then couldn't take it out of the journal.
 11. The rows of `why` lead without a gap from the total at that revision to the total now.
 12. `figures` and `why` only read the books, and need nothing kept of a report outside the period.
 13. A merge never changes the overall total, an activity's total, or a district that it doesn't
     name, and the districts' amounts still add up to the overall amount.
-14. A keeper never changes books other than those that it opened.
+14. A keeper never changes books other than those that it opened. It may write to ones that arrive
+    just as it's opening them at its start, or are copied into the same folder just as it's saving.
 
 ## Other rules
+### Reports
 - A report is known by its path in the inbox. A file under a new name is a new report, so the old
   name has to be withdrawn.
-- Twins are judged by their whole paths, in which spaces always count. An invalid file whose twin is
-  in force is called a twin, and a numbered copy is still called a copy. A twin that's renamed or
-  deleted stays in force like any report, so the other goes on waiting.
-- Of twins that arrive together, one that can't be read yet doesn't hold up a later one.
-- A household code is the same in every district, so a household that moves counts once overall.
-  Offices that number their households separately need a prefix.
 - A name that begins with a dot is ignored, along with all that's below it. So is a file whose name
   doesn't end in .csv, in either case, unless it's a link.
-- A numbered copy has an ordinary space and the digits 0 to 9, in the file's own name and not its
-  folder's. One that isn't in force is called a copy even if it's invalid. WITHDRAWN under such a
-  name is judged as under any other. `check` doesn't look at names.
-- A numbered copy that's in force stays a problem until it's withdrawn, even if it's a real report.
-- A pipe or a device that's named like a report is reported as a problem.
-- A folder that can't be read is reported as a problem. The reports in it stay in force, and are
-  reported as unreadable meanwhile.
+- A pipe or a device that's named like a report is a problem, and so is a folder that can't be read.
+  The reports in such a folder stay in force, as do those that a link has replaced.
+- A file isn't read while it's open for writing, but the keeper only sees that on a local disk, and
+  if it runs as the file's owner or as root.
+- An amount, and the sum of one report's amounts, is from 0 to 2^63 - 1, and totals can be larger. A
+  no-break space beside an amount makes its report invalid. Amounts are added across activities, so
+  they need one unit.
+- A report may have no rows. A household may be on several, and counts even if their amounts are 0.
+- Files that changed together are taken in by the order of their paths, except that a report comes
+  after the twin that it waits for. A version that's overwritten before it's read is never counted.
+- A report that could use up the machine's memory is put off, as a problem. It's reckoned to need 50
+  times its size, 1 KB for each row and 2.5 KB for each total, so each GB allows about 500,000
+  ordinary rows. The books as a whole have to fit too, with every revision, and that isn't checked.
+
+### Names
+- A household code is the same in every district, so a household that moves counts once overall.
+  Offices that number their households separately need a prefix.
+- Inside a name, any run of Unicode's space separators is one ordinary space. `HH 1` isn't `HH1`.
+- Turkish ı and İ don't pair with I and i, so ŞANLIURFA and Şanlıurfa are two names.
+- A control character, such as a tab, or an invisible one makes a report invalid. The zero-width
+  joiner and non-joiner are allowed, and tell names apart, beside a mark or a letter of a script
+  with no capitals, since Persian and the Indic scripts need them.
+
+### Copies and twins
+- A numbered copy's own name ends in an ordinary space, and one or two of the digits 0 to 9 in round
+  brackets. Twins are told by their whole paths, in which spaces and accents always count.
+- An invalid file that isn't in force is called a copy if it's named like one, or else a twin if it
+  has one in force.
+- Once a twin is withdrawn, under its exact path, the same sync takes in the report that waited. Of
+  twins that arrive together, the first by path that's valid and can be read is taken in.
+
+### The sheets
+- Each sheet is replaced whole. figures.csv leaves out a total that no report adds to, except the
+  overall one.
 - Districts and activities are published in lower case. One that a spreadsheet would run as a
   formula gets a ' before it.
-- A name with a control character or an invisible one makes its report invalid. The zero-width
-  joiner and non-joiner are allowed beside a letter of a script with no capitals, or a vowel sign or
-  other mark, since Persian and the Indic scripts need them.
-- Books from a release that counted spaces as they were typed are mended by the next sync, before it
-  takes in any file. Each report in force with such a name is counted again from its kept copy, as a
-  correction whose two copies are the same. One whose copy is damaged, too large or no longer valid
-  stays counted as it was, and is a problem until that's mended or the report is replaced.
-- An amount, and the sum of one report's amounts, is from 0 to 2^63 - 1. Totals can be larger. A
-  no-break space beside an amount makes its report invalid.
-- A household may be on several rows. Their amounts add up, and it counts even if they're 0.
-- A report with no rows is valid, and is in force.
 - Sending the same bytes again makes no revision. A correction that changes no figure gets one row
   in revisions.csv, with no total.
-- Files that changed together are taken in by the order of their paths, except that a report comes
-  after the twin that it waits for. A version that's overwritten before the keeper has read it is
-  never counted.
-- A total that no report adds to any more is left out of figures.csv, except the overall one.
-- A report that could use up the machine's memory isn't taken in, and is reported as a problem. It's
-  reckoned to need 50 times its size, 1 KB for each row and 2.5 KB for each total that it adds to,
-  so each GB allows about 500,000 ordinary rows. The books as a whole have to fit too, and that
-  isn't checked.
-- A stored contribution that's there but can't be read, as when access is denied, isn't taken for
-  lost. Corrections to its report wait, and `figures` and `why` refuse, until it can be. So they do
-  if a lost one's copy is too large for this machine's memory.
-- Sending the version in force again restores its copy too, if that's missing or damaged. Nothing
-  else restores a file, so a lost contribution is counted from its copy each time it's needed.
-- If the journal is lost or damaged, or lacks a revision that was published, every command that uses
-  the books refuses to start.
-- Only one sync or watch can use the books at a time. audit, `figures` and `why` can run beside
-  either. They wait while it's making changes or is waiting to, but not during its `--settle` pause.
-  Recovering the journal at its start is a turn of its own, so a question may be answered between
-  that and the sync's other changes.
-- The books count as replaced if their path leads to another folder, or if anything but the keeper
-  has replaced, removed, written to or touched the journal's two files. Losing another file doesn't
-  stop a watch, and nor does copying the books or changing their permissions. A keeper that's
-  waiting for a question to finish only sees that they've gone once it has its turn.
-- The books have to start as an empty or missing folder, apart from the inbox.
-- watch logs a problem when it appears or changes, and sync logs every problem that's outstanding.
-- The sheets' totals run over all the reports. Amounts are added across activities, so they need one
-  unit.
-- A month's digits are 0 to 9. A path may have the same month twice. A folder or a link that's a
-  problem is dated by its path too, and one with two different months is a problem in every period.
-- `figures` and `why` need the stored contribution of each version that they count, and its kept
-  copy only if that's lost. Unless `--at` is given, they also need reports.csv as a sync wrote it.
-- A sync that's seen not to have finished is a problem in itself. Until one finishes, `figures` and
-  `why` answer from all that the journal has, with exit 1 unless `--at` is given. One that stopped
-  before it made a revision or refused a correction doesn't show, and counts as not run.
-- sync keeps no private list of its problems, so they're read from reports.csv, which is checked
-  against the journal. That can't show that somebody took out a problem which only the inbox shows,
-  such as a link, or a new file that's invalid.
-- A district or an activity is known to `why` if any accepted report has had it, in any period. Two
-  that were never on one row have a total of 0.
-- In books that counted spaces as they were typed, `why` explains the total with plain spaces, so a
-  recount is one of its rows. If the name was only ever counted with odd spaces, it explains that.
-- A district can be merged if any accepted report has had it, even outside the period or after the
-  revision that's asked for. The same merge given twice is refused, and so is a name with itself.
-- In books that counted spaces as they were typed, a merge takes in every spacing of its two names,
-  and shows them as TO with plain spaces. Activities and households stay as they were counted.
-- ŞANLIURFA and Şanlıurfa are two names, since Turkish pairs its i's differently. So are two that
-  differ by a joiner beside a Persian letter.
-- The sheets name each copy by its SHA-256, from which the codes in a very short report can be
-  guessed. Only headquarters reads them.
-- What's been published stays in revisions.csv, even a code that was typed as a district, and every
-  later sync holds those rows in memory.
+- The sheets name each kept copy by its SHA-256, from which the codes in a very short report can be
+  guessed, so they're only for headquarters.
+
+### Questions
+- A month is four of the digits 0 to 9, a hyphen and 01 to 12, with no digit directly before or
+  after. A path may have the same month twice. Revision 0 is before any report.
+- Unless `--at` is given, an answer warns of each problem that the last sync left, except one whose
+  path has a single month, outside the period.
+- Those problems are read from reports.csv, which has to be as a sync wrote it. The journal can't
+  show that somebody took out one that only the inbox shows, such as a link or a new, invalid file.
+- After a sync that didn't finish, an answer has all that's in the journal, and a warning unless
+  `--at` is given. A sync that stopped before it made a revision or refused a correction counts as
+  not run.
+- A question gets exit 2 and no answer if its period is malformed, its revision hasn't been reached,
+  or a file that it needs is lost. So it does if no accepted report, of any period or revision, has
+  had a district or an activity that it names. Two that were never on one row have a total of 0.
+- A merge needs exactly one `=`, between names that match as they do in reports. Several may go to
+  one, but none can be a FROM twice, or both a FROM and a TO. `why --district` takes either name.
+
+### Running
+- The books have to start as an empty or missing folder. Neither they nor the inbox can be inside
+  the other.
+- Every option but `--merge` is refused if it's given twice. A sync whose own output can't be
+  written ends with 101, or 141 for a closed pipe.
+- Only one sync or watch can use the books at a time. `audit`, `figures` and `why` can run beside
+  it. It waits for those that are running, and later ones wait for it, though not during its
+  `--settle` pause, or between recovering the journal and its other changes. Killing a command
+  leaves nobody stuck.
+- watch logs a problem when it appears or changes.
+- Without a readable inbox, sync exits with 2, and so does watch at its start. A watch that's
+  running logs it once, leaves the sheets alone, and carries on within a minute of its return.
+
+### Lost and replaced files
+- The books keep each accepted version in copies/, and what it added in contributions/. A
+  contribution that's missing or damaged is counted from its copy each time that it's needed, and
+  `audit` names the loss while that version is in force. Only sending the version in force again
+  restores either file.
+- If that copy is damaged or too large, or now counts differently, corrections to the report wait,
+  and questions that need it are refused. So they are while a contribution is there but unreadable.
+- Books are refused if their journal is lost or damaged, or has fewer revisions than the file
+  last-revision says. Only the number is compared, so a journal from other books might pass.
+- If no backup has those revisions, move published/ out of the books and delete last-revision. The
+  keeper goes on from what's left, and the old sheets show what has to be sent or withdrawn again.
+- A keeper exits with 2 if its books' path comes to lead to another folder, or anything else
+  replaces, removes, writes to or touches the journal's two files. A watch notices within about a
+  minute, or once a question that it's waiting for ends. Copying the books, changing their
+  permissions or losing another file doesn't stop it.
+
+### Books from earlier releases
+- A numbered copy or a pair of twins that's already in force stays so, and can be corrected. It's a
+  problem until the copy, or one of the twins, is withdrawn.
+- If spaces were counted as they were typed, `audit` objects until the next sync. That first counts
+  each such report again from its copy, as a correction whose two copies are the same. One whose
+  copy is damaged, too large or now invalid stays as it was, and is a problem until that's mended or
+  the report is replaced.
+- In such books, `why` explains the total with plain spaces, or with odd ones if it was only ever
+  counted so. A merge takes in every spacing of its two names, and shows them as TO with plain
+  spaces.
