@@ -4,7 +4,8 @@
 None.
 
 ## Rules that must always hold
-1. Every total equals a fresh count of the accepted reports, even after a crash or a power cut.
+1. Every total equals a fresh count of the accepted reports, even after a crash or a power cut. The
+   one exception is a stray joiner in the earliest books, below.
 2. A household counts once in a total, even a merged one, and stays counted while any accepted
    report includes it.
 3. Only one whole, valid version of a report is counted. A file that's cut short, invalid, still
@@ -12,8 +13,8 @@ None.
    upload empties or replaces the file. There's no checksum.
 4. A correction takes back exactly what was counted for its report. It counts completely or not at
    all, and never twice.
-5. Every change to a published figure is in the list of revisions, with the report that caused it.
-   A revision that has been published stays there.
+5. Every change to a published figure is in the list of revisions, with the report that caused it. A
+   revision that has been published stays there, unless the books are put back to an earlier state.
 6. The keeper never changes a field office's files, and never publishes a household's code. A code
    that's typed as a district, an activity or a file name is outside this rule.
 7. Nothing is left out in silence. A sync reports each link, numbered copy, twin and withdrawal of
@@ -22,8 +23,9 @@ None.
 9. How spaces were typed never changes a figure, except at a revision before they were counted
    again.
 10. A period's figures at a revision equal a fresh count of its reports then in force. Once given,
-    they never change, whatever corrections or crashes follow. They may if the disk failed to save a
-    step, and the keeper then couldn't take it out of the journal.
+    they never change, whatever corrections or crashes follow. They may if the books are put back to
+    an earlier state, as by restoring a backup, or if the disk failed to save a step, and the keeper
+    then couldn't take it out of the journal.
 11. The rows of `why` lead without a gap from the total at that revision to the total now.
 12. `figures` and `why` only read the books, and need nothing kept of a report outside the period.
 13. A merge never changes the overall total, an activity's total, or a district that it doesn't
@@ -56,9 +58,11 @@ None.
   Offices that number their households separately need a prefix.
 - Inside a name, any run of Unicode's space separators is one ordinary space. `HH 1` isn't `HH1`.
 - Turkish ı and İ don't pair with I and i, so ŞANLIURFA and Şanlıurfa are two names.
-- A control character, such as a tab, or an invisible one makes a report invalid. The zero-width
-  joiner and non-joiner are allowed, and tell names apart, beside a mark or a letter of a script
-  with no capitals, since Persian and the Indic scripts need them.
+- A control character, such as a tab, makes a report invalid, and so do most invisible ones. The
+  zero-width joiner and non-joiner are allowed, and tell names apart, beside a mark or a letter of a
+  script with no capitals, since Persian and the Indic scripts need them.
+- Some characters that show as nothing or look alike still split a household in two, such as U+FFFC,
+  U+2800 or another kind of hyphen.
 
 ### Copies and twins
 - A numbered copy's own name ends in an ordinary space, and one or two of the digits 0 to 9 in round
@@ -71,8 +75,7 @@ None.
 ### The sheets
 - Each sheet is replaced whole. figures.csv leaves out a total that no report adds to, except the
   overall one.
-- Districts and activities are published in lower case. One that a spreadsheet would run as a
-  formula gets a ' before it.
+- A name that a spreadsheet would run as a formula gets a ' before it.
 - Sending the same bytes again makes no revision. A correction that changes no figure gets one row
   in revisions.csv, with no total.
 - The sheets name each kept copy by its SHA-256, from which the codes in a very short report can be
@@ -133,3 +136,5 @@ None.
 - In such books, `why` explains the total with plain spaces, or with odd ones if it was only ever
   counted so. A merge takes in every spacing of its two names, and shows them as TO with plain
   spaces.
+- The earliest books can hold a code with a stray joiner, which counts a household twice until its
+  report is corrected. Only `audit` objects.

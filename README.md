@@ -84,7 +84,8 @@ every change to them, and reports.csv says whether each report is in force and w
 ## Sending reports
 A report is a UTF-8 file at any depth in the inbox, whose name ends in .csv. Its amounts are whole
 numbers. Its last row has END, an empty cell, the number of rows and the sum of their amounts. Case
-and extra spaces don't matter in a district, an activity or a household code.
+and extra spaces don't matter in a district, an activity or a household code. Names are published
+case-folded, which is more than lower case, so Gießen becomes giessen.
 
 - **To correct a report,** overwrite it. If the new file is cut short or invalid, the earlier one
   stays in force. An upload has to empty or replace the file, and not write over its old bytes. The
@@ -100,10 +101,13 @@ its cause is gone, and goes on with the other reports. A copy under another name
 
 ## Asking about a period
 `figures` and `why` take `--from MONTH`, `--to MONTH` or both, and the period includes those months.
-A report's month is in its path, as in `north/2027-01.csv`. A report with no month, or two different
-ones, is left out of any period, with a warning. With no period, every report counts.
+A report's month is in its path, as in `north/2027-01.csv`. Anything that looks like a month counts,
+so `grant-4711-02/january.csv` is for February 4711, and `2027-01_to_03.csv` for January alone. A
+report with no month, or two different ones, is left out of any period, with a warning. With no
+period, every report counts.
 
-Keep the revision along with any figures that you pass on, since `--at` gives them again.
+Keep the revision along with any figures that you pass on, since `--at` gives them again. That ends
+if an older backup is restored, because the later revision numbers then go to other figures.
 
 If offices spell a district in several ways, give either command `--merge Nord=North` to count Nord
 as part of North. A household that's under both names counts once. The option may be repeated. It
@@ -111,7 +115,9 @@ isn't remembered, and the published sheets are never merged.
 
 ## Looking after the books
 Apart from published/, the books' folders hold household codes, so they're private to the keeper's
-user. Stop the keeper before you back up or restore the books, and copy the whole folder.
+user. Stop the keeper before you back up or restore the books, and make a real copy of the whole
+folder, as `cp -a books backup` does. `cp -al` only links to files that the keeper goes on changing,
+and `cp -a books/*` leaves out the hidden ones, so neither gives a backup.
 
 NOTES.md has the finer rules, and says what happens with lost files and with books from earlier
 releases.
